@@ -1,5 +1,6 @@
 // Short ways for tests to write values.
 import ./cards { Card, Hand, Rank, Suit }
+import ./patterns { Mark, Pattern }
 
 // Reads a hand such as "As Kh 10h 9h 8c 7c 7d".
 pub fn hand(text: Str) -> Hand {
@@ -10,4 +11,9 @@ pub fn hand(text: Str) -> Hand {
       suit: Suit.all.first_where(suit => suit.name.starts_with(initial)) else panic("no such suit"),
     }
   })
+}
+
+// Reads a pattern such as ".-".
+pub fn pattern(text: Str) -> Pattern {
+  text.bytes.map(symbol => if symbol == '.' { Mark.dot } else { Mark.dash })
 }
