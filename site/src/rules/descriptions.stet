@@ -1,0 +1,62 @@
+// What a signal can say about a hand.
+import json { Json }
+import ./cards { Card, Group }
+
+pub table Description | title: Str              | meaning: Str {
+  long_spades         | "Long in spades"        | "3 or more spades"
+  long_hearts         | "Long in hearts"        | "3 or more hearts"
+  long_clubs          | "Long in clubs"         | "3 or more clubs"
+  long_diamonds       | "Long in diamonds"      | "3 or more diamonds"
+  very_long_spades    | "Very long in spades"   | "4 or more spades"
+  very_long_hearts    | "Very long in hearts"   | "4 or more hearts"
+  very_long_clubs     | "Very long in clubs"    | "4 or more clubs"
+  very_long_diamonds  | "Very long in diamonds" | "4 or more diamonds"
+  no_spades           | "Void in spades"        | "no spades"
+  no_hearts           | "Void in hearts"        | "no hearts"
+  no_clubs            | "Void in clubs"         | "no clubs"
+  no_diamonds         | "Void in diamonds"      | "no diamonds"
+  mostly_high         | "Mostly high"           | "5 or more of J, Q, K, A"
+  mostly_low          | "Mostly low"            | "5 or more of 7, 8, 9, 10"
+  nearly_all_high     | "Nearly all high"       | "6 or more of J, Q, K, A"
+  nearly_all_low      | "Nearly all low"        | "6 or more of 7, 8, 9, 10"
+  mostly_black        | "Mostly black"          | "5 or more black cards"
+  mostly_red          | "Mostly red"            | "5 or more red cards"
+  balanced            | "Balanced"              | "at most 2 of each suit"
+  anything            | "Anything else"         | "no line above fits"
+}
+
+pub Description is Json
+
+// How many cards of each group a hand holds, in the order of `Group.all`.
+pub data Tally { counts: List<Int> }
+
+pub fn Tally.of(hand: [Card]) -> Tally {
+  Tally { counts: Group.all.map(group => group.count_in(hand)) }
+}
+
+pub fn Tally.count(self, group: Group) -> Int { @counts[Int(group)] }
+
+pub fn Tally.fits(self, description: Description) -> Bool {
+  match description {
+    :long_spades => @count(:spades) >= 3
+    :long_hearts => @count(:hearts) >= 3
+    :long_clubs => @count(:clubs) >= 3
+    :long_diamonds => @count(:diamonds) >= 3
+    :very_long_spades => @count(:spades) >= 4
+    :very_long_hearts => @count(:hearts) >= 4
+    :very_long_clubs => @count(:clubs) >= 4
+    :very_long_diamonds => @count(:diamonds) >= 4
+    :no_spades => @count(:spades) == 0
+    :no_hearts => @count(:hearts) == 0
+    :no_clubs => @count(:clubs) == 0
+    :no_diamonds => @count(:diamonds) == 0
+    :mostly_high => @count(:high) >= 5
+    :mostly_low => @count(:low) >= 5
+    :nearly_all_high => @count(:high) >= 6
+    :nearly_all_low => @count(:low) >= 6
+    :mostly_black => @count(:spades) + @count(:clubs) >= 5
+    :mostly_red => @count(:hearts) + @count(:diamonds) >= 5
+    :balanced => [Group.spades, :hearts, :clubs, :diamonds].all(suit => @count(suit) <= 2)
+    :anything => true
+  }
+}

@@ -1,0 +1,18 @@
+import ./helpers { hand }
+
+fn fitting(cards: Str) -> Text {
+  tally = Tally.of(hand(cards))
+  Description.all.filter(each_one => tally.fits(each_one)).map(found => found.name).join(" ")
+}
+
+test "each description starts to fit at the count that it states" {
+  expect fitting("As Ks Qh Jh 10c 9c 8d") == "balanced anything"
+  expect fitting("As Ks Qs Jh Ah 9h 8d") == "long_spades long_hearts no_clubs mostly_high anything"
+  expect fitting("Ac Kc 7c 7d 8d 9d 8s") == "long_clubs long_diamonds no_hearts mostly_low anything"
+  expect fitting("As Ks Qs Js Ac Ah 7h")
+    == "long_spades very_long_spades no_diamonds mostly_high nearly_all_high mostly_black anything"
+  expect fitting("7h 8h 9h 10h 7d 7c Ac")
+    == "long_hearts very_long_hearts no_spades mostly_low nearly_all_low mostly_red anything"
+  expect fitting("Ac Kc Qc 7c 7d 8d 7h") == "long_clubs very_long_clubs no_spades anything"
+  expect fitting("Ad Kd Qd 7d 7c 8c 7s") == "long_diamonds very_long_diamonds no_hearts anything"
+}
