@@ -1,0 +1,41 @@
+// What the partner can wager on, and what it pays.
+import json { Json }
+import ./cards { Deal, Group }
+
+pub const loss = 20
+
+// A wager that the two hands hold at least so many cards of a group between them.
+pub data Bet { group: Group, at_least: u8, prize: u8 }
+pub type Wager = pass | bet(Bet)
+
+pub Bet is Json
+pub Wager is Json
+
+pub const bets: List<Bet> = Group.all.flat_map(bets_on)
+
+pub fn bets_on(group: Group) -> List<Bet> {
+  rungs: List<(u8, u8)> = match group {
+    :spades | :hearts | :clubs | :diamonds => [(5, 20), (6, 40), (7, 80)]
+    :high | :low => [(8, 10), (9, 25), (10, 50)]
+  }
+
+  rungs.map(((at_least, prize)) => Bet { group, at_least, prize })
+}
+
+pub fn Bet.points_with(self, combined: Int) -> Int {
+  if combined >= @at_least { Int(@prize) } else { -loss }
+}
+
+pub fn Wager.points(self, deal: Deal) -> Int {
+  match self {
+    :pass => 0
+    :bet(bet) => bet.points_with(deal.combined(bet.group))
+  }
+}
+
+pub fn Wager.title(self) -> Text {
+  match self {
+    :pass => "Pass"
+    :bet(bet) => "{bet.at_least}+ {bet.group.noun}"
+  }
+}
