@@ -1,0 +1,49 @@
+import ./cards { Deal }
+import ./helpers { hand, pattern }
+
+test "the partner raises the suit that it hears about, and passes if the marks make no sense" {
+  (own, book) = (hand("Ks Ah Qh 9h 7h Jc 8d"), Codebook.starter())
+  fit = decide(own, book, :harbor, pattern(".-"))
+  expect fit.wager.title() == "7+ hearts" and fit.readings[0].description == :long_hearts
+  baffled = decide(hand("As 7s Ah 7h Ac 7c 8d"), book, :harbor, pattern("-"))
+  expect baffled == Decision { wager: :pass, readings: [] }
+}
+
+test "a pattern that's alone at its length is never in doubt" (sea: Sea) {
+  var book = Codebook.starter()
+  book.assign(:mostly_low, pattern("."))
+  decision = decide(hand("As 7s 8h 7h 9c 7c Ad"), book, sea, pattern("-"))
+  expect decision.readings == [Reading { description: :mostly_low, percent: 100 }]
+  expect decision.wager.title() == "10+ low cards"
+}
+
+test "its own cards can overrule the marks" {
+  decision = decide(hand("Ah Kh Qh 10h 9h 8h 7c"), Codebook.starter(), :harbor, pattern(".-"))
+  expect not decision.readings.any(reading => reading.description == :long_hearts)
+}
+
+fn visit_hands(edit held: List<Card>, left: [Card], visit: fn([Card])) {
+  if held.size == 7 { return visit(held) }
+  for at, card in left {
+    held.push(card)
+    visit_hands(edit held, left[at + 1..], visit)
+    _ = held.pop()
+  }
+}
+
+test "its sums match dealing out all 480,700 hands one by one" {
+  set_time_limit(120s)
+  (own, book, received) = (hand("Ks Ah Qh 9h Jc 8d 7d"), Codebook.starter(), pattern(".-"))
+  var totals = List.filled(wagers.bets.size, 0), held = List<Card>()
+  visit_hands(edit held, cards.deck.filter(card => not own.has(card)), yours => {
+    sent = book.lines[book.call_for(Tally.of(yours))].pattern
+    likelihood = Sea.fog.likelihood(sent, received)
+    if likelihood == 0 { return }
+    deal = Deal { yours: copy yours, partners: own }
+    for at, bet in wagers.bets { totals[at] += likelihood * Wager.bet(bet).points(deal) }
+  })
+
+  expect Outlook(own, book).hear(:fog, received).points == totals
+  best = totals.find(totals.max() else 0) else panic("there are no bets")
+  expect decide(own, book, :fog, received).wager == :bet(wagers.bets[best])
+}
