@@ -1,6 +1,9 @@
 // Short ways for tests to write values.
-import ./cards { Card, Hand, Rank, Suit }
+import ./cards { Card, Deal, Hand, Rank, Suit }
+import ./codebook { Codebook }
 import ./patterns { Mark, Pattern }
+import ./rounds { Call, Round }
+import ./seas { Waves }
 
 // Reads a hand such as "As Kh 10h 9h 8c 7c 7d".
 pub fn hand(text: Str) -> Hand {
@@ -16,4 +19,17 @@ pub fn hand(text: Str) -> Hand {
 // Reads a pattern such as ".-".
 pub fn pattern(text: Str) -> Pattern {
   text.bytes.map(symbol => if symbol == '.' { Mark.dot } else { Mark.dash })
+}
+
+pub const calm: Waves = [99, 99, 99, 99]
+
+// You're long in hearts, and the two hands have seven hearts and three spades between them.
+pub fn hearts_deal() -> Deal {
+  Deal { yours: hand("As Jh 10h 9h Kc 7c 7d"), partners: hand("Ks 9s Ah Kh Qh 8h 9c") }
+}
+
+// Sends "long in hearts" from the starter codebook, in the harbor.
+pub fn hearts_round(waves: Waves, is_doubled: Bool = false) -> Round {
+  book = Codebook.starter()
+  rounds.play(hearts_deal(), book, :harbor, Call { line: book.lines[3], is_doubled }, waves)
 }

@@ -1,0 +1,81 @@
+// One deal, from the signal to the score.
+import json { Json }
+import ./cards { Deal }
+import ./codebook { Codebook, Line }
+import ./descriptions { Description }
+import ./partner { Decision }
+import ./patterns { Pattern }
+import ./seas { Sea, Waves }
+import ./wagers { Wager }
+
+// What the player chooses each deal. The partner is told neither part.
+pub data Call { line: Line, is_doubled: Bool = false }
+
+// A round has its own copy of all that happened, so revising the codebook can't change it.
+pub type Round {
+  pub readonly deal: Deal,
+  pub readonly meant: Description,
+  pub readonly sent: Pattern,
+  pub readonly received: Pattern,
+  pub readonly is_doubled: Bool,
+  pub readonly decision: Decision,
+  // What the partner would have wagered if no mark had flipped.
+  pub readonly clear_wager: Wager,
+}
+  claim @received.size == @sent.size
+
+pub Round is Json
+
+pub fn play(deal: Deal, book: Codebook, sea: Sea, call: Call, waves: Waves) -> Round {
+  claim result.sent == call.line.pattern and result.received == sea.garble(call.line.pattern, waves)
+  claim result.decision == partner.decide(deal.partners, book, sea, result.received)
+  claim result.clear_wager == partner.decide(deal.partners, book, sea, result.sent).wager
+  claim result.deal == deal and result.meant == call.line.description
+  claim result.is_doubled == call.is_doubled
+
+  // Static is never blamed for a message that arrived intact.
+  claim if result.received == result.sent { result.cost() == 0 }
+
+  sent = call.line.pattern
+  received = sea.garble(sent, waves)
+  Round {
+    deal,
+    meant: call.line.description,
+    sent,
+    received,
+    is_doubled: call.is_doubled,
+    decision: partner.decide(deal.partners, book, sea, received),
+    clear_wager: partner.decide(deal.partners, book, sea, sent).wager,
+  }
+}
+
+// Change your cards, what you meant, what you sent, the stakes and the waves. As long as the same
+// marks arrive, the partner makes the same wager.
+pub proof fn partner_cannot_peek(
+  book: Codebook,
+  sea: Sea,
+  deals: (Deal, Deal),
+  calls: (Call, Call),
+  waves: (Waves, Waves),
+) {
+  claim if play(deals.0, book, sea, calls.0, waves.0) returns one {
+    if play(deals.1, book, sea, calls.1, waves.1) returns other {
+      if deals.0.partners == deals.1.partners and one.received == other.received {
+        one.decision == other.decision
+      }
+    }
+  }
+}
+
+pub fn Round.stake(self) -> Int {
+  if @is_doubled { 2 } else { 1 }
+}
+
+pub fn Round.points(self) -> Int { @stake() * @decision.wager.points(@deal) }
+pub fn Round.clear_points(self) -> Int { @stake() * @clear_wager.points(@deal) }
+
+// The points that static took away. It's negative if the static was lucky.
+pub fn Round.cost(self) -> Int { @clear_points() - @points() }
+
+pub fn Round.is_garbled(self) -> Bool { @received != @sent }
+pub fn Round.read_as(self) -> Description? { @decision.readings.first()?.description }

@@ -1,0 +1,20 @@
+import ./helpers { calm, hearts_deal, hearts_round, pattern }
+
+test "a clear signal finds the fit, and costs nothing" {
+  round = hearts_round(calm)
+  expect round.deal == hearts_deal() and not round.is_garbled()
+  expect (round.decision.wager.title(), round.points(), round.cost()) == ("7+ hearts", 80, 0)
+}
+
+test "a mix-up costs what the clear signal would have won, as well as what was lost" {
+  round = hearts_round([99, 0, 0, 0])
+  expect (round.sent, round.received) == (pattern(".-"), pattern(".."))
+  expect round.read_as() == :long_spades
+  expect (round.points(), round.cost()) == (-20, 100)
+}
+
+test "doubling doubles the points, and leaves the wager alone" {
+  (plain, doubled) = (hearts_round([99, 0, 0, 0]), hearts_round([99, 0, 0, 0], is_doubled: true))
+  expect doubled.decision == plain.decision
+  expect (doubled.points(), doubled.cost()) == (-40, 200)
+}
