@@ -1,0 +1,94 @@
+// Everything that belongs to one sea: its codebook, its log and the cards on the table.
+import json { Json }
+import ./cards { Deal }
+import ./codebook { Codebook }
+import ./partner
+import ./rounds { Call, Round }
+import ./seas { Sea, Waves }
+
+pub const deals_per_voyage = 10
+pub const doubles_per_voyage = 3
+
+// `unplayed` is none while the last round's result is on the table.
+pub type Station {
+  pub readonly sea: Sea,
+  pub readonly book: Codebook,
+  pub readonly log: List<Round>,
+  pub readonly unplayed: Deal?,
+}
+  claim @unplayed is not none or @log.size >= 1
+
+pub Station is Json
+
+pub fn Station.new(sea: Sea, deal: Deal) -> Station {
+  Station { sea, book: Codebook.starter(), log: [], unplayed: deal }
+}
+
+// The rounds that have been played in the voyage that's on the table.
+pub fn Station.voyage(self) -> [Round] {
+  current = if @unplayed is none { @log.size - 1 } else { @log.size }
+  @log[current - current % deals_per_voyage..]
+}
+
+pub fn Station.doubles_left(self) -> Int {
+  doubles_per_voyage - @voyage().count(round => round.is_doubled)
+}
+
+// The scores of the voyages that have been finished.
+pub fn Station.scores(self) -> List<Int> {
+  List.filled_by(@log.size / deals_per_voyage, voyage => {
+    score(@log[voyage * deals_per_voyage..][..deals_per_voyage])
+  })
+}
+
+pub fn score(played: [Round]) -> Int { played.sum(round => round.points()) }
+
+// Plays the deal on the table. Returns false, and does nothing, if the call isn't allowed.
+pub fn Station.send(edit self, call: Call, waves: Waves) -> Bool {
+  // Each deal gets just one signal.
+  claim if result {
+    old @unplayed is not none and @unplayed is none
+  } else {
+    identical(self, old self)
+  }
+
+  // The log gains one round, and keeps all the others.
+  claim if result {
+    @log.size == old @log.size + 1 and @log[..old @log.size] == old @log
+  }
+
+  // That round has exactly what was sent, what arrived, and what the partner made of it.
+  claim if result and @log.last() is some(round) {
+    round.deal == old @unplayed
+      and round.sent == call.line.pattern
+      and round.received == @sea.garble(call.line.pattern, waves)
+      and round.decision == partner.decide(round.deal.partners, @book, @sea, round.received)
+  }
+
+  claim @sea == old @sea and @book == old @book
+
+  deal = @unplayed else return false
+  if not @book.lines.has(call.line) { return false }
+  if call.is_doubled and @doubles_left() <= 0 { return false }
+  @log.push(rounds.play(deal, @book, @sea, call, waves))
+  @unplayed = none
+  true
+}
+
+// A hand that's been seen has to be played, so this does nothing if one is waiting.
+pub fn Station.deal_next(edit self, deal: Deal) {
+  claim @log == old @log
+
+  if @unplayed is none { @unplayed = deal }
+}
+
+pub fn Station.revise(edit self, book: Codebook) {
+  claim @log == old @log
+
+  @book = book
+}
+
+pub fn Station.clear_log(edit self, deal: Deal) {
+  @unplayed = deal
+  @log.clear()
+}
