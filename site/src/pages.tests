@@ -1,0 +1,23 @@
+// Ways for page tests to start from a known game, and to read what was saved.
+import json
+import test_tabs { BrowserTab, open_blank_tab }
+import ./rules/helpers { hearts_deal }
+import ./rules/save { Save }
+import ./rules/station { Station }
+
+const storage_key = "bidding-through-static"
+
+pub fn hearts_station() -> Station { Station(:harbor, hearts_deal()) }
+
+pub fn open_at(harbor: Station) -> BrowserTab {
+  var game = Save(1)
+  game.stations[0] = harbor
+  tab = open_blank_tab()
+  tab.store(:local, storage_key, json.encode(game))
+  tab.visit("/")
+  tab
+}
+
+pub fn saved_harbor(tab: BrowserTab) -> Station {
+  json.decode<Save>(tab.stored(:local, storage_key) else panic("nothing is saved")).stations[0]
+}

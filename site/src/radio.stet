@@ -1,0 +1,49 @@
+// Choosing the signal to send.
+import ./game
+import ./rules/cards { Hand }
+import ./rules/descriptions { Tally }
+import ./rules/rounds { Call }
+import ./signs { Marks, Meaning }
+
+pub view Radio(hand: Hand) {
+  var is_doubled = false
+  live tally = Tally.of(hand)
+  live book_call = game.book.call_for(@tally)
+  live doubles_left = game.station.doubles_left()
+
+  <section class="panel radio">
+    <h2>"Send one signal"</h2>
+    <p class="note">"Your partner expects the first line that fits your hand. You may send any."</p>
+    <label class="double">
+      <input
+        type="checkbox"
+        role="switch"
+        aria-label="Double"
+        disabled={@doubles_left <= 0}
+        checked={edit @is_doubled}
+      />
+      <span>"Double this deal " <span class="note">"({@doubles_left} left)"</span></span>
+    </label>
+    <ul>
+      for at, line in game.book.lines {
+        <li>
+          <button
+            class="plain"
+            class.called={at == @book_call}
+            aria-label="Send {line.description.title}"
+            aria-describedby={if at == @book_call { "book-call" } else { none }}
+            on.click={game.send(Call { line, is_doubled: @is_doubled })}
+          >
+            <Meaning description={line.description} is_explained={true}/>
+            if at == @book_call {
+              <span class="badge primary" id="book-call">"First fit"</span>
+            } else if line.description != :anything and @tally.fits(line.description) {
+              <span class="badge">"Also fits"</span>
+            }
+            <span class="pattern"><Marks pattern={line.pattern}/></span>
+          </button>
+        </li>
+      }
+    </ul>
+  </section>
+}
