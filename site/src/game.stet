@@ -6,8 +6,12 @@ import ./rules/rounds { Call }
 import ./rules/save { Save }
 import ./rules/seas
 
+// How long a mark takes to cross the water, and how far behind it the next one follows.
+pub const flight_time = 1200ms
+pub const mark_gap = 350ms
+
 var first_save = Save(random_seed())
-live saved = storage.slot("bidding-through-static", @first_save)
+live saved = storage.slot("bidding-through-static", @first_save, on.outside_change: transmit.stop())
 
 pub live sea = @saved.value.sea
 pub live station = @saved.value.station(@sea)
@@ -23,10 +27,14 @@ fn fresh_deal() -> Deal {
   Deal.shuffled(edit rng)
 }
 
-pub fn send(call: Call) {
+// The round is saved before its marks set off, so a reload can't take back an unlucky one.
+pub action transmit(call: Call) {
+  skip if running
+
   var rng = random.new(random_seed())
   (here, waves) = (@sea, seas.roll_waves(edit rng))
-  _ = @saved.change(it => it.station(here).send(call, waves))
+  if not @saved.change(it => it.station(here).send(call, waves)) { return }
+  await sleep(flight_time + mark_gap * (call.line.pattern.size - 1))
 }
 
 pub fn deal_next() {

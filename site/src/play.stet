@@ -5,22 +5,32 @@ import ./outcome { Outcome }
 import ./radio { Radio }
 import ./rules/cards { Deal, Group }
 import ./rules/wagers { Wager }
+import ./storm { Storm }
 
 pub view Play() {
   live deal = game.station.unplayed else game.played?.deal
+  live wager = if game.transmit.running { none } else { game.played?.decision.wager }
 
   <div class="play">
     <div class="sea">
-      if @deal is some(deal) { <Hands deal={deal} wager={game.played?.decision.wager}/> }
+      <Storm sea={game.sea} round={game.played} is_in_flight={game.transmit.running}/>
+      if @deal is some(deal) { <Hands deal={deal} wager={@wager}/> }
     </div>
     if game.station.unplayed is some(unplayed) {
       <Radio hand={unplayed.yours} key={game.sea}/>
+    } else if game.transmit.running {
+      <section class="panel waiting"><h2>"Sending…"</h2></section>
     } else if game.played is some(round) {
       <Outcome round={round}>
-        <button class="primary" on.click={game.deal_next()}>"Next deal"</button>
+        <button class="primary" autofocus on.click={next_deal()}>"Next deal"</button>
       </Outcome>
     }
   </div>
+}
+
+fn next_deal() {
+  game.deal_next()
+  Window.focus("first-fit")
 }
 
 // The partner's cards stay face down until it has chosen a wager.

@@ -1,6 +1,7 @@
 // Choosing the signal to send.
 import ./game
 import ./rules/cards { Hand }
+import ./rules/codebook { Line }
 import ./rules/descriptions { Tally }
 import ./rules/rounds { Call }
 import ./signs { Marks, Meaning }
@@ -10,6 +11,11 @@ pub view Radio(hand: Hand) {
   live tally = Tally.of(hand)
   live book_call = game.book.call_for(@tally)
   live doubles_left = game.station.doubles_left()
+
+  fn send(line: Line, event: PointerEvent) {
+    // The second click of a double click on "Next deal" may land here.
+    if event.click_count <= 1 { game.transmit(Call { line, is_doubled: @is_doubled }) }
+  }
 
   <section class="panel radio">
     <h2>"Send one signal"</h2>
@@ -29,10 +35,11 @@ pub view Radio(hand: Hand) {
         <li>
           <button
             class="plain"
+            id={if at == @book_call { "first-fit" } else { none }}
             class.called={at == @book_call}
             aria-label="Send {line.description.title}"
             aria-describedby={if at == @book_call { "book-call" } else { none }}
-            on.click={game.send(Call { line, is_doubled: @is_doubled })}
+            on.click={send(line, event)}
           >
             <Meaning description={line.description} is_explained={true}/>
             if at == @book_call {
