@@ -20,6 +20,7 @@
   --gain: #7fdcae;
 }
 
+h1, h2, h3, p { margin: 0 }
 h1, h2 { font-family: var(--font-heading); font-weight: 600; letter-spacing: 0 }
 h2 { font-size: 1.35rem }
 h3 { font-size: .75rem; letter-spacing: .08em; text-transform: uppercase; color: var(--muted-foreground); font-family: var(--font-sans) }

@@ -1,3 +1,6 @@
 main { display: grid; grid-template-columns: minmax(0, 1fr); gap: .8rem; max-width: 80rem; margin: 0 auto; padding: 1rem clamp(.6rem, 2vw, 1.5rem) 2rem }
 header { display: flex; flex-wrap: wrap; gap: .5rem 1rem; align-items: center; justify-content: space-between }
 h1 { font-size: clamp(1.5rem, 4vw, 2rem); color: var(--lamp) }
+.bridge { display: flex; flex-wrap: wrap; gap: .5rem 1.5rem; align-items: center }
+.forecast { display: flex; flex: 1; gap: .5rem; align-items: center }
+.forecast :global(svg) { flex: none; color: var(--lamp) }

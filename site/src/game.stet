@@ -4,7 +4,7 @@ import storage
 import ./rules/cards { Deal }
 import ./rules/rounds { Call }
 import ./rules/save { Save }
-import ./rules/seas
+import ./rules/seas { Sea }
 
 // How long a mark takes to cross the water, and how far behind it the next one follows.
 pub const flight_time = 1200ms
@@ -35,6 +35,11 @@ pub action transmit(call: Call) {
   (here, waves) = (@sea, seas.roll_waves(edit rng))
   if not @saved.change(it => it.station(here).send(call, waves)) { return }
   await sleep(flight_time + mark_gap * (call.line.pattern.size - 1))
+}
+
+pub fn sail_to(next: Sea) {
+  transmit.stop()
+  @saved.change(it => it.sea = next)
 }
 
 pub fn deal_next() {

@@ -6,6 +6,7 @@ import ./radio { Radio }
 import ./rules/cards { Deal, Group }
 import ./rules/wagers { Wager }
 import ./storm { Storm }
+import ./voyage { Onward, Scoreboard }
 
 pub view Play() {
   live deal = game.station.unplayed else game.played?.deal
@@ -15,22 +16,16 @@ pub view Play() {
     <div class="sea">
       <Storm sea={game.sea} round={game.played} is_in_flight={game.transmit.running}/>
       if @deal is some(deal) { <Hands deal={deal} wager={@wager}/> }
+      <Scoreboard/>
     </div>
     if game.station.unplayed is some(unplayed) {
       <Radio hand={unplayed.yours} key={game.sea}/>
     } else if game.transmit.running {
       <section class="panel waiting"><h2>"Sending…"</h2></section>
     } else if game.played is some(round) {
-      <Outcome round={round}>
-        <button class="primary" autofocus on.click={next_deal()}>"Next deal"</button>
-      </Outcome>
+      <Outcome round={round}><Onward/></Outcome>
     }
   </div>
-}
-
-fn next_deal() {
-  game.deal_next()
-  Window.focus("first-fit")
 }
 
 // The partner's cards stay face down until it has chosen a wager.

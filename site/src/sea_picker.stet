@@ -1,0 +1,18 @@
+// Choosing where to sail.
+import ./game
+import ./rules/seas { Sea }
+
+pub view SeaPicker() {
+  <div class="seas" role="group" aria-label="Sea">
+    for sea in Sea.all {
+      <button
+        class="plain"
+        aria-label={sea.title}
+        aria-pressed={sea == game.sea}
+        on.click={game.sail_to(sea)}
+      >
+        {sea.title}
+      </button>
+    }
+  </div>
+}

@@ -1,0 +1,51 @@
+import test_tabs { css, wait }
+import ./pages { hearts_station, open_at, saved_harbor }
+import ./rules/helpers { calm, hearts_deal }
+import ./rules/rounds { Call }
+
+with test_tabs
+
+test "the scoreboard adds up the voyage, and doesn't spoil a signal that's crossing" {
+  var harbor = hearts_station()
+  for waves in [calm, [99, 0, 0, 0]] {
+    expect harbor.send(Call { line: harbor.book.lines[3] }, waves)
+    harbor.deal_next(hearts_deal())
+  }
+
+  tab = open_at(harbor)
+  expect tab.is_visible("Deal 3 of 10")
+  tab.click("Send Long in hearts")
+  expect tab.texts(css(".scoreboard .points")) == ["+80", "−20", "+60"]
+  wait(2s)
+  expect tab.is_visible("Deal 3 of 10") and tab.count(css(".scoreboard li .points")) == 3
+}
+
+test "a voyage allows three doubles, ends after ten deals, and starts afresh" {
+  tab = open_at(hearts_station())
+  for played in 0..10 {
+    if played > 0 { tab.click("Next deal") }
+    expect tab.is_visible("({max(3 - played, 0)} left)") and not tab.is_checked("Double")
+    if played < 3 { tab.click("Double") } else { expect tab.is_disabled("Double") }
+    tab.click(css(".called"))
+    wait(3s)
+  }
+
+  log = saved_harbor(tab).log
+  expect log.count(round => round.is_doubled) == 3
+  expect tab.is_visible("You make port with {signed(score(log))}.")
+  tab.click("Start a new voyage")
+  expect tab.is_visible("Deal 1 of 10") and tab.is_visible("(3 left)")
+  expect tab.texts(css(".scoreboard .points")) == ["0"]
+}
+
+test "each sea has its own voyage, and leaving one mid-signal loses nothing" {
+  tab = open_at(hearts_station())
+  tab.click("Double")
+  tab.click("Full Gale")
+  expect tab.is_visible("Each mark has a 30% chance of flipping.") and not tab.is_checked("Double")
+  tab.click(css(".called"))
+  tab.click("Harbor Chop")
+  expect tab.is_visible("Send one signal") and saved_harbor(tab) == hearts_station()
+  tab.click("Full Gale")
+  expect tab.is_visible("Next deal")
+}
