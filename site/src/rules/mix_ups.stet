@@ -1,0 +1,48 @@
+// Which mix-ups in a log cost the most.
+import ./descriptions { Description }
+import ./patterns { Pattern }
+import ./rounds { Round }
+
+// `read_as` is the partner's best guess. It's the same as `meant` if static only raised a doubt.
+pub data MixUp { meant: Description, sent: Pattern, read_as: Description? }
+
+pub data Damage { key mix_up: MixUp, times: Int, cost: Int }
+
+// A garbled signal is a mix-up, unless it was read correctly and made no difference to the score.
+pub fn mix_up_in(round: Round) -> MixUp? {
+  if not round.is_garbled() { return none }
+  if round.read_as() == round.meant and round.cost() == 0 { return none }
+  MixUp { meant: round.meant, sent: round.sent, read_as: round.read_as() }
+}
+
+pub fn costliest(log: [Round]) -> List<Damage> {
+  claim every at in 1..result.size { result[at - 1].cost >= result[at].cost }
+
+  // Each row adds up just the rounds that had its mix-up.
+  claim every row in result {
+    row.times == log.count(round => mix_up_in(round) == row.mix_up)
+      and row.cost
+        == log.sum(round => if mix_up_in(round) == row.mix_up { round.cost() } else { 0 })
+  }
+
+  // No point that static took is left out, or counted twice.
+  claim result.sum(row => row.cost)
+    == log.sum(round => if round.is_garbled() { round.cost() } else { 0 })
+
+  var rows = Map<MixUp, Damage>()
+  for at, round in log {
+    invariant every kind, found in rows { found.mix_up == kind }
+    invariant every kind: MixUp {
+      (rows.get(kind)?.times else 0) == log[..at].count(past => mix_up_in(past) == kind)
+        and (rows.get(kind)?.cost else 0)
+          == log[..at].sum(past => if mix_up_in(past) == kind { past.cost() } else { 0 })
+    }
+
+    mix_up = mix_up_in(round) else continue
+    edit row = rows.get_or_insert(mix_up, Damage { mix_up, times: 0, cost: 0 })
+    row.times += 1
+    row.cost += round.cost()
+  }
+
+  rows.values().sorted_by(row => -row.cost)
+}
