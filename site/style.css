@@ -3,7 +3,7 @@
 @palette { color: #f2b84b }
 
 /* It's always a stormy night here, whatever the device prefers. */
-:root {
+:root:has(.dark), .dark {
   color-scheme: dark;
   --background: #0a141f;
   --card: #111f2e;
@@ -37,6 +37,7 @@ h3 { font-size: .75rem; letter-spacing: .08em; text-transform: uppercase; color:
 }
 
 .panel > header { display: flex; flex-wrap: wrap; gap: .5rem; align-items: center; justify-content: space-between }
+.ranking { display: grid; gap: .7rem; margin: 0; padding: 0; list-style: none }
 .note { color: var(--muted-foreground); font-size: .85rem }
 .gain { color: var(--gain) }
 .loss { color: var(--flipped) }

@@ -1,8 +1,13 @@
 import icons { Icon }
-import ./game
+import widgets/dialog
+import widgets/tabs
+import ./game { Screen }
+import ./logbook { Logbook }
 import ./play { Play }
 import ./rules/seas
 import ./sea_picker { SeaPicker }
+
+claim before game.clear_log(_) { dialog.confirm returned true }
 
 view Page() {
   <main class="dark">
@@ -16,8 +21,23 @@ view Page() {
       <SeaPicker/>
     </header>
     <div class="bridge">
+      <tabs.Tabs
+        id="screens"
+        aria-label="Screens"
+        items={Screen.all}
+        selected={game.screen}
+        on.select={game.show(value)}
+      >
+        view label(screen) { {screen.title} }
+      </tabs.Tabs>
       <p class="forecast note"><Icon name={icons.cloud_lightning}/>{seas.forecast(game.sea)}</p>
     </div>
-    <Play/>
+    <tabs.Panel id="screens" class="screen">
+      match game.screen {
+        :play => <Play/>
+        :log => <Logbook log={game.station.log} key={game.sea}/>
+      }
+    </tabs.Panel>
+    <dialog.ConfirmDialog/>
   </main>
 }

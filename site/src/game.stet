@@ -10,6 +10,13 @@ import ./rules/seas { Sea }
 pub const flight_time = 1200ms
 pub const mark_gap = 350ms
 
+pub table Screen | title: Str {
+  play           | "Play"
+  log            | "Log"
+}
+
+pub var screen = Screen.play
+
 var first_save = Save(random_seed())
 live saved = storage.slot("bidding-through-static", @first_save, on.outside_change: transmit.stop())
 
@@ -37,6 +44,8 @@ pub action transmit(call: Call) {
   await sleep(flight_time + mark_gap * (call.line.pattern.size - 1))
 }
 
+pub fn show(next: Screen) { @screen = next }
+
 pub fn sail_to(next: Sea) {
   transmit.stop()
   @saved.change(it => it.sea = next)
@@ -45,4 +54,10 @@ pub fn sail_to(next: Sea) {
 pub fn deal_next() {
   (here, deal) = (@sea, fresh_deal())
   @saved.change(it => it.station(here).deal_next(deal))
+}
+
+pub fn clear_log(cleared: Sea) {
+  deal = fresh_deal()
+  transmit.stop()
+  @saved.change(it => it.station(cleared).clear_log(deal))
 }

@@ -32,7 +32,10 @@ pub view Onward() {
     Window.focus("first-fit")
   }
 
-  if @is_over { <p class="landfall">{landfall(game.station.scores())}</p> }
+  if @is_over {
+    <p class="landfall">{landfall(game.station.scores())}</p>
+    <button on.click={game.show(:log)}>"See what the static cost"</button>
+  }
   <button class="primary" autofocus on.click={deal_next()}>
     if @is_over { "Start a new voyage" } else { "Next deal" }
   </button>

@@ -1,0 +1,55 @@
+import test_tabs { css }
+import ./pages { hearts_station, open_at, saved_harbor }
+import ./rules/helpers { calm, hearts_deal }
+import ./rules/rounds { Call }
+import ./rules/station { Station }
+
+with test_tabs
+
+// "Long in hearts" is sent four times, and arrives as clubs, as itself, and twice as spades.
+fn weathered_station() -> Station {
+  var harbor = hearts_station()
+  for at, waves in [[0, 0, 0, 0], calm, [99, 0, 0, 0], [99, 0, 0, 0]] {
+    expect harbor.send(Call { line: harbor.book.lines[3], is_doubled: at == 3 }, waves)
+    harbor.deal_next(hearts_deal())
+  }
+
+  harbor
+}
+
+test "the log adds up, and ranks the mix-ups" {
+  tab = open_at(weathered_station())
+  tab.click("Log")
+  expect tab.texts(css(".totals dd")) == ["3 of 4", "+40", "+400", "None yet"]
+  expect tab.texts(css(".story"))
+    == ["“Long in hearts” read as “Long in spades”", "“Long in hearts” read as “Long in clubs”"]
+  expect tab.texts(css(".mix-up .cost")) == ["300 lost", "60 lost"]
+  expect tab.texts(css(".remark")) == ["2 times", "1 time"]
+  expect (tab.attribute(css(".mix-up:last-child .bar > span"), "style") else "").contains("20%")
+}
+
+test "every signal is listed as it was sent and received, newest first" {
+  tab = open_at(weathered_station())
+  tab.click("Log")
+  expect tab.texts(css("tbody td:nth-child(3) .marks")) == List.filled(4, "dot dash")
+  expect tab.texts(css("tbody td:nth-child(4) .marks"))
+    == ["dot dot", "dot dot", "dot dash", "dash dot"]
+  expect tab.count(css("tbody .flipped")) == 4 and tab.count(css("tbody .dash")) == 6
+  expect tab.texts(css("tbody td"))[..8] == [
+    "4", "Long in hearts", "dot dash", "dot dot", "Long in spades", "5+ spades, doubled", "−40",
+    "200",
+  ]
+}
+
+test "the log is only cleared after a yes" {
+  tab = open_at(weathered_station())
+  tab.click("Log")
+  tab.click("Clear this log")
+  tab.click("Cancel")
+  expect saved_harbor(tab).log.size == 4
+  tab.click("Clear this log")
+  tab.click("Clear")
+  expect tab.is_visible("Nothing in this sea’s log yet")
+  tab.click("Play a deal")
+  expect tab.is_visible("Deal 1 of 10")
+}
