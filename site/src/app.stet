@@ -1,6 +1,7 @@
 import icons { Icon }
 import widgets/dialog
 import widgets/tabs
+import ./editor { Editor }
 import ./game { Screen }
 import ./logbook { Logbook }
 import ./play { Play }
@@ -35,6 +36,7 @@ view Page() {
     <tabs.Panel id="screens" class="screen">
       match game.screen {
         :play => <Play/>
+        :codebook => <Editor key={game.sea}/>
         :log => <Logbook log={game.station.log} key={game.sea}/>
       }
     </tabs.Panel>

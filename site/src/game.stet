@@ -1,7 +1,9 @@
 // The page's state, and the moves that change it.
 import random { Rng }
 import storage
+import extra/undo
 import ./rules/cards { Deal }
+import ./rules/codebook { Codebook }
 import ./rules/rounds { Call }
 import ./rules/save { Save }
 import ./rules/seas { Sea }
@@ -12,13 +14,17 @@ pub const mark_gap = 350ms
 
 pub table Screen | title: Str {
   play           | "Play"
+  codebook       | "Codebook"
   log            | "Log"
 }
 
 pub var screen = Screen.play
 
+// The earlier versions of this sea's codebook.
+pub var history = undo.History<Codebook>.new()
+
 var first_save = Save(random_seed())
-live saved = storage.slot("bidding-through-static", @first_save, on.outside_change: transmit.stop())
+live saved = storage.slot("bidding-through-static", @first_save, on.outside_change: leave_station())
 
 pub live sea = @saved.value.sea
 pub live station = @saved.value.station(@sea)
@@ -47,8 +53,15 @@ pub action transmit(call: Call) {
 pub fn show(next: Screen) { @screen = next }
 
 pub fn sail_to(next: Sea) {
-  transmit.stop()
+  if next == @sea { return }
+  leave_station()
   @saved.change(it => it.sea = next)
+}
+
+// Drops what only made sense for the station as this tab last saw it.
+fn leave_station() {
+  transmit.stop()
+  @history.clear()
 }
 
 pub fn deal_next() {
@@ -60,4 +73,29 @@ pub fn clear_log(cleared: Sea) {
   deal = fresh_deal()
   transmit.stop()
   @saved.change(it => it.station(cleared).clear_log(deal))
+}
+
+pub fn revise(change: fn(edit Codebook)) {
+  var draft = copy @book
+  change(edit draft)
+  if draft == @book { return }
+  @history.record(@book)
+  keep(draft)
+}
+
+pub fn copy_book_from(other: Sea) { revise(draft => draft = @saved.value.station(other).book) }
+
+pub fn undo_revision() {
+  var draft = copy @book
+  if @history.undo(edit draft) { keep(draft) }
+}
+
+pub fn redo_revision() {
+  var draft = copy @book
+  if @history.redo(edit draft) { keep(draft) }
+}
+
+fn keep(draft: Codebook) {
+  here = @sea
+  @saved.change(it => it.station(here).revise(draft))
 }

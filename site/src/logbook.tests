@@ -53,3 +53,13 @@ test "the log is only cleared after a yes" {
   tab.click("Play a deal")
   expect tab.is_visible("Deal 1 of 10")
 }
+
+test "revising a line leaves its old signals in the log" {
+  tab = open_at(weathered_station())
+  tab.click("Codebook")
+  tab.click("Lengthen Long in hearts")
+  tab.reload()
+  tab.click("Log")
+  expect tab.texts(css("tbody .marks"))[..2] == ["dot dash", "dot dot"]
+  expect tab.texts(css(".remark"))[0] == "2 times, since revised"
+}

@@ -2,6 +2,7 @@
 import json { Json }
 import ./descriptions { Description, Tally }
 import ./patterns { Pattern }
+import ./shapes
 
 pub data Line { key description: Description, pattern: Pattern }
 
@@ -39,6 +40,16 @@ pub fn Codebook.call_for(self, hand: Tally) -> Int {
   claim every above in 0..result { not hand.fits(@lines[above].description) }
 
   @lines.find_where(line => hand.fits(line.description)) else @lines.size - 1
+}
+
+// How many hands have each line as their first fit. A line that no hand reaches is left out.
+pub fn Codebook.usage(self) -> Map<Description, Int> {
+  var hands = Map<Description, Int>()
+  shapes.visit_all([], (hand, count) => {
+    hands.get_or_insert(@lines[@call_for(Tally.of(hand))].description, 0) += count
+  })
+
+  hands
 }
 
 pub fn Codebook.position_of(self, description: Description) -> Int? {

@@ -2,6 +2,8 @@
 // apart, or two low ones, so the 3,365,856 hands come in only 3,144 shapes.
 import ./cards { Card, Suit, hand_size }
 
+pub const possible_hands = 3_365_856
+
 // ways_to_choose[n][k] is how many ways there are to choose k cards out of n.
 const ways_to_choose: List<List<Int>> = [[1], [1, 1], [1, 2, 1], [1, 3, 3, 1], [1, 4, 6, 4, 1]]
 

@@ -7,7 +7,7 @@ test "the shapes account for every hand in the deck" {
     hands += count
   })
 
-  expect (shapes, hands) == (3_144, 3_365_856)
+  expect (shapes, hands) == (3_144, possible_hands)
 }
 
 test "excluded cards are in no hand" {

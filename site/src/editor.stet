@@ -1,0 +1,123 @@
+// Writing the codebook.
+import icons { Icon }
+import extra/sortable { Sortable }
+import widgets/menus
+import ./game
+import ./pattern_keys { PatternKeys }
+import ./rules/codebook { Codebook, Line }
+import ./rules/descriptions { Description }
+import ./rules/seas { Sea }
+import ./rules/shapes
+import ./signs { Meaning }
+
+pub view Editor() {
+  live lines = game.book.lines
+  live usage = game.book.usage()
+  live fallback = @lines[@lines.size - 1]
+
+  <section class="panel editor">
+    <header><h2>"Your code for {game.sea.title}"</h2><Toolbar/></header>
+    <p class="note">
+      "Tap a mark to change it. Drag lines to reorder them, since a hand takes the first that fits. Static never changes a pattern’s length."
+    </p>
+    <div class="lines" tabindex="-1">
+      <Sortable
+        items={@lines[..@lines.size - 1]}
+        id={line => line.description}
+        name={line => line.description.title}
+        label="Codebook"
+        on.move={game.revise(book => book.move_above(value.id, value.before else :anything))}
+      >
+        view row(line) {
+          <LineRow line={line} hands={@usage.get(line.description) else 0}/>
+        }
+      </Sortable>
+      <div class="fallback"><LineRow line={@fallback} hands={@usage.get(:anything) else 0}/></div>
+    </div>
+    <Unused/>
+  </section>
+}
+
+view Toolbar() {
+  <div class="toolbar">
+    <button
+      class="ghost icon"
+      aria-label="Undo"
+      disabled={not game.history.can_undo()}
+      on.click={game.undo_revision()}
+    >
+      <Icon name={icons.undo_2}/>
+    </button>
+    <button
+      class="ghost icon"
+      aria-label="Redo"
+      disabled={not game.history.can_redo()}
+      on.click={game.redo_revision()}
+    >
+      <Icon name={icons.redo_2}/>
+    </button>
+    <menus.Menu>
+      view label() { "Replace with…" }
+      <menus.MenuItem on.click={game.revise(book => book = Codebook.starter())}>
+        "The starter code"
+      </menus.MenuItem>
+      for sea in Sea.all if sea != game.sea {
+        <menus.MenuItem on.click={game.copy_book_from(sea)}>
+          "Your code for {sea.title}"
+        </menus.MenuItem>
+      }
+    </menus.Menu>
+  </div>
+}
+
+// `hands` is how many of all possible hands have this line as their first fit.
+view LineRow(line: Line, hands: Int) {
+  live description = line.description
+  live sharers = game.book.meanings_of(line.pattern).filter(other => other != @description)
+
+  <div class="line">
+    <Meaning description={@description} is_explained={true}/>
+    <span class="usage note">
+      "{(100.0 * F64(hands) / F64(shapes.possible_hands)).to_fixed(1)}% of hands"
+    </span>
+    <PatternKeys
+      label={@description.title}
+      pattern={line.pattern}
+      on.change={game.revise(book => book.assign(line.description, value))}
+    />
+    if @description != :anything {
+      <button
+        class="ghost icon small"
+        aria-label="Remove {@description.title}"
+        on.click={game.revise(book => book.remove(line.description))}
+      >
+        <Icon name={icons.x}/>
+      </button>
+      if hands == 0 {
+        <p class="caution">"Never the first fit: the lines above take all its hands."</p>
+      }
+    }
+    if not @sharers.is_empty() {
+      <p class="caution">"Same pattern as: {@sharers.map(other => other.title).join(", ")}"</p>
+    }
+  </div>
+}
+
+view Unused() {
+  live unused = Description.all.filter(description => not game.book.has(description))
+
+  fn add(description: Description, event: PointerEvent) {
+    // The buttons shift, so the second click of a double click would land on another.
+    if event.click_count > 1 { return }
+    game.revise(book => book.add(description))
+  }
+
+  if not @unused.is_empty() { <h3>"Add a line at the top"</h3> }
+  <div class="unused" tabindex="-1">
+    for description in @unused {
+      <button class="plain" aria-label="Add {description.title}" on.click={add(description, event)}>
+        <Meaning description={description} is_explained={true}/>
+      </button>
+    }
+  </div>
+}

@@ -1,0 +1,74 @@
+import test_tabs { BrowserTab, css, open_tab, wait }
+import ./pages { hearts_station, open_at, saved_harbor }
+import ./rules/helpers { pattern }
+
+with test_tabs
+
+fn open_editor() -> BrowserTab {
+  tab = open_at(hearts_station())
+  tab.click("Codebook")
+  tab
+}
+
+test "a pattern that's tapped out outlasts a reload, and is the one that's sent" {
+  tab = open_editor()
+  tab.click("Shorten Long in hearts")
+  expect tab.is_disabled("Shorten Long in hearts")
+  for _ in 0..3 { tab.click("Lengthen Long in hearts") }
+  expect tab.is_disabled("Lengthen Long in hearts")
+  tab.click("Long in hearts, mark 3: dot")
+  tab.reload()
+  tab.click("Send Long in hearts")
+  expect saved_harbor(tab).log[0].sent == pattern("..-.")
+}
+
+test "each line says how many hands it takes, and warns if it's hidden or shares a pattern" {
+  tab = open_editor()
+
+  // 663,728 hands have five or more high cards, and as many have five or more low ones.
+  expect tab.texts(css(".usage"))[..2] == ["19.7% of hands", "19.7% of hands"]
+  expect tab.count(css(".caution")) == 0
+  tab.click("Remove Mostly high")
+  tab.click("Add Nearly all high")
+  expect tab.texts(css(".usage"))[0] == "4.1% of hands"
+  tab.click("Add Mostly high")
+  tab.click("Long in hearts, mark 2: dash")
+  expect tab.texts(css(".caution")) == [
+    "Never the first fit: the lines above take all its hands.",
+    "Same pattern as: Long in hearts",
+    "Same pattern as: Long in spades",
+  ]
+}
+
+test "a line can be dragged above another" {
+  tab = open_editor()
+  tab.drag(css(".line .title", text: "Long in hearts"), css(".line .title", text: "Mostly high"))
+  wait(1s)
+  expect saved_harbor(tab).book.lines[0].description == :long_hearts
+}
+
+test "a code can be copied to another sea, and Undo stays with its own sea" {
+  tab = open_editor()
+  tab.click("Add Balanced")
+  tab.click("Fog Bank")
+  expect tab.is_disabled("Undo") and tab.count(css(".line")) == 7
+  tab.click("Replace with…")
+  tab.click("Your code for Harbor Chop")
+  expect tab.count(css(".line")) == 8
+  tab.click("Undo")
+  expect tab.count(css(".line")) == 7 and saved_harbor(tab).book.lines.size == 8
+  tab.click("Redo")
+  expect tab.count(css(".line")) == 8
+}
+
+test "Undo can't erase another tab's work" {
+  (first, second) = (open_editor(), open_tab("/"))
+  first.click("Add Balanced")
+  expect first.is_enabled("Undo")
+  wait(100ms)
+  second.click("Codebook")
+  second.click("Add Mostly red")
+  wait(100ms)
+  expect first.is_disabled("Undo")
+  expect first.texts(css(".line .title"))[..2] == ["Mostly red", "Balanced"]
+}
