@@ -6,6 +6,12 @@ h1 { font-size: clamp(1.5rem, 4vw, 2rem); color: var(--lamp) }
 .forecast :global(svg) { flex: none; color: var(--lamp) }
 .bridge :global([role=tab]) { font-size: 1.05rem }
 .screen { display: grid; grid-template-columns: minmax(0, 1fr); gap: 1rem; margin: 0; padding: 0 }
+.workbench { display: grid; grid-template-columns: minmax(0, 1fr) 29rem; gap: 1rem; align-items: start }
+.instruments { display: grid; grid-template-columns: minmax(0, 1fr); gap: 1rem }
+
+@media (max-width: 72rem) {
+  .workbench { grid-template-columns: minmax(0, 1fr) }
+}
 
 @media (max-width: 36rem) {
   .forecast { justify-content: start; order: -1 }

@@ -7,6 +7,7 @@ import ./logbook { Logbook }
 import ./play { Play }
 import ./rules/seas
 import ./sea_picker { SeaPicker }
+import ./trial_report { TrialReport }
 
 claim before game.clear_log(_) { dialog.confirm returned true }
 
@@ -36,10 +37,19 @@ view Page() {
     <tabs.Panel id="screens" class="screen">
       match game.screen {
         :play => <Play/>
-        :codebook => <Editor key={game.sea}/>
+        :codebook => <Workbench key={game.sea}/>
         :log => <Logbook log={game.station.log} key={game.sea}/>
       }
     </tabs.Panel>
     <dialog.ConfirmDialog/>
   </main>
+}
+
+view Workbench() {
+  <div class="workbench">
+    <Editor/>
+    <div class="instruments">
+      <TrialReport sea={game.sea}/>
+    </div>
+  </div>
 }

@@ -29,6 +29,7 @@ live saved = storage.slot("bidding-through-static", @first_save, on.outside_chan
 pub live sea = @saved.value.sea
 pub live station = @saved.value.station(@sea)
 pub live book = @station.book
+pub live books = @saved.value.stations.map(it => it.book)
 
 // The round whose result is on the table, if there is one.
 pub live played = if @station.unplayed is none { @station.log.last() } else { none }

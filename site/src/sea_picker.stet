@@ -1,6 +1,8 @@
 // Choosing where to sail.
 import ./game
+import ./ratings
 import ./rules/seas { Sea }
+import ./signs { Stars }
 
 pub view SeaPicker() {
   <div class="seas" role="group" aria-label="Sea">
@@ -12,6 +14,7 @@ pub view SeaPicker() {
         on.click={game.sail_to(sea)}
       >
         {sea.title}
+        <Stars count={ratings.stars(sea)}/>
       </button>
     }
   </div>

@@ -19,3 +19,7 @@ small { display: block; color: var(--muted-foreground); font-size: .76rem; font-
 
 .bar { display: block; height: 6px; border-radius: 3px; background: #ffffff14 }
 .bar > span { display: block; height: 100%; border-radius: inherit; background: var(--bar-color, #7cc7f0); transition: width .3s }
+
+.stars, .stars > span { display: inline-flex; gap: 2px; color: #62798f }
+.stars :global(svg) { width: .85em; height: .85em }
+.earned :global(svg) { color: var(--lamp); fill: currentColor }

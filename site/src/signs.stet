@@ -2,6 +2,7 @@
 import icons { Icon }
 import ./rules/descriptions { Description }
 import ./rules/patterns { Mark, Pattern }
+import ./rules/trials { max_stars }
 
 const mark_pitch = 24
 
@@ -73,4 +74,12 @@ pub fn signed(points: Int) -> Text {
 
 pub view Bar(percent: Int) {
   <span class="bar" aria-hidden="true"><span style.width="{percent}%"></span></span>
+}
+
+pub view Stars(count: Int) {
+  <span class="stars" role="img" aria-label="{count} of {max_stars} stars">
+    for at in 0..max_stars {
+      <span class.earned={at < count}><Icon name={icons.star}/></span>
+    }
+  </span>
 }

@@ -1,6 +1,7 @@
 // Short ways for tests to write values.
 import ./cards { Card, Deal, Hand, Rank, Suit }
 import ./codebook { Codebook }
+import ./descriptions { Description }
 import ./patterns { Mark, Pattern }
 import ./rounds { Call, Round }
 import ./seas { Waves }
@@ -32,4 +33,18 @@ pub fn hearts_deal() -> Deal {
 pub fn hearts_round(waves: Waves, is_doubled: Bool = false) -> Round {
   book = Codebook.starter()
   rounds.play(hearts_deal(), book, :harbor, Call { line: book.lines[3], is_doubled }, waves)
+}
+
+// Reads a codebook such as "long_hearts=.- anything=.".
+pub fn book_of(text: Str) -> Codebook {
+  var book = Codebook.starter()
+  for description in Description.all { book.remove(description) }
+  for line in text.words().list().reversed() {
+    (name, marks) = line.cut('=')
+    description = Description.from_name(name) else panic("no such description")
+    book.add(description)
+    book.assign(description, pattern(marks else panic("no pattern")))
+  }
+
+  book
 }

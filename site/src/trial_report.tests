@@ -1,0 +1,27 @@
+import test_tabs { css, wait }
+import ./pages { hearts_station, open_at }
+
+with test_tabs
+
+test "the trial names the starter's flaw, and mending it earns a star" {
+  set_time_limit(120s)
+  tab = open_at(hearts_station())
+  tab.click("Codebook")
+  wait(1s)
+  expect tab.texts(css(".rating")) == ["87"] and tab.attribute(css(".level"), "width") == "174"
+  expect tab.count(css(".earned")) == 0
+  expect tab.texts(css(".mix-up .cost")) == ["8.0", "7.3", "4.2"]
+  expect tab.texts(css(".story"))[..2].sorted()
+    == ["“Mostly high” read as “Mostly low”", "“Mostly low” read as “Mostly high”"]
+
+  // The second change comes while the first one's trial is still running.
+  tab.click("Lengthen Mostly high")
+  tab.click("Shorten Mostly low")
+  tab.click("Shorten Mostly low")
+  expect tab.is_visible("Sailing…")
+  wait(1s)
+  expect tab.texts(css(".rating")) == ["116"] and tab.texts(css(".trial .points")) == ["+29"]
+  expect tab.count(css(".seas .earned")) == 1 and tab.count(css(".reached")) == 1
+  tab.click("Full Gale")
+  expect tab.texts(css(".rating")) == ["55"] and tab.count(css(".trial .points")) == 0
+}
