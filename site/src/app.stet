@@ -1,6 +1,7 @@
 import icons { Icon }
 import widgets/dialog
 import widgets/tabs
+import ./chart { Chart }
 import ./editor { Editor }
 import ./game { Screen }
 import ./logbook { Logbook }
@@ -50,6 +51,7 @@ view Workbench() {
     <Editor/>
     <div class="instruments">
       <TrialReport sea={game.sea}/>
+      <Chart/>
     </div>
   </div>
 }
