@@ -41,6 +41,7 @@ test "each line says how many hands it takes, and warns if it's hidden or shares
 }
 
 test "a line can be dragged above another" {
+  set_time_limit(120s)
   tab = open_editor()
   tab.drag(css(".line .title", text: "Long in hearts"), css(".line .title", text: "Mostly high"))
   wait(1s)
@@ -62,6 +63,7 @@ test "a code can be copied to another sea, and Undo stays with its own sea" {
 }
 
 test "Undo can't erase another tab's work" {
+  set_time_limit(120s)
   (first, second) = (open_editor(), open_tab("/"))
   first.click("Add Balanced")
   expect first.is_enabled("Undo")

@@ -1,5 +1,6 @@
 // Keeps each sea's trial up to date, a little at a time so that the page stays responsive.
 import ./game
+import ./rules/codebook { Codebook }
 import ./rules/seas { Sea }
 import ./rules/trials { Trial }
 
@@ -10,10 +11,10 @@ pub var finished = Map<Sea, Trial>()
 pub var previous = Map<Sea, Int>()
 
 task run_trials {
-  restart on game.books, game.sea
+  restart on game.books, game.sea, game.screen
 
   for sea in Sea.all.sorted_by(other => other != game.sea) {
-    if is_current(sea) { continue }
+    if is_current(sea) or not is_wanted(sea) { continue }
     var trial = Trial(sea, game.books[Int(sea)])
     for at, hand in trials.sample {
       if at % hands_between_pauses == 0 { await sleep(1ms) }
@@ -23,6 +24,11 @@ task run_trials {
     if @finished.get(sea) is some(last) { @previous[sea] = last.rating() }
     @finished[sea] = trial
   }
+}
+
+// The starter code earns no stars, so it isn't tried until its report is on the screen.
+fn is_wanted(sea: Sea) -> Bool {
+  game.books[Int(sea)] != Codebook.starter() or (sea == game.sea and game.screen == :codebook)
 }
 
 pub fn is_current(sea: Sea) -> Bool { @finished.get(sea)?.book == game.books[Int(sea)] }

@@ -23,5 +23,9 @@ test "the trial names the starter's flaw, and mending it earns a star" {
   expect tab.texts(css(".rating")) == ["116"] and tab.texts(css(".trial .points")) == ["+29"]
   expect tab.count(css(".seas .earned")) == 1 and tab.count(css(".reached")) == 1
   tab.click("Full Gale")
+  wait(1s)
   expect tab.texts(css(".rating")) == ["55"] and tab.count(css(".trial .points")) == 0
+  tab.reload()
+  wait(1s)
+  expect tab.count(css(".seas button:first-child .earned")) == 1
 }
