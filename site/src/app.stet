@@ -4,6 +4,7 @@ import widgets/tabs
 import ./chart { Chart }
 import ./editor { Editor }
 import ./game { Screen }
+import ./help { Help }
 import ./logbook { Logbook }
 import ./play { Play }
 import ./rules/seas
@@ -34,6 +35,7 @@ view Page() {
         view label(screen) { {screen.title} }
       </tabs.Tabs>
       <p class="forecast note"><Icon name={icons.cloud_lightning}/>{seas.forecast(game.sea)}</p>
+      <div class="tools"><Help/></div>
     </div>
     <tabs.Panel id="screens" class="screen">
       match game.screen {

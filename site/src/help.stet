@@ -1,0 +1,58 @@
+// The rules, for the player.
+import widgets/dialog
+import ./rules/cards { Group }
+import ./rules/station { deals_per_voyage, doubles_per_voyage }
+import ./rules/wagers
+import ./signs { Points }
+
+pub view Help() {
+  var is_open = false
+
+  <button on.click={@is_open = true}>"How to play"</button>
+  if @is_open {
+    <dialog.Dialog aria-label="The rules" on.close={@is_open = false}>
+      <div class="rules">
+        <h2 tabindex="-1" autofocus>"Two boats, one radio"</h2>
+        <Steps/>
+        <Prizes title="Cards of one suit, in both hands" group={:hearts}/>
+        <Prizes title="High cards, or low cards, in both hands" group={:high}/>
+        <p>
+          "A wager that misses loses {wagers.loss}, and a pass scores nothing. A voyage is {deals_per_voyage} deals. "
+          "You may double {doubles_per_voyage} of them, win or lose, and your partner isn’t told."
+        </p>
+        <button class="primary" on.click={@is_open = false}>"Aye aye"</button>
+      </div>
+    </dialog.Dialog>
+  }
+}
+
+view Steps() {
+  <ol>
+    <li>
+      <b>"Look at your hand. "</b>
+      "You each get 7 cards out of 32. J, Q, K and A are high, and wear a crown. 7 to 10 are low."
+    </li>
+    <li>
+      <b>"Send one pattern. "</b>
+      "Waves may flip its marks, but never add or drop one."
+    </li>
+    <li>
+      <b>"Your partner wagers. "</b>
+      "It knows only its own cards, your codebook, the forecast and the marks that arrive. "
+      "It trusts that you sent the first line that fits."
+    </li>
+    <li>
+      <b>"Revise your code. "</b>
+      "The log shows which mix-ups cost most. Each sea has its own codebook, which can earn three stars."
+    </li>
+  </ol>
+}
+
+view Prizes(title: Str, group: Group) {
+  <h3>{title}</h3>
+  <ul class="prizes">
+    for bet in wagers.bets_on(group) key bet.at_least {
+      <li>"{bet.at_least} or more " <Points points={bet.prize}/></li>
+    }
+  </ul>
+}
