@@ -9,6 +9,7 @@ import ./logbook { Logbook }
 import ./play { Play }
 import ./rules/seas
 import ./sea_picker { SeaPicker }
+import ./sound { SoundSwitch }
 import ./trial_report { TrialReport }
 
 claim before game.clear_log(_) { dialog.confirm returned true }
@@ -35,7 +36,7 @@ view Page() {
         view label(screen) { {screen.title} }
       </tabs.Tabs>
       <p class="forecast note"><Icon name={icons.cloud_lightning}/>{seas.forecast(game.sea)}</p>
-      <div class="tools"><Help/></div>
+      <div class="tools"><SoundSwitch/><Help/></div>
     </div>
     <tabs.Panel id="screens" class="screen">
       match game.screen {

@@ -4,6 +4,7 @@ import ./rules/patterns { Mark }
 import ./rules/rounds { Round }
 import ./rules/seas { Sea }
 import ./signs { MarkShape }
+import ./sound
 
 const width = 800
 const height = 400
@@ -108,6 +109,11 @@ view Boat(is_yours: Bool) {
 }
 
 view FlyingMark(position: Int, sent: Mark, received: Mark) {
+  task beep_halfway {
+    await sleep(game.mark_gap * position + game.flight_time / 2)
+    sound.beep(received, is_flipped: received != sent)
+  }
+
   <g
     class="flight"
     style.animation-delay="{(game.mark_gap * position).ms()}ms"
