@@ -10,7 +10,7 @@ import ./play { Play }
 import ./rules/seas
 import ./sea_picker { SeaPicker }
 import ./sound { SoundSwitch }
-import ./trial_report { TrialReport }
+import ./trial_report { RatingReminder, TrialReport }
 
 claim before game.clear_log(_) { dialog.confirm returned true }
 
@@ -51,7 +51,7 @@ view Page() {
 
 view Workbench() {
   <div class="workbench">
-    <Editor/>
+    <div><Editor/><RatingReminder sea={game.sea}/></div>
     <div class="instruments">
       <TrialReport sea={game.sea}/>
       <Chart/>

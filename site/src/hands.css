@@ -1,4 +1,4 @@
-.hand { display: grid; grid-template-columns: repeat(7, 1fr); gap: 3px; margin: 0; padding: .6rem 0 0; list-style: none }
+.hand { display: grid; grid-template-columns: repeat(7, 1fr); gap: 3px; margin: 0; padding: .8rem 0 0; list-style: none }
 .hand > * { position: relative; margin: 0; transition: translate .3s, filter .3s }
 svg { display: block; width: 100%; filter: drop-shadow(0 2px 3px #0008) }
 

@@ -14,8 +14,8 @@ pub view Help() {
       <div class="rules">
         <h2 tabindex="-1" autofocus>"Two boats, one radio"</h2>
         <Steps/>
-        <Prizes title="Cards of one suit, in both hands" group={:hearts}/>
-        <Prizes title="High cards, or low cards, in both hands" group={:high}/>
+        <Prizes title="Wagers on one suit, between you" group={:hearts}/>
+        <Prizes title="Wagers on high or low cards" group={:high}/>
         <p>
           "A wager that misses loses {wagers.loss}, and a pass scores nothing. A voyage is {deals_per_voyage} deals. "
           "You may double {doubles_per_voyage} of them, win or lose, and your partner isn’t told."

@@ -1,4 +1,10 @@
 .blank { align-items: center; padding-block: 5rem; text-align: center }
-.totals { display: grid; grid-template-columns: repeat(auto-fit, minmax(9rem, 1fr)); margin: 0 }
+.totals { display: grid; grid-template-columns: 1fr 1fr; align-content: start; margin: 0 }
 dt { color: var(--muted-foreground) }
 dd { margin: 0; font: 1.8rem var(--font-heading) }
+.summary { display: grid; grid-template-columns: minmax(0, 1fr) 22rem; gap: 1rem }
+.signals { --background: var(--card) }
+
+@media (max-width: 52rem) {
+  .summary { grid-template-columns: minmax(0, 1fr) }
+}

@@ -24,8 +24,7 @@ pub view Logbook(log: [Round]) {
       <button class="primary" on.click={game.show(:play)}>"Play a deal"</button>
     </section>
   } else {
-    <Totals log={log}/>
-    <Costliest log={log}/>
+    <div class="summary"><Costliest log={log}/><Totals log={log}/></div>
     <Signals log={log}/>
   }
 }
@@ -49,6 +48,7 @@ view Costliest(log: [Round]) {
   <section class="panel">
     <header>
       <h2>"Costliest mix-ups"</h2>
+      <button class="primary" on.click={game.show(:codebook)}>"Revise the code"</button>
     </header>
     <p class="note">
       "A mix-up costs what the deal would have scored with no flips, less what it did score."
@@ -85,7 +85,7 @@ view Signals(log: [Round]) {
   live table =
     data_table.table(@entries, entry => "{entry.number}", @columns, default_sort: "-number")
 
-  <section class="panel">
+  <section class="panel signals">
     <header>
       <h2>"Every signal"</h2>
       <button class="ghost" on.click={ask_to_clear()}>"Clear this log"</button>
@@ -97,6 +97,7 @@ view Signals(log: [Round]) {
           "sent" => <Marks pattern={round.sent}/>
           "received" => <Marks pattern={round.received} sent={round.sent}/>
           "points" => <Points points={entry.points}/>
+          "cost" => if entry.cost < 0 { "{-entry.cost} gained" } else { "{entry.cost}" }
           else => "{@table.cell_text(entry, field)}"
         }
       }

@@ -17,5 +17,5 @@
 @media (max-width: 36rem) {
   .hands { grid-template-columns: 1fr; padding-inline: .7rem }
   .partners h3 { text-align: start }
-  .partners:has([role=img]) { display: none }
+  .face-down { display: none }
 }

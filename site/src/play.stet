@@ -37,7 +37,7 @@ view Hands(deal: Deal, wager: Wager?) {
       <h3>"Your hand"</h3>
       <OpenHand label="Your hand" hand={deal.yours} counted={@counted}/>
     </div>
-    <div class="partners">
+    <div class="partners" class.face-down={wager is none}>
       <h3>"Partner’s hand"</h3>
       if wager is none {
         <HiddenHand label="Partner’s hand"/>

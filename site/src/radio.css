@@ -1,7 +1,8 @@
 ul { display: grid; gap: 4px; align-content: start; margin: -3px; padding: 3px; list-style: none; overflow-y: auto }
 li { margin: 0 }
-button { display: flex; gap: .4rem; align-items: center; width: 100%; padding: .4rem .55rem; border: 1px solid transparent; border-radius: 9px; background: var(--muted); cursor: pointer }
-button > :global(.meaning) { flex: 1 }
-button:hover { background: var(--accent) }
-button.called { border-color: var(--lamp) }
+li button { display: flex; gap: .4rem; align-items: center; width: 100%; padding: .4rem .55rem; border: 1px solid transparent; border-radius: 9px; background: var(--muted); cursor: pointer }
+li button > :global(.meaning) { flex: 1 }
+li button:hover { background: var(--accent) }
+li button.called { border-color: var(--lamp) }
 .pattern { display: flex }
+footer { margin-top: auto; text-align: center }

@@ -14,7 +14,9 @@ pub view Radio(hand: Hand) {
 
   fn send(line: Line, event: PointerEvent) {
     // The second click of a double click on "Next deal" may land here.
-    if event.click_count <= 1 { game.transmit(Call { line, is_doubled: @is_doubled }) }
+    if event.click_count > 1 { return }
+    game.transmit(Call { line, is_doubled: @is_doubled })
+    Window.scroll_into_view("storm")
   }
 
   <section class="panel radio">
@@ -52,5 +54,8 @@ pub view Radio(hand: Hand) {
         </li>
       }
     </ul>
+    <footer>
+      <button class="link" on.click={game.show(:codebook)}>"Invent your own signals"</button>
+    </footer>
   </section>
 }

@@ -22,6 +22,7 @@ table swell(sea: Sea) -> Swell {
 
 pub view Storm(sea: Sea, round: read Round?, is_in_flight: Bool) {
   <svg
+    id="storm"
     class="storm {sea.name}"
     viewBox="0 0 {width} {height}"
     role="img"

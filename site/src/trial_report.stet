@@ -46,6 +46,20 @@ pub view TrialReport(sea: Sea) {
   </section>
 }
 
+// On a narrow screen the report is below the editor, so this keeps the rating in view.
+pub view RatingReminder(sea: Sea) {
+  trial = ratings.finished.get(sea) else return
+
+  <p class="reminder">
+    if ratings.is_current(sea) {
+      "Sea trial: {trial.rating()} a voyage"
+      <Stars count={ratings.stars(sea)}/>
+    } else {
+      "Sea trial under way…"
+    }
+  </p>
+}
+
 view Gauge(sea: Sea, rating: Int) {
   live targets = trials.star_targets(sea)
 
