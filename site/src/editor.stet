@@ -89,7 +89,7 @@ view LineRow(line: Line, hands: Int) {
       <button
         class="ghost icon small"
         aria-label="Remove {@description.title}"
-        on.click={game.revise(book => book.remove(line.description))}
+        on.click={revise_once(event, book => book.remove(line.description))}
       >
         <Icon name={icons.x}/>
       </button>
@@ -106,18 +106,21 @@ view LineRow(line: Line, hands: Int) {
 view Unused() {
   live unused = Description.all.filter(description => not game.book.has(description))
 
-  fn add(description: Description, event: PointerEvent) {
-    // The buttons shift, so the second click of a double click would land on another.
-    if event.click_count > 1 { return }
-    game.revise(book => book.add(description))
-  }
-
   if not @unused.is_empty() { <h3>"Add a line at the top"</h3> }
   <div class="unused" tabindex="-1">
     for description in @unused {
-      <button class="plain" aria-label="Add {description.title}" on.click={add(description, event)}>
+      <button
+        class="plain"
+        aria-label="Add {description.title}"
+        on.click={revise_once(event, book => book.add(description))}
+      >
         <Meaning description={description} is_explained={true}/>
       </button>
     }
   </div>
+}
+
+// Adding or removing a line shifts the buttons, so a double click's second half lands on another.
+fn revise_once(click: PointerEvent, change: fn(edit Codebook)) {
+  if click.click_count <= 1 { game.revise(change) }
 }

@@ -74,3 +74,11 @@ test "Undo can't erase another tab's work" {
   expect first.is_disabled("Undo")
   expect first.texts(css(".line .title"))[..2] == ["Mostly red", "Balanced"]
 }
+
+test "a double click adds or removes just one line" {
+  tab = open_editor()
+  tab.double_click(css(".unused button:first-child"))
+  expect tab.count(css(".line")) == 8
+  tab.double_click(css(`li:first-child [aria-label^="Remove"]`))
+  expect tab.count(css(".line")) == 7
+}

@@ -1,5 +1,6 @@
 import test_tabs { css, open_tab, wait }
 import ./pages { hearts_station, open_at, saved_harbor }
+import ./rules/descriptions { Description }
 import ./rules/helpers { calm }
 import ./rules/patterns
 import ./rules/rounds { Call }
@@ -82,4 +83,25 @@ test "two tabs can't both play one deal" {
   wait(5s)
   expect saved_harbor(first).log.map(round => round.meant) == [:long_hearts, :mostly_low]
   expect first.texts(css(".sent .marks")) == ["dot dot dot"]
+}
+
+test "a double click on Next deal doesn't send the line that appears under it" {
+  set_time_limit(120s)
+  var harbor = hearts_station(), book = copy harbor.book
+  for description in Description.all { book.add(description) }
+  harbor.revise(book)
+  expect harbor.send(Call { line: book.lines[0] }, calm)
+  tab = open_at(harbor)
+  tab.resize(390, 800)
+  tab.double_click("Next deal")
+  expect tab.is_visible("Send one signal") and saved_harbor(tab).log.size == 1
+}
+
+test "play goes on when the browser's storage is full" {
+  tab = open_at(hearts_station())
+  tab.set_storage_full(true)
+  tab.click("Send Long in hearts")
+  wait(2s)
+  tab.click("Next deal")
+  expect tab.is_visible("Deal 2 of 10")
 }
