@@ -1,3 +1,4 @@
+import random
 import ./helpers { calm, hearts_deal, hearts_round, pattern }
 
 test "a clear signal finds the fit, and costs nothing" {
@@ -17,4 +18,11 @@ test "doubling doubles the points, and leaves the wager alone" {
   (plain, doubled) = (hearts_round([99, 0, 0, 0]), hearts_round([99, 0, 0, 0], is_doubled: true))
   expect doubled.decision == plain.decision
   expect (doubled.points(), doubled.cost()) == (-40, 200)
+}
+
+test "a round reads back exactly as it was saved" (seed: u32, sea: Sea, call: Call) {
+  var rng = random.new(seed)
+  deal = Deal.shuffled(edit rng)
+  round = play(deal, Codebook.starter(), sea, call, seas.roll_waves(edit rng))
+  expect json.try_decode<Round>(json.encode(round)) == round
 }

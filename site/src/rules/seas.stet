@@ -52,13 +52,27 @@ pub fn Sea.garble(self, sent: Pattern, waves: Waves) -> Pattern {
   // Static never changes a message's length.
   claim result.size == sent.size
 
+  // A mark is flipped just when its roll is under this sea's chance for it.
+  claim every at in 0..sent.size { @obeys_roll(sent, result, waves, at) }
+
   var received = List<Mark>(), is_flipped = false
   for position, mark in sent {
+    invariant received.size == position
+    invariant is_flipped == (position > 0 and received[position - 1] != sent[position - 1])
+    invariant every at in 0..position { @obeys_roll(sent, received, waves, at) }
+
     is_flipped = waves[position] < flip_chance(self, position, mark, is_flipped)
     received.push(if is_flipped { mark.flipped() } else { mark })
   }
 
   received
+}
+
+spec fn Sea.obeys_roll(self, sent: [Mark], received: [Mark], waves: Waves, at: Int) -> Bool {
+  require 0 <= at < sent.size and at < received.size and at < waves.size
+
+  follows_flip = at > 0 and received[at - 1] != sent[at - 1]
+  (received[at] != sent[at]) == (waves[at] < flip_chance(self, at, sent[at], follows_flip))
 }
 
 // A likelihood is a whole number out of this, so that the partner's sums are exact.

@@ -45,6 +45,12 @@ pub fn score(played: [Round]) -> Int { played.sum(round => round.points()) }
 
 // Plays the deal on the table. Returns false, and does nothing, if the call isn't allowed.
 pub fn Station.send(edit self, call: Call, waves: Waves) -> Bool {
+  // Any line of the book may be sent, and doubled while doubles last.
+  claim result
+    == (old @unplayed is not none
+      and @book.lines.has(call.line)
+      and (not call.is_doubled or old @doubles_left() > 0))
+
   // Each deal gets just one signal.
   claim if result {
     old @unplayed is not none and @unplayed is none

@@ -71,7 +71,7 @@ fn Trial.add_line(edit self, prospect: Prospect, responses: Map<Pattern, Respons
     share = weight * F64(@sea.likelihood(sent, received)) / F64(seas.certain)
     @points += share * response.points(prospect)
     cost = share * (clear.points(prospect) - response.points(prospect))
-    @costs.get_or_insert(MixUp { meant, sent, read_as: response.read_as }, 0.0) += cost
+    @costs.get_or_insert(MixUp { meant, sent: copy sent, read_as: response.read_as }, 0.0) += cost
   }
 }
 
