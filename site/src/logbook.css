@@ -3,7 +3,7 @@
 dt { color: var(--muted-foreground) }
 dd { margin: 0; font: 1.8rem var(--font-heading) }
 .summary { display: grid; grid-template-columns: minmax(0, 1fr) 22rem; gap: 1rem }
-.signals { --background: var(--card) }
+.signals :global(:is(thead, th, tr)) { --row-background: var(--card); background: var(--card) }
 
 @media (max-width: 52rem) {
   .summary { grid-template-columns: minmax(0, 1fr) }

@@ -1,4 +1,4 @@
-.play { display: grid; grid-template-columns: minmax(0, 1fr) 25rem; gap: 1rem }
+.play { display: grid; grid-template-columns: minmax(0, 1fr) 25rem; gap: 1rem; outline: none }
 .sea { display: flex; flex-direction: column; overflow: hidden; border: 1px solid var(--border); border-radius: 14px; background: #0b2132 }
 .hands { display: grid; flex: 1; grid-template-columns: 1fr 1fr; gap: .8rem 2rem; padding: 0 1rem 1rem }
 .partners h3 { text-align: end }

@@ -12,7 +12,7 @@ pub view Play() {
   live deal = game.station.unplayed else game.played?.deal
   live wager = if game.transmit.running { none } else { game.played?.decision.wager }
 
-  <div class="play">
+  <div class="play" tabindex="-1">
     <div class="sea">
       <Storm sea={game.sea} round={game.played} is_in_flight={game.transmit.running}/>
       if @deal is some(deal) { <Hands deal={deal} wager={@wager}/> }
