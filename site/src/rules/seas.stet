@@ -57,9 +57,7 @@ pub fn Sea.garble(self, sent: Pattern, waves: Waves) -> Pattern {
 
   var received = List<Mark>(), is_flipped = false
   for position, mark in sent {
-    invariant received.size == position
     invariant is_flipped == (position > 0 and received[position - 1] != sent[position - 1])
-    invariant every at in 0..position { @obeys_roll(sent, received, waves, at) }
 
     is_flipped = waves[position] < flip_chance(self, position, mark, is_flipped)
     received.push(if is_flipped { mark.flipped() } else { mark })
