@@ -82,3 +82,12 @@ test "a double click adds or removes just one line" {
   tab.double_click(css(`li:first-child [aria-label^="Remove"]`))
   expect tab.count(css(".line")) == 7
 }
+
+test "the keys can move a line to the bottom, where it stays above Anything else" {
+  set_time_limit(120s)
+  tab = open_editor()
+  tab.press_in(css(".lines li:nth-child(5) > button"), "space")
+  for key in ["down", "down", "space"] { tab.press(key) }
+  expect saved_harbor(tab).book.lines[4..].map(line => line.description)
+    == [:long_diamonds, :long_clubs, :anything]
+}

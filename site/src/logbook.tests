@@ -63,3 +63,15 @@ test "revising a line leaves its old signals in the log" {
   expect tab.texts(css("tbody .marks"))[..2] == ["dot dash", "dot dot"]
   expect tab.texts(css(".remark"))[0] == "2 times, since revised"
 }
+
+test "the best voyage is the highest of those that were finished" {
+  var harbor = hearts_station()
+  for played in 0..31 {
+    expect harbor.send(Call { line: harbor.book.lines[3], is_doubled: played == 15 }, calm)
+    harbor.deal_next(hearts_deal())
+  }
+
+  tab = open_at(harbor)
+  tab.click("Log")
+  expect tab.texts(css(".totals dd")) == ["0 of 31", "+2560", "+2560", "+880"]
+}

@@ -1,9 +1,10 @@
 import test_tabs { css, open_tab, wait }
 import ./pages { hearts_station, open_at, saved_harbor }
 import ./rules/descriptions { Description }
-import ./rules/helpers { calm }
+import ./rules/helpers { calm, hand, hearts_deal }
 import ./rules/patterns
 import ./rules/rounds { Call }
+import ./rules/station { Station }
 
 with test_tabs
 
@@ -104,4 +105,40 @@ test "play goes on when the browser's storage is full" {
   wait(2s)
   tab.click("Next deal")
   expect tab.is_visible("Deal 2 of 10")
+}
+
+test "lucky static is owned up to, and each boat shows its own marks" {
+  var harbor = hearts_station()
+  expect harbor.send(Call { line: harbor.book.lines[2] }, [99, 0, 0, 0])
+  tab = open_at(harbor)
+  expect tab.is_visible("You meant “Long in spades”.")
+  expect tab.has_text(css(".blame"), "Lucky static gained you 100.")
+  expect tab.count(css(".placard .dot")) == 3 and tab.count(css(".placard .dash.flipped")) == 1
+  tab.click("Log")
+  expect tab.is_visible("100 gained") and tab.is_visible("No mix-up has left you worse off so far.")
+}
+
+test "a wave rises for each mark that's flipped" {
+  tab = open_tab("/")
+  tab.click("Full Gale")
+  var flips = 0
+  for _ in 0..9 {
+    tab.click("Send Mostly low")
+    (waves, dashes) = (tab.count(css(".rogue")), tab.count(css(".arriving .dash")))
+    wait(2s)
+    expect tab.count(css(".received .dash")) == waves and dashes == waves
+    flips += waves
+    tab.click("Next deal")
+  }
+
+  expect flips > 0
+}
+
+test "the radio marks the other lines that fit" {
+  deal = hearts_deal()
+  tab = open_at(Station(:harbor, Deal { ..deal, yours: hand("Js Qs 7s Jd Qd 7d Ac") }))
+  expect tab.texts(css(".called .title")) == ["Mostly high"]
+  expect tab.count(css(".badge")) == 3
+  expect tab.has_text("Send Long in spades", "Also fits")
+  expect tab.has_text("Send Long in diamonds", "Also fits")
 }
