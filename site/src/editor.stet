@@ -89,7 +89,7 @@ view LineRow(line: Line, hands: Int) {
       <button
         class="ghost icon small"
         aria-label="Remove {@description.title}"
-        on.click={revise_once(event, book => book.remove(line.description))}
+        on.click={game.revise(book => book.remove(line.description))}
       >
         <Icon name={icons.x}/>
       </button>
@@ -112,15 +112,10 @@ view Unused() {
       <button
         class="plain"
         aria-label="Add {description.title}"
-        on.click={revise_once(event, book => book.add(description))}
+        on.click={game.revise(book => book.add(description))}
       >
         <Meaning description={description} is_explained={true}/>
       </button>
     }
   </div>
-}
-
-// Adding or removing a line shifts the buttons, so a double click's second half lands on another.
-fn revise_once(click: PointerEvent, change: fn(edit Codebook)) {
-  if click.click_count <= 1 { game.revise(change) }
 }

@@ -12,9 +12,7 @@ pub view Radio(hand: Hand) {
   live book_call = game.book.call_for(@tally)
   live doubles_left = game.station.doubles_left()
 
-  fn send(line: Line, event: PointerEvent) {
-    // The second click of a double click on "Next deal" may land here.
-    if event.click_count > 1 { return }
+  fn send(line: Line) {
     game.transmit(Call { line, is_doubled: @is_doubled })
     Window.scroll_into_view("storm")
   }
@@ -41,7 +39,7 @@ pub view Radio(hand: Hand) {
             class.called={at == @book_call}
             aria-label="Send {line.description.title}"
             aria-describedby={if at == @book_call { "book-call" } else { none }}
-            on.click={send(line, event)}
+            on.click={send(line)}
           >
             <Meaning description={line.description} is_explained={true}/>
             if at == @book_call {
