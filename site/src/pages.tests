@@ -9,15 +9,19 @@ const storage_key = "bidding-through-static"
 
 pub fn hearts_station() -> Station { Station(:harbor, hearts_deal()) }
 
-pub fn open_at(harbor: Station) -> BrowserTab {
+// Opens the page in this station's sea.
+pub fn open_at(station: Station) -> BrowserTab {
   var game = Save(1)
-  game.stations[0] = harbor
+  game.sea = station.sea
+  game.stations[Int(station.sea)] = station
   tab = open_blank_tab()
   tab.store(:local, storage_key, json.encode(game))
   tab.visit("/")
   tab
 }
 
-pub fn saved_harbor(tab: BrowserTab) -> Station {
-  json.decode<Save>(tab.stored(:local, storage_key) else panic("nothing is saved")).stations[0]
+pub fn saved_game(tab: BrowserTab) -> Save {
+  json.decode<Save>(tab.stored(:local, storage_key) else panic("nothing is saved"))
 }
+
+pub fn saved_harbor(tab: BrowserTab) -> Station { saved_game(tab).stations[0] }
