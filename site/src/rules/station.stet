@@ -17,15 +17,25 @@ pub type Station {
   pub readonly unplayed: Deal?,
 }
   claim @unplayed is not none or @log.size >= 1
+  // A station never moves to another sea, and only revising changes its codebook.
+  claim every method { @sea == old @sea }
+  claim every method except [revise] { @book == old @book }
+  // Short of clearing the log, nothing changes or drops a round that's in it.
+  claim every method except [clear_log] { (old @log).is_prefix_of(@log) }
 
 pub Station is Json
 
 pub fn Station.new(sea: Sea, deal: Deal) -> Station {
+  claim result.sea == sea and result.unplayed == deal and result.log.is_empty()
+
   Station { sea, book: Codebook.starter(), log: [], unplayed: deal }
 }
 
 // The rounds that have been played in the voyage that's on the table.
 pub fn Station.voyage(self) -> [Round] {
+  claim (@log.size - result.size) % 10 == 0 and result == @log[@log.size - result.size..]
+  claim if @unplayed is none { 1 <= result.size <= 10 } else { result.size < 10 }
+
   current = if @unplayed is none { @log.size - 1 } else { @log.size }
   @log[current - current % deals_per_voyage..]
 }
@@ -71,7 +81,19 @@ pub fn Station.send(edit self, call: Call, waves: Waves) -> Bool {
       and round.decision == partner.decide(round.deal.partners, @book, @sea, round.received)
   }
 
-  claim @sea == old @sea and @book == old @book
+  // It also has what its points and its cost are worked out from.
+  claim if result and @log.last() is some(round) {
+    round.meant == call.line.description
+      and round.is_doubled == call.is_doubled
+      and round.clear_wager == partner.decide(round.deal.partners, @book, @sea, round.sent).wager
+  }
+
+  // A double is spent just when it's called, and no voyage gets a fourth.
+  claim if result {
+    @doubles_left() == old @doubles_left() - Int(call.is_doubled)
+  }
+
+  claim if result and call.is_doubled { @voyage().count(round => round.is_doubled) <= 3 }
 
   deal = @unplayed else return false
   if not @book.lines.has(call.line) { return false }
@@ -83,18 +105,20 @@ pub fn Station.send(edit self, call: Call, waves: Waves) -> Bool {
 
 // A hand that's been seen has to be played, so this does nothing if one is waiting.
 pub fn Station.deal_next(edit self, deal: Deal) {
-  claim @log == old @log
+  claim @log == old @log and @unplayed == (old @unplayed else deal)
 
   if @unplayed is none { @unplayed = deal }
 }
 
 pub fn Station.revise(edit self, book: Codebook) {
-  claim @log == old @log
+  claim @book == book and @log == old @log and @unplayed == old @unplayed
 
   @book = book
 }
 
 pub fn Station.clear_log(edit self, deal: Deal) {
+  claim @log.is_empty() and @unplayed == deal
+
   @unplayed = deal
   @log.clear()
 }
