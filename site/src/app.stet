@@ -8,11 +8,12 @@ import ./help { Help }
 import ./logbook { Logbook }
 import ./play { Play }
 import ./rules/seas
+import ./rules/station { Station }
 import ./sea_picker { SeaPicker }
 import ./sound { SoundSwitch }
 import ./trial_report { RatingReminder, TrialReport }
 
-claim before game.clear_log(_) { dialog.confirm returned true }
+claim before Station.clear_log(_, _) { dialog.confirm returned true }
 
 view Page() {
   <main class="dark">

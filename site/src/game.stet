@@ -47,7 +47,7 @@ pub action transmit(call: Call) {
 
   var rng = random.new(random_seed())
   (here, waves) = (@sea, seas.roll_waves(edit rng))
-  if not @saved.change(it => it.station(here).send(call, waves)) { return }
+  if not @saved.change(it => it.send(here, call, waves)) { return }
   await sleep(flight_time + mark_gap * (call.line.pattern.size - 1))
 }
 
@@ -67,13 +67,13 @@ fn leave_station() {
 
 pub fn deal_next() {
   (here, deal) = (@sea, fresh_deal())
-  @saved.change(it => it.station(here).deal_next(deal))
+  @saved.change(it => it.deal_next(here, deal))
 }
 
 pub fn clear_log(cleared: Sea) {
   deal = fresh_deal()
   transmit.stop()
-  @saved.change(it => it.station(cleared).clear_log(deal))
+  @saved.change(it => it.clear_log(cleared, deal))
 }
 
 pub fn revise(change: fn(edit Codebook)) {
@@ -98,5 +98,5 @@ pub fn redo_revision() {
 
 fn keep(draft: Codebook) {
   here = @sea
-  @saved.change(it => it.station(here).revise(draft))
+  @saved.change(it => it.revise(here, draft))
 }

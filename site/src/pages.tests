@@ -1,18 +1,21 @@
 // Ways for page tests to start from a known game, and to read what was saved.
-import json
+import json { Json }
 import test_tabs { BrowserTab, open_blank_tab }
 import ./rules/helpers { hearts_deal }
 import ./rules/save { Save }
+import ./rules/seas { Sea }
 import ./rules/station { Station }
 
 const storage_key = "bidding-through-static"
+
+// What a Save is stored as. A real one doesn't let its stations be replaced.
+data Staged is Json { sea: Sea, stations: List<Station> }
 
 pub fn hearts_station() -> Station { Station(:harbor, hearts_deal()) }
 
 // Opens the page in this station's sea.
 pub fn open_at(station: Station) -> BrowserTab {
-  var game = Save(1)
-  game.sea = station.sea
+  var game = Staged { sea: station.sea, stations: Save(1).stations }
   game.stations[Int(station.sea)] = station
   tab = open_blank_tab()
   tab.store(:local, storage_key, json.encode(game))

@@ -1,11 +1,16 @@
-// All that's kept between visits.
+// All that's kept between visits. These methods are the page's only ways to change a station.
 import json { Json }
 import random
 import ./cards { Deal }
-import ./seas { Sea }
+import ./codebook { Codebook }
+import ./rounds { Call }
+import ./seas { Sea, Waves }
 import ./station { Station }
 
-pub data Save { sea: Sea = :harbor, stations: List<Station> } where stations.size == Sea.all.size
+pub type Save { pub sea: Sea = :harbor, pub readonly stations: List<Station> }
+  where stations.size == Sea.all.size
+  // Each station is filed under its own sea, so its noise is the one in that sea's forecast.
+  claim every at, filed in @stations { Int(filed.sea) == at }
 
 pub Save is Json
 
@@ -14,4 +19,44 @@ pub fn Save.new(seed: u64) -> Save {
   Save { stations: Sea.all.map(sea => Station(sea, Deal.shuffled(edit rng))) }
 }
 
-pub fn Save.station(self, sea: Sea) -> edit Station { @stations[Int(sea)] }
+pub fn Save.station(self, sea: Sea) -> read Station {
+  claim result.sea == sea
+
+  @stations[Int(sea)]
+}
+
+pub fn Save.send(edit self, sea: Sea, call: Call, waves: Waves) -> Bool {
+  claim @differs_only_in(sea, old self)
+
+  // What's logged is the deal that was on this sea's table, played by its codebook in its noise.
+  spec before = (old self).station(sea)
+  claim if result {
+    before.unplayed is some(deal)
+      and @station(sea).log == before.log + [rounds.play(deal, before.book, sea, call, waves)]
+  }
+
+  @stations[Int(sea)].send(call, waves)
+}
+
+pub fn Save.deal_next(edit self, sea: Sea, deal: Deal) {
+  claim @differs_only_in(sea, old self) and @station(sea).log == (old self).station(sea).log
+
+  @stations[Int(sea)].deal_next(deal)
+}
+
+pub fn Save.revise(edit self, sea: Sea, book: Codebook) {
+  claim @differs_only_in(sea, old self) and @station(sea).log == (old self).station(sea).log
+
+  @stations[Int(sea)].revise(book)
+}
+
+pub fn Save.clear_log(edit self, sea: Sea, deal: Deal) {
+  claim @differs_only_in(sea, old self) and @station(sea).book == (old self).station(sea).book
+
+  @stations[Int(sea)].clear_log(deal)
+}
+
+spec fn Save.differs_only_in(self, sea: Sea, before: Save) -> Bool {
+  @sea == before.sea
+    and every other: Sea { other == sea or @station(other) == before.station(other) }
+}
