@@ -3,6 +3,8 @@ import json { Json }
 import random { Rng }
 import ./patterns { Mark, Pattern, max_marks }
 
+part odds
+
 pub table Sea | title: Str {
   harbor      | "Harbor Chop"
   breakers    | "The Breakers"
@@ -49,6 +51,8 @@ pub fn roll_waves(edit rng: Rng) -> Waves {
 }
 
 pub fn Sea.garble(self, sent: Pattern, waves: Waves) -> Pattern {
+  claim never panics
+
   // Static never changes a message's length.
   claim result.size == sent.size
 
@@ -76,11 +80,23 @@ spec fn Sea.obeys_roll(self, sent: [Mark], received: [Mark], waves: Waves, at: I
 // A likelihood is a whole number out of this, so that the partner's sums are exact.
 pub const certain = 100.pow(max_marks)
 
-// How likely it is that `sent` arrives as `received`.
+// How likely it is that `sent` arrives as `received`. odds.stet proves that `garble` agrees.
 pub fn Sea.likelihood(self, sent: Pattern, received: Pattern) -> Int {
+  claim never panics
+  claim 0 <= result <= certain
+  claim result == if sent.size == received.size { @odds(sent, received, sent.size) } else { 0 }
+
   if sent.size != received.size { return 0 }
   var likelihood = certain, is_flipped = false
   for position, mark in sent {
+    invariant is_flipped == (position > 0 and received[position - 1] != sent[position - 1])
+    invariant 0 <= likelihood <= certain and likelihood == @odds(sent, received, position)
+
+    prove @odds(sent, received, position + 1)
+        == likelihood / 100 * @mark_odds(sent, received, position) by {
+      cases position
+    }
+
     chance = flip_chance(self, position, mark, is_flipped)
     is_flipped = received[position] != mark
     likelihood = likelihood / 100 * (if is_flipped { chance } else { 100 - chance })
