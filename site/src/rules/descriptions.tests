@@ -1,4 +1,6 @@
 import ./helpers { hand }
+import ./model { Holding }
+import ./shapes
 
 fn fitting(cards: Str) -> Text {
   tally = Tally.of(hand(cards))
@@ -15,4 +17,12 @@ test "each description starts to fit at the count that it states" {
     == "long_hearts very_long_hearts no_spades mostly_low nearly_all_low mostly_red anything"
   expect fitting("Ac Kc Qc 7c 7d 8d 7h") == "long_clubs very_long_clubs no_spades anything"
   expect fitting("Ad Kd Qd 7d 7c 8c 7s") == "long_diamonds very_long_diamonds no_hearts anything"
+}
+
+test "every shape of hand fits just the descriptions whose words it matches" {
+  shapes.visit_all([], (example, _) => {
+    for description in Description.all {
+      expect Tally.of(example).fits(description) == Holding.of(example).fits(description)
+    }
+  })
 }

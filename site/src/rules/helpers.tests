@@ -1,4 +1,5 @@
 // Short ways for tests to write values.
+import random { Rng }
 import ./cards { Card, Deal, Hand, Rank, Suit }
 import ./codebook { Codebook }
 import ./descriptions { Description }
@@ -44,6 +45,20 @@ pub fn book_of(text: Str) -> Codebook {
     description = Description.from_name(name) else panic("no such description")
     book.add(description)
     book.assign(description, pattern(marks else panic("no pattern")))
+  }
+
+  book
+}
+
+// Any codebook that the editor allows may come up, from one line to all twenty.
+pub fn random_book(edit rng: Rng) -> Codebook {
+  var book = book_of("")
+  for description in rng.sample(Description.all, rng.between(0, Description.all.size)) {
+    book.add(description)
+  }
+
+  for description in Description.all {
+    book.assign(description, patterns.all[rng.below(patterns.all.size)])
   }
 
   book

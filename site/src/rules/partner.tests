@@ -1,5 +1,7 @@
+import random
 import ./cards { Deal }
-import ./helpers { hand, pattern }
+import ./helpers { book_of, hand, pattern, random_book }
+import ./model { Holding, Model }
 
 test "the partner raises the suit that it hears about, and passes if the marks make no sense" {
   (own, book) = (hand("Ks Ah Qh 9h 7h Jc 8d"), Codebook.starter())
@@ -46,4 +48,46 @@ test "its sums match dealing out all 480,700 hands one by one" {
   expect Outlook(own, book).hear(:fog, received).points == totals
   best = totals.find(totals.max() else 0) else panic("there are no bets")
   expect decide(own, book, :fog, received).wager == :bet(wagers.bets[best])
+}
+
+// Tries all thirty signals in all five seas.
+fn expect_as_modeled(own: Hand, book: Codebook) {
+  (outlook, rows) = (Outlook(own, book), Model(book).rows(Holding.of(own)))
+  for sea in Sea.all {
+    for received in patterns.all {
+      belief = outlook.hear(sea, received)
+      expect belief.points == model.totals(rows, sea, received)
+      expect belief.readings() == model.decision(rows, sea, received).readings
+    }
+
+    for line in book.lines[..min(book.lines.size, 2)] {
+      expect decide(own, book, sea, line.pattern) == model.decision(rows, sea, line.pattern)
+    }
+  }
+}
+
+test "it agrees with a plain model on any hand and codebook" (seed: u32) {
+  set_time_limit(120s)
+  var rng = random.new(seed)
+  deal = Deal.shuffled(edit rng)
+  expect_as_modeled(deal.partners, random_book(edit rng))
+}
+
+test "it agrees with that model on lopsided hands, with one line or all twenty" {
+  own = hand(each("Ah Kh Qh Jh 10h 9h 8h", "As Ks Qs Js Ad Kd Qd", "10c 9c 8c 7c 9d 8d 7d"))
+  var book = book_of("anything=.")
+  expect_as_modeled(own, book)
+  for description in Description.all { book.add(description) }
+  expect_as_modeled(own, book)
+}
+
+test "a line that only six hands would send is still heard" {
+  // That takes the four low spades, the jack of hearts, and two of the four high diamonds.
+  own = hand("As Ks Qs Js Ah Kh Qh")
+  book = book_of("mostly_low=.. mostly_black=.- no_hearts=-- very_long_spades=. anything=-.")
+  expect Outlook(own, book).prospects[3].hands == 6
+  decision = decide(own, book, :gale, pattern("-"))
+  expect decision.readings == [Reading { description: :very_long_spades, percent: 100 }]
+  expect decision.wager.title() == "7+ spades"
+  expect_as_modeled(own, book)
 }
