@@ -1,8 +1,10 @@
-// A slow, plain version of the partner, written from the rules as the page states them. It shares
-// only types with the real code, so keep it from calling any of the rules' functions.
+// A slow, plain version of the partner and the sea trial, written from the rules as the page states
+// them. It shares only types with the real code, so keep it from calling any of the rules'
+// functions.
 import ./cards { Card, Group, Rank, Suit }
 import ./codebook { Codebook }
 import ./descriptions { Description }
+import ./mix_ups { MixUp }
 import ./partner { Decision, Reading }
 import ./patterns { Mark, Pattern }
 import ./seas { Sea }
@@ -166,4 +168,44 @@ pub fn decision(rows: [Row], sea: Sea, received: Pattern) -> Decision {
   }
 
   decided
+}
+
+// Every hand that the partner could hold, as each holding and how many hands have it.
+pub fn all_hands() -> List<(Holding, Int)> {
+  holdings.map(holding => (holding, holding.hands_beside(Holding { piles: [0; 8] })))
+}
+
+// What ten deals score on average, what they would with no flips, and what each mix-up costs.
+pub data Voyage { points: F64 = 0.0, clear_points: F64 = 0.0, costs: Map<MixUp, F64> = Map() }
+
+pub fn Model.average_voyage(self, sea: Sea, hands: [(Holding, Int)]) -> Voyage {
+  var voyage = Voyage {}
+  deals = F64(hands.sum(it => it.1)) * 480_700.0
+  for (partners, count) in hands {
+    rows = @rows(partners)
+    decisions = Map.of(patterns.all, received => (received, decision(rows, sea, received)))
+    for row in rows {
+      clear = row.score(decisions.get(row.sent) else panic("no such pattern"))
+      for received, heard in decisions {
+        share = 10.0 * F64(count) / deals * F64(chance(sea, row.sent, received)) / 1e8
+        if share == 0.0 { continue }
+        voyage.clear_points += share * clear
+        voyage.points += share * row.score(heard)
+        mix_up = MixUp {
+          meant: row.meant,
+          sent: row.sent,
+          read_as: heard.readings.first()?.description,
+        }
+
+        voyage.costs.get_or_insert(mix_up, 0.0) += share * (clear - row.score(heard))
+      }
+    }
+  }
+
+  voyage
+}
+
+fn Row.score(self, decided: Decision) -> F64 {
+  :bet(bet) = decided.wager else return 0.0
+  F64(@points[bets.find(bet) else panic("no such bet")])
 }

@@ -15,7 +15,7 @@ pub const sample: List<Hand> = evenly_spaced_hands()
 
 pub const max_stars = 3
 
-// The rating that each star takes. The last is about 95% of the best that a search could find.
+// The rating that each star takes. The last is about 95% of the best code in trials.tests.
 pub table star_targets(sea: Sea) -> List<Int> {
   :harbor   => [100, 120, 132]
   :breakers => [100, 118, 130]

@@ -1,4 +1,6 @@
-import ./helpers { book_of }
+import random
+import ./helpers { book_of, random_book }
+import ./model { Holding, Model }
 
 fn finished(sea: Sea, book: Codebook) -> Trial {
   var trial = Trial(sea, book)
@@ -8,9 +10,28 @@ fn finished(sea: Sea, book: Codebook) -> Trial {
 
 expect sample.size == sample_size
 
-test "the starter code scores what a separate program worked out, and earns no star" {
+fn modeled(trial: Trial) -> model.Voyage {
+  Model(trial.book).average_voyage(trial.sea, sample.map(hand => (Holding.of(hand), 1)))
+}
+
+fn expect_as_modeled(trial: Trial) {
+  plain = modeled(trial)
+  expect (trial.points - plain.points).abs() < 1e-6
+  for mix_up in trial.costs.keys() + plain.costs.keys() {
+    expect ((trial.costs.get(mix_up) else 0.0) - (plain.costs.get(mix_up) else 0.0)).abs() < 1e-6
+  }
+}
+
+test "a trial of any codebook has the plain model's score and mix-ups" (seed: u32, sea: Sea) {
+  set_time_limit(120s)
+  var rng = random.new(seed)
+  expect_as_modeled(finished(sea, random_book(edit rng)))
+}
+
+test "the starter code scores what the plain model works out, and earns no star" {
   sea = Sea.all[each(0..5)]
   trial = finished(sea, Codebook.starter())
+  expect_as_modeled(trial)
   expect (trial.points - [87.31, 69.41, 72.49, 95.33, 54.80][Int(sea)]).abs() < 0.01
   expect stars(sea, trial.rating()) == 0
 }
@@ -21,9 +42,29 @@ test "a code with one pattern of each length has no mix-ups, and rates the same 
   expect finished(:gale, book).rating() == finished(:harbor, book).rating()
 }
 
-test "three stars can be earned in every sea" {
+test "three stars can be earned in every sea, and take about 95% of the best code's rating" {
   sea = Sea.all[each(0..5)]
-  expect stars(sea, finished(sea, book_of(good_code(sea))).rating()) == max_stars
+  trial = finished(sea, book_of(good_code(sea)))
+  expect stars(sea, trial.rating()) == max_stars
+  expect (F64(star_targets(sea)[2]) - 0.95 * trial.points).abs() < 1.0
+}
+
+test "each star is earned at its target, and not a point sooner" (sea: Sea) {
+  for at, target in star_targets(sea) {
+    expect stars(sea, target - 1) == at and stars(sea, target) == at + 1
+  }
+}
+
+// How far a trial is above the exact average, over every hand that the partner could hold.
+fn excess(trial: Trial) -> F64 {
+  trial.points - Model(trial.book).average_voyage(trial.sea, model.all_hands()).points
+}
+
+test "the sample rates the starter and the three-star codes 1 to 2.1 points too high" {
+  set_time_limit(180s)
+  sea = Sea.all[each(0..5)]
+  book = if each(false, true) { book_of(good_code(sea)) } else { Codebook.starter() }
+  expect 1.0 < excess(finished(sea, book)) < 2.1
 }
 
 fn good_code(sea: Sea) -> Str {
@@ -61,5 +102,6 @@ fn good_code(sea: Sea) -> Str {
 
 test "the mix-ups add up to all that flips take from the 135.89 that the starter would score" {
   trial = finished(:harbor, Codebook.starter())
+  expect (modeled(trial).clear_points - 135.89).abs() < 0.01
   expect (trial.points + trial.costs.values().sum() - 135.89).abs() < 0.01
 }
