@@ -45,9 +45,9 @@ pub fn Codebook.call_for(self, hand: Tally) -> Int {
 // How many hands have each line as their first fit. A line that no hand reaches is left out.
 pub fn Codebook.usage(self) -> Map<Description, Int> {
   var hands = Map<Description, Int>()
-  shapes.visit_all([], (hand, count) => {
-    hands.get_or_insert(@lines[@call_for(Tally.of(hand))].description, 0) += count
-  })
+  for shape in shapes.all_without([]) {
+    hands.get_or_insert(@lines[@call_for(Tally.of(shape.example))].description, 0) += shape.hands
+  }
 
   hands
 }

@@ -1,6 +1,8 @@
 // What a signal can say about a hand.
 import json { Json }
-import ./cards { Card, Group }
+import ./cards { Group, Hand, hand_size }
+
+must not panic
 
 pub table Description | title: Str              | meaning: Str {
   long_spades         | "Long in spades"        | "3 or more spades"
@@ -27,14 +29,29 @@ pub table Description | title: Str              | meaning: Str {
 
 pub Description is Json
 
-// How many cards of each group a hand holds, in the order of `Group.all`.
-pub data Tally { counts: List<Int> }
+pub type CardCount = Int where 0 <= it <= hand_size
 
-pub fn Tally.of(hand: [Card]) -> Tally {
-  Tally { counts: Group.all.map(group => group.count_in(hand)) }
+// How many cards of each group a hand holds, in the order of `Group.all`.
+pub type Tally { counts: [CardCount; 6] }
+
+pub fn Tally.of(hand: Hand) -> Tally {
+  claim every group: Group { result.count(group) == hand.count(card => group.has(card)) }
+
+  var counts: [CardCount; 6] = [0; 6]
+  for at, card in hand {
+    invariant every count in counts { count <= at }
+    invariant every group: Group {
+      counts[Int(group)] == hand[..at].count(held => group.has(held))
+    }
+
+    counts[Int(card.suit)] += 1
+    counts[Int(if card.rank.is_high { Group.high } else { Group.low })] += 1
+  }
+
+  Tally { counts }
 }
 
-pub fn Tally.count(self, group: Group) -> Int { @counts[Int(group)] }
+pub fn Tally.count(self, group: Group) -> CardCount { @counts[Int(group)] }
 
 pub fn Tally.fits(self, description: Description) -> Bool {
   match description {

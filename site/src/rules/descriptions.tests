@@ -20,9 +20,9 @@ test "each description starts to fit at the count that it states" {
 }
 
 test "every shape of hand fits just the descriptions whose words it matches" {
-  shapes.visit_all([], (example, _) => {
+  for example in shapes.all_without([]).map(shape => shape.example) {
     for description in Description.all {
       expect Tally.of(example).fits(description) == Holding.of(example).fits(description)
     }
-  })
+  }
 }

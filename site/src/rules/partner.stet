@@ -38,10 +38,10 @@ pub type Outlook { pub readonly prospects: List<Prospect> }
 
 pub fn Outlook.new(hand: [Card], book: Codebook) -> Outlook {
   var spreads = book.lines.map(line => Spread { line })
-  shapes.visit_all(hand, (yours, count) => {
-    tally = Tally.of(yours)
-    spreads[book.call_for(tally)].add(tally, count)
-  })
+  for shape in shapes.all_without(hand) {
+    tally = Tally.of(shape.example)
+    spreads[book.call_for(tally)].add(tally, shape.hands)
+  }
 
   Outlook { prospects: spreads.map(spread => spread.prospect_beside(hand)) }
 }

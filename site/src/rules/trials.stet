@@ -29,10 +29,10 @@ pub fn stars(sea: Sea, rating: Int) -> Int { star_targets(sea).count(target => r
 fn evenly_spaced_hands() -> List<Hand> {
   step = shapes.possible_hands / sample_size
   var hands = List<Hand>(), passed = 0
-  shapes.visit_all([], (hand, count) => {
-    passed += count
-    while hands.size * step + step / 2 < passed { hands.push(copy hand) }
-  })
+  for shape in shapes.all_without([]) {
+    passed += shape.hands
+    while hands.size * step + step / 2 < passed { hands.push(shape.example) }
+  }
 
   hands
 }
