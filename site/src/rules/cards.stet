@@ -52,7 +52,11 @@ pub fn Group.has(self, card: Card) -> Bool {
   }
 }
 
-pub fn Group.count_in(self, cards: [Card]) -> Int { cards.count(card => @has(card)) }
+pub fn Group.count_in(self, cards: [Card]) -> Int {
+  claim 0 <= result <= cards.size
+
+  cards.count(card => @has(card))
+}
 
 // How many of a group the two hands hold between them.
 pub fn Deal.combined(self, group: Group) -> Int {
@@ -66,5 +70,7 @@ pub fn Deal.shuffled(edit rng: Rng) -> Deal {
 }
 
 fn arranged(cards: [Card]) -> List<Card> {
+  claim result.size == cards.size
+
   cards.sorted_by(card => (Int(card.suit), Int(card.rank)))
 }

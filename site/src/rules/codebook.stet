@@ -4,6 +4,8 @@ import ./descriptions { Description, Tally }
 import ./patterns { Pattern }
 import ./shapes
 
+must not panic
+
 pub data Line { key description: Description, pattern: Pattern }
 
 // Several lines may share a pattern, as the meanings of a two-way bid do.
@@ -45,7 +47,10 @@ pub fn Codebook.call_for(self, hand: Tally) -> Int {
 // How many hands have each line as their first fit. A line that no hand reaches is left out.
 pub fn Codebook.usage(self) -> Map<Description, Int> {
   var hands = Map<Description, Int>()
-  for shape in shapes.all_without([]) {
+  every_shape = shapes.all_without([])
+  for at, shape in every_shape {
+    invariant every _, count in hands { 0 <= count <= every_shape[..at].sum(past => past.hands) }
+
     hands.get_or_insert(@lines[@call_for(Tally.of(shape.example))].description, 0) += shape.hands
   }
 
@@ -53,6 +58,8 @@ pub fn Codebook.usage(self) -> Map<Description, Int> {
 }
 
 pub fn Codebook.position_of(self, description: Description) -> Int? {
+  claim if result is some(value) { 0 <= value < @lines.size }
+
   @lines.find_where(line => line.description == description)
 }
 
@@ -66,23 +73,53 @@ pub fn Codebook.meanings_of(self, pattern: Pattern) -> List<Description> {
 
 // A new line goes at the top, where no other can hide it, and gets the shortest free pattern.
 pub fn Codebook.add(edit self, description: Description) {
+  claim if old @has(description) {
+    @lines == old @lines
+  } else {
+    @lines[0].description == description
+      and @lines[1..] == old @lines
+      and every line in old @lines { line.pattern != @lines[0].pattern }
+  }
+
   if @has(description) { return }
-  pattern = patterns.all.first_where(pattern => @meanings_of(pattern).is_empty())
-    else panic("there are more patterns than descriptions")
+  proof has_a_free_pattern(self)
+  pattern = patterns.all.first_where(pattern => @meanings_of(pattern).is_empty()) else never
   @lines.insert(0, Line { description, pattern })
 }
 
+// There are more patterns than descriptions.
+proof fn has_a_free_pattern(book: Codebook) {
+  claim any pattern in patterns.all { not book.lines.map(line => line.pattern).has(pattern) }
+
+  pigeonhole_in_range(book.lines, line => Int(line.description), 0, Description.all.size)
+  spec taken = book.lines.map(line => line.pattern)
+  if every pattern in patterns.all { taken.has(pattern) } {
+    pigeonhole(patterns.all, pattern => pattern, taken)
+  }
+}
+
 pub fn Codebook.remove(edit self, description: Description) {
+  claim @lines
+    == (old @lines).filter(line => line.description != description or description == :anything)
+
   at = @position_of(description) else return
   if description != :anything { _ = @lines.remove(at) }
 }
 
 pub fn Codebook.assign(edit self, description: Description, pattern: Pattern) {
+  claim @lines == (old @lines).map(line => if line.description == description {
+    Line { description, pattern }
+  } else {
+    line
+  })
+
   at = @position_of(description) else return
   @lines[at].pattern = pattern
 }
 
 pub fn Codebook.move_above(edit self, description: Description, other: Description) {
+  claim is_permutation(@lines, old @lines)
+
   from = @position_of(description) else return
   to = @position_of(other) else return
   if description == :anything { return }

@@ -1,4 +1,6 @@
-import ./helpers { hand, pattern }
+import random
+import ./helpers { hand, pattern, random_book }
+import ./model { Holding, Model }
 
 fn order(book: Codebook) -> List<Description> { book.lines.map(line => line.description) }
 
@@ -32,4 +34,25 @@ test "two lines can share a pattern" {
   var book = Codebook.starter()
   book.assign(:long_clubs, pattern(".."))
   expect book.meanings_of(pattern("..")) == [:long_spades, :long_clubs]
+}
+
+test "a line moves to just above the other, and the rest keep their order" (seed: u32) {
+  var rng = random.new(seed)
+  var book = random_book(edit rng)
+  before = order(book)
+  (moved, other) = (before[rng.below(before.size)], before[rng.below(before.size)])
+  book.move_above(moved, other)
+  expect order(book).filter(it => it != moved) == before.filter(it => it != moved)
+  if moved == :anything or moved == other {
+    expect order(book) == before
+  } else {
+    expect order(book).find(moved).map(at => at + 1) == order(book).find(other)
+  }
+}
+
+test "each line is the first fit for as many hands as the plain model finds" (seed: u32) {
+  var rng = random.new(seed)
+  book = random_book(edit rng)
+  usage = book.usage()
+  for row in Model(book).rows(Holding.of([])) { expect (usage.get(row.meant) else 0) == row.hands }
 }

@@ -22,7 +22,9 @@ pub fn Mark.flipped(self) -> Mark {
 fn list_all() -> List<Pattern> {
   var row: List<Pattern> = [[:dot], [:dash]]
   var found = copy row
-  for _ in 1..max_marks {
+  for size in 1..max_marks {
+    invariant every pattern in row { pattern.size == size }
+
     row = row.map(rest => prefixed(:dot, rest)) + row.reversed().map(rest => prefixed(:dash, rest))
     found.extend(row)
   }
@@ -31,6 +33,8 @@ fn list_all() -> List<Pattern> {
 }
 
 fn prefixed(first: Mark, rest: Pattern) -> Pattern {
+  require rest.size < max_marks
+
   var marks: List<Mark> = [first]
   marks.extend(rest)
   marks
