@@ -6,6 +6,8 @@ import ./shapes
 
 must not panic
 
+pub const max_lines = Description.all.size
+
 pub data Line { key description: Description, pattern: Pattern }
 
 // Several lines may share a pattern, as the meanings of a two-way bid do.
@@ -87,11 +89,17 @@ pub fn Codebook.add(edit self, description: Description) {
   @lines.insert(0, Line { description, pattern })
 }
 
+pub proof fn is_short(book: Codebook) {
+  claim book.lines.size <= max_lines
+
+  pigeonhole_in_range(book.lines, line => Int(line.description), 0, max_lines)
+}
+
 // There are more patterns than descriptions.
 proof fn has_a_free_pattern(book: Codebook) {
   claim any pattern in patterns.all { not book.lines.map(line => line.pattern).has(pattern) }
 
-  pigeonhole_in_range(book.lines, line => Int(line.description), 0, Description.all.size)
+  is_short(book)
   spec taken = book.lines.map(line => line.pattern)
   if every pattern in patterns.all { taken.has(pattern) } {
     pigeonhole(patterns.all, pattern => pattern, taken)

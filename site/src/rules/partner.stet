@@ -1,13 +1,15 @@
 // The partner's reasoning. It trusts that you sent the first line that fits your hand, weighs every
 // hand that you could hold by Bayes' rule, and takes the wager that pays most on average.
 import json { Json }
-import ./cards { Card, Group, Hand, hand_size }
-import ./codebook { Codebook, Line }
+import ./cards { Group, Hand, hand_size }
+import ./codebook { Codebook, Line, max_lines }
 import ./descriptions { Description, Tally }
 import ./patterns { Pattern }
 import ./seas { Sea }
-import ./shapes
-import ./wagers { Bet, Wager }
+import ./shapes { HandCount, Shape, possible_hands }
+import ./wagers { Bet, Wager, max_payout }
+
+must not panic
 
 // Something that you may have meant, and how likely the partner thinks that is.
 pub data Reading { key description: Description, percent: Int }
@@ -29,59 +31,166 @@ pub fn decide(hand: Hand, book: Codebook, sea: Sea, received: Pattern) -> Decisi
   }
 }
 
+// These bounds show that no sum overflows.
+const max_points = max_payout * possible_hands
+const max_weight = seas.certain * possible_hands
+
+pub type Points = Int where -max_points <= it <= max_points
+type Weight = Int where 1 <= it <= max_weight
+
 // The hands with which you would send one line. `points` has what each of `wagers.bets` would
 // score, added up over those hands.
-pub data Prospect { line: Line, hands: Int, points: List<Int> }
+pub type Prospect {
+  pub readonly line: Line,
+  pub readonly hands: HandCount,
+  pub readonly points: List<Points>,
+} where points.size == wagers.bets.size
+  claim @hands > 0 or every total in @points { total == 0 }
 
 // What the partner can work out before it hears anything.
-pub type Outlook { pub readonly prospects: List<Prospect> }
+pub type Outlook { pub readonly prospects: List<Prospect> } where prospects.size <= max_lines
 
-pub fn Outlook.new(hand: [Card], book: Codebook) -> Outlook {
+pub fn Outlook.new(hand: Hand, book: Codebook) -> Outlook {
+  claim result.prospects.size == book.lines.size
+  claim every at, prospect in result.prospects {
+    prospect.line == book.lines[at] and every index, bet in wagers.bets {
+      prospect.points[index] == points_sending(book, at, shapes.all_without(hand), bet, hand)
+    }
+  }
+
   var spreads = book.lines.map(line => Spread { line })
-  for shape in shapes.all_without(hand) {
+  yours = shapes.all_without(hand)
+  for done, shape in yours {
+    invariant spreads.size == book.lines.size
+    invariant every at, spread in spreads {
+      spread.line == book.lines[at] and spread.hands <= yours[..done].sum(past => past.hands)
+    }
+
+    invariant every at, spread in spreads {
+      every bet: Bet {
+        spread.worth(bet, hand, hand_size + 1) == points_sending(book, at, yours[..done], bet, hand)
+      }
+    }
+
     tally = Tally.of(shape.example)
     spreads[book.call_for(tally)].add(tally, shape.hands)
   }
 
+  proof codebook.is_short(book)
   Outlook { prospects: spreads.map(spread => spread.prospect_beside(hand)) }
 }
 
+spec fn points_sending(book: Codebook, line: Int, yours: [Shape], bet: Bet, hand: Hand) -> Int {
+  yours.sum(shape => if book.call_for(Tally.of(shape.example)) == line {
+    shape_points(shape, bet, hand)
+  } else {
+    0
+  })
+}
+
+spec fn shape_points(shape: Shape, bet: Bet, hand: Hand) -> Int {
+  shape.hands * bet.points_with(bet.group.count_in(hand) + bet.group.count_in(shape.example))
+}
+
 // Of one line's hands, `holding[group][n]` have exactly n cards of that group.
-type Spread {
-  line: Line,
-  hands: Int = 0,
-  holding: List<List<Int>> = List.filled(Group.all.size, List.filled(hand_size + 1, 0)),
+type Spread { line: Line, hands: HandCount = 0, holding: [[HandCount; 8]; 6] = [[0; 8]; 6] }
+  claim every row in @holding { row.sum() == @hands }
+
+// What a bet scores over the hands that have fewer than `limit` cards of its group.
+spec fn Spread.worth(self, bet: Bet, hand: Hand, limit: Int) -> Int {
+  if not (0 < limit <= hand_size + 1) { return 0 }
+  @worth(bet, hand, limit - 1)
+    + @holding[Int(bet.group)][limit - 1] * bet.points_with(bet.group.count_in(hand) + limit - 1)
 }
 
-fn Spread.add(edit self, tally: Tally, count: Int) {
+fn Spread.add(edit self, tally: Tally, count: HandCount) {
+  proved require @hands + count <= possible_hands
+  claim @hands == old @hands + count
+  claim every bet: Bet {
+    every hand: Hand {
+      @worth(bet, hand, hand_size + 1)
+        == (old self).worth(bet, hand, hand_size + 1)
+          + count * bet.points_with(bet.group.count_in(hand) + tally.count(bet.group))
+    }
+  }
+
   @hands += count
-  for group in Group.all { @holding[Int(group)][tally.count(group)] += count }
+  for done, group in Group.all {
+    invariant every other: Group {
+      @holding[Int(other)]
+        == if Int(other) < done {
+          (old @holding)[Int(other)].with_item_at(
+            tally.count(other),
+            (old @holding)[Int(other)][tally.count(other)] + count,
+          )
+        } else {
+          (old @holding)[Int(other)]
+        }
+    }
+
+    @holding[Int(group)][tally.count(group)] += count
+  }
 }
 
-fn Spread.prospect_beside(self, hand: [Card]) -> Prospect {
+fn Spread.prospect_beside(self, hand: Hand) -> Prospect {
   Prospect { line: @line, hands: @hands, points: wagers.bets.map(bet => @points(bet, hand)) }
 }
 
-fn Spread.points(self, bet: Bet, hand: [Card]) -> Int {
+fn Spread.points(self, bet: Bet, hand: Hand) -> Points {
+  claim result == @worth(bet, hand, hand_size + 1)
+  claim result.abs() <= max_payout * @hands
+
   own = bet.group.count_in(hand)
   var total = 0
-  for yours, hands in @holding[Int(bet.group)] { total += hands * bet.points_with(own + yours) }
+  for yours, hands in @holding[Int(bet.group)] {
+    invariant total == @worth(bet, hand, yours)
+    invariant total.abs() <= max_payout * @holding[Int(bet.group)][..yours].sum()
+
+    total += hands * bet.points_with(own + yours)
+  }
+
   total
 }
 
 // An outlook in which each line is weighted by how well it explains the marks.
-pub type Belief { weights: List<(Description, Int)>, points: List<Int> }
+pub type Belief { weights: List<(Description, Weight)>, points: List<Int> }
+  where weights.size <= max_lines and points.size == wagers.bets.size
 
 pub fn Outlook.hear(self, sea: Sea, received: Pattern) -> Belief {
-  var belief = Belief { weights: [], points: List.filled(wagers.bets.size, 0) }
-  for prospect in @prospects {
-    likelihood = sea.likelihood(prospect.line.pattern, received)
-    if likelihood == 0 or prospect.hands == 0 { continue }
-    belief.weights.push((prospect.line.description, likelihood * prospect.hands))
-    for at, points in prospect.points { belief.points[at] += likelihood * points }
+  claim every index, total in result.points {
+    total == @prospects.sum(prospect => prospect.weighted(sea, received, index))
   }
 
-  belief
+  var weights = List<(Description, Weight)>(), totals = List.filled(wagers.bets.size, 0)
+  for done, prospect in @prospects {
+    invariant weights.size <= done and totals.size == wagers.bets.size
+    invariant every total in totals { total.abs() <= done * seas.certain * max_points }
+    invariant every index, total in totals {
+      total == @prospects[..done].sum(past => past.weighted(sea, received, index))
+    }
+
+    likelihood = sea.likelihood(prospect.line.pattern, received)
+    if likelihood == 0 or prospect.hands == 0 { continue }
+    weights.push((prospect.line.description, likelihood * prospect.hands))
+    spec before = totals
+    for at, points in prospect.points {
+      invariant totals.size == before.size
+      invariant every index, total in totals {
+        total
+          == before[index] + (if index < at { prospect.weighted(sea, received, index) } else { 0 })
+      }
+
+      totals[at] += likelihood * points
+    }
+  }
+
+  Belief { weights, points: totals }
+}
+
+spec fn Prospect.weighted(self, sea: Sea, received: Pattern, index: Int) -> Int {
+  claim result.abs() <= seas.certain * max_points
+
+  sea.likelihood(@line.pattern, received) * (@points.get(index) else 0)
 }
 
 // Returns a position in `wagers.bets`, or none to pass.

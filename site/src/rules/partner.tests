@@ -1,5 +1,5 @@
 import random
-import ./cards { Deal }
+import ./cards { Card, Deal }
 import ./helpers { book_of, hand, pattern, random_book }
 import ./model { Holding, Model }
 

@@ -8,6 +8,9 @@ pub const loss = 20
 pub data Bet { group: Group, at_least: u8, prize: u8 }
 pub type Wager = pass | bet(Bet)
 
+pub const max_payout = 255
+pub type Payout = Int where -loss <= it <= max_payout
+
 pub Bet is Json
 pub Wager is Json
 
@@ -22,11 +25,11 @@ pub fn bets_on(group: Group) -> List<Bet> {
   rungs.map(((at_least, prize)) => Bet { group, at_least, prize })
 }
 
-pub fn Bet.points_with(self, combined: Int) -> Int {
+pub fn Bet.points_with(self, combined: Int) -> Payout {
   if combined >= @at_least { Int(@prize) } else { -loss }
 }
 
-pub fn Wager.points(self, deal: Deal) -> Int {
+pub fn Wager.points(self, deal: Deal) -> Payout {
   match self {
     :pass => 0
     :bet(bet) => bet.points_with(deal.combined(bet.group))
