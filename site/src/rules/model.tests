@@ -38,7 +38,7 @@ fn list_holdings() -> List<Holding> {
 }
 
 // How many hands like this one can be dealt from the cards that `other` leaves.
-fn Holding.hands_beside(self, other: Holding) -> Int {
+pub fn Holding.hands_beside(self, other: Holding) -> Int {
   var hands = 1
   for pile, taken in @piles {
     for drawn in 0..taken {

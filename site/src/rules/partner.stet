@@ -9,6 +9,8 @@ import ./seas { Sea }
 import ./shapes { HandCount, Shape, possible_hands }
 import ./wagers { Bet, Wager, max_payout }
 
+part expectation
+
 must not panic
 
 // Something that you may have meant, and how likely the partner thinks that is.
@@ -24,7 +26,37 @@ const max_readings = 3
 
 // These four values are all that the partner knows.
 pub fn decide(hand: Hand, book: Codebook, sea: Sea, received: Pattern) -> Decision uses nothing {
-  belief = Outlook(hand, book).hear(sea, received)
+  spec known = Knowledge { hand, book, sea, received }
+
+  // It takes the bet that's worth most, and passes just when none is worth anything.
+  claim match result.wager {
+    :bet(chosen) => wagers.bets.has(chosen)
+      and known.worth(chosen) > 0
+      and every bet in wagers.bets { known.worth(bet) <= known.worth(chosen) }
+    :pass => every bet in wagers.bets { known.worth(bet) <= 0 }
+  }
+
+  // It never takes you to mean something that isn't in the book, or has another length there.
+  claim every reading in result.readings {
+    any line in book.lines {
+      line.description == reading.description and line.pattern.size == received.size
+    }
+  }
+
+  claim terminates
+
+  outlook = Outlook(hand, book)
+  belief = outlook.hear(sea, received)
+  prove every index, bet in wagers.bets { belief.points[index] == known.worth(bet) } by {
+    lines_add_up(known, outlook, index, book.lines.size)
+    prove outlook.prospects[..book.lines.size] == outlook.prospects
+    sum_same(
+      shapes.all_without(hand),
+      shape => known.share(bet, shape, book.lines.size),
+      shape => known.weighted_points(bet, shape),
+    )
+  }
+
   Decision {
     wager: if belief.best_bet() is some(at) { :bet(wagers.bets[at]) } else { :pass },
     readings: belief.readings(),
@@ -80,28 +112,9 @@ pub fn Outlook.new(hand: Hand, book: Codebook) -> Outlook {
   Outlook { prospects: spreads.map(spread => spread.prospect_beside(hand)) }
 }
 
-spec fn points_sending(book: Codebook, line: Int, yours: [Shape], bet: Bet, hand: Hand) -> Int {
-  yours.sum(shape => if book.call_for(Tally.of(shape.example)) == line {
-    shape_points(shape, bet, hand)
-  } else {
-    0
-  })
-}
-
-spec fn shape_points(shape: Shape, bet: Bet, hand: Hand) -> Int {
-  shape.hands * bet.points_with(bet.group.count_in(hand) + bet.group.count_in(shape.example))
-}
-
 // Of one line's hands, `holding[group][n]` have exactly n cards of that group.
 type Spread { line: Line, hands: HandCount = 0, holding: [[HandCount; 8]; 6] = [[0; 8]; 6] }
   claim every row in @holding { row.sum() == @hands }
-
-// What a bet scores over the hands that have fewer than `limit` cards of its group.
-spec fn Spread.worth(self, bet: Bet, hand: Hand, limit: Int) -> Int {
-  if not (0 < limit <= hand_size + 1) { return 0 }
-  @worth(bet, hand, limit - 1)
-    + @holding[Int(bet.group)][limit - 1] * bet.points_with(bet.group.count_in(hand) + limit - 1)
-}
 
 fn Spread.add(edit self, tally: Tally, count: HandCount) {
   proved require @hands + count <= possible_hands
@@ -161,9 +174,21 @@ pub fn Outlook.hear(self, sea: Sea, received: Pattern) -> Belief {
     total == @prospects.sum(prospect => prospect.weighted(sea, received, index))
   }
 
+  claim every weight in result.weights {
+    any prospect in @prospects {
+      prospect.line.description == weight.0 and prospect.line.pattern.size == received.size
+    }
+  }
+
   var weights = List<(Description, Weight)>(), totals = List.filled(wagers.bets.size, 0)
   for done, prospect in @prospects {
     invariant weights.size <= done and totals.size == wagers.bets.size
+    invariant every weight in weights {
+      any past in @prospects {
+        past.line.description == weight.0 and past.line.pattern.size == received.size
+      }
+    }
+
     invariant every total in totals { total.abs() <= done * seas.certain * max_points }
     invariant every index, total in totals {
       total == @prospects[..done].sum(past => past.weighted(sea, received, index))
@@ -185,12 +210,6 @@ pub fn Outlook.hear(self, sea: Sea, received: Pattern) -> Belief {
   }
 
   Belief { weights, points: totals }
-}
-
-spec fn Prospect.weighted(self, sea: Sea, received: Pattern, index: Int) -> Int {
-  claim result.abs() <= seas.certain * max_points
-
-  sea.likelihood(@line.pattern, received) * (@points.get(index) else 0)
 }
 
 // Returns a position in `wagers.bets`, or none to pass.
