@@ -64,13 +64,25 @@ pub fn Deal.combined(self, group: Group) -> Int {
 }
 
 pub fn Deal.shuffled(edit rng: Rng) -> Deal {
+  // No card is dealt twice.
+  claim (result.yours + result.partners).all_distinct(card => card)
+
   var cards = copy deck
   rng.shuffle(edit cards)
-  Deal { yours: arranged(cards[..hand_size]), partners: arranged(cards[hand_size..2 * hand_size]) }
+  proof permutation_distinct(cards, deck, card => card)
+  prove cards[..2 * hand_size] == cards[..hand_size] + cards[hand_size..2 * hand_size]
+  deal = Deal {
+    yours: arranged(cards[..hand_size]),
+    partners: arranged(cards[hand_size..2 * hand_size]),
+  }
+
+  prove is_permutation(deal.yours + deal.partners, cards[..2 * hand_size])
+  proof permutation_distinct(deal.yours + deal.partners, cards[..2 * hand_size], card => card)
+  deal
 }
 
 fn arranged(cards: [Card]) -> List<Card> {
-  claim result.size == cards.size
+  claim result.size == cards.size and is_permutation(result, cards)
 
   cards.sorted_by(card => (Int(card.suit), Int(card.rank)))
 }

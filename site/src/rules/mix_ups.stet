@@ -1,7 +1,9 @@
 // Which mix-ups in a log cost the most.
 import ./descriptions { Description }
 import ./patterns { Pattern }
-import ./rounds { Round }
+import ./rounds { Round, max_cost }
+
+must not panic
 
 // `read_as` is the partner's best guess. It's the same as `meant` if static only raised a doubt.
 pub data MixUp { meant: Description, sent: Pattern, read_as: Description? }
@@ -10,6 +12,13 @@ pub data Damage { key mix_up: MixUp, times: Int, cost: Int }
 
 // A garbled signal is a mix-up, unless it was read correctly and made no difference to the score.
 pub fn mix_up_in(round: Round) -> MixUp? {
+  spec best_guess = round.decision.readings.first()?.description
+  claim (result is not none)
+    == (round.received != round.sent and (best_guess != round.meant or round.cost() != 0))
+  claim if result is some(found) {
+    found.meant == round.meant and found.sent == round.sent and found.read_as == best_guess
+  }
+
   if not round.is_garbled() { return none }
   if round.read_as() == round.meant and round.cost() == 0 { return none }
   MixUp { meant: round.meant, sent: round.sent, read_as: round.read_as() }
@@ -25,6 +34,13 @@ pub fn costliest(log: [Round]) -> List<Damage> {
         == log.sum(round => if mix_up_in(round) == row.mix_up { round.cost() } else { 0 })
   }
 
+  // Each mix-up in the log has a row, and only one.
+  claim every round in log {
+    mix_up_in(round) is none or result.any(row => row.mix_up == mix_up_in(round))
+  }
+
+  claim result.all_distinct(row => row.mix_up)
+
   // No point that static took is left out, or counted twice.
   claim result.sum(row => row.cost)
     == log.sum(round => if round.is_garbled() { round.cost() } else { 0 })
@@ -32,6 +48,10 @@ pub fn costliest(log: [Round]) -> List<Damage> {
   var rows = Map<MixUp, Damage>()
   for at, round in log {
     invariant every kind, found in rows { found.mix_up == kind }
+    invariant every _, found in rows {
+      0 <= found.times <= at and found.cost.abs() <= at * max_cost
+    }
+
     invariant every kind: MixUp {
       (rows.get(kind)?.times else 0) == log[..at].count(past => mix_up_in(past) == kind)
         and (rows.get(kind)?.cost else 0)

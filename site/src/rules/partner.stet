@@ -227,6 +227,14 @@ pub fn Belief.best_bet(self) -> Int? {
 }
 
 pub fn Belief.readings(self) -> List<Reading> {
+  // The first, which names a mix-up, is the likeliest.
+  claim result.is_empty() == @weights.is_empty()
+  claim if result.first() is some(first) {
+    any best in @weights {
+      best.0 == first.description and every other in @weights { other.1 <= best.1 }
+    }
+  }
+
   total = @weights.sum(((_, weight)) => weight)
   var likeliest = @weights.sorted_by(((_, weight)) => -weight)
   likeliest.truncate(max_readings)

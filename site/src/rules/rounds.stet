@@ -8,6 +8,10 @@ import ./patterns { Pattern }
 import ./seas { Sea, Waves }
 import ./wagers { Wager }
 
+must not panic
+
+pub const max_cost = 2 * (wagers.max_payout + wagers.loss)
+
 // What the player chooses each deal. The partner is told neither part.
 pub data Call { line: Line, is_doubled: Bool = false }
 
@@ -71,11 +75,24 @@ pub fn Round.stake(self) -> Int {
   if @is_doubled { 2 } else { 1 }
 }
 
-pub fn Round.points(self) -> Int { @stake() * @decision.wager.points(@deal) }
+pub fn Round.points(self) -> Int {
+  claim result == @decision.wager.points(@deal) * (1 + Int(@is_doubled))
+
+  @stake() * @decision.wager.points(@deal)
+}
+
 pub fn Round.clear_points(self) -> Int { @stake() * @clear_wager.points(@deal) }
 
 // The points that static took away. It's negative if the static was lucky.
-pub fn Round.cost(self) -> Int { @clear_points() - @points() }
+pub fn Round.cost(self) -> Int {
+  claim @points() + result == @clear_wager.points(@deal) * (1 + Int(@is_doubled))
+
+  // Static that didn't change the wager is never blamed, or thanked.
+  claim if @decision.wager == @clear_wager { result == 0 }
+  claim result.abs() <= max_cost
+
+  @clear_points() - @points()
+}
 
 pub fn Round.is_garbled(self) -> Bool { @received != @sent }
 pub fn Round.read_as(self) -> Description? { @decision.readings.first()?.description }

@@ -7,6 +7,8 @@ import ./rounds { Call }
 import ./seas { Sea, Waves }
 import ./station { Station }
 
+must not panic
+
 pub type Save { pub sea: Sea = :harbor, pub readonly stations: List<Station> }
   where stations.size == Sea.all.size
   // Each station is filed under its own sea, so its noise is the one in that sea's forecast.
@@ -30,6 +32,10 @@ pub fn Save.send(edit self, sea: Sea, call: Call, waves: Waves) -> Bool {
 
   // What's logged is the deal that was on this sea's table, played by its codebook in its noise.
   spec before = (old self).station(sea)
+  claim result
+    == (before.unplayed is not none
+      and before.book.lines.has(call.line)
+      and (not call.is_doubled or before.doubles_left() > 0))
   claim if result {
     before.unplayed is some(deal)
       and @station(sea).log == before.log + [rounds.play(deal, before.book, sea, call, waves)]
@@ -40,18 +46,21 @@ pub fn Save.send(edit self, sea: Sea, call: Call, waves: Waves) -> Bool {
 
 pub fn Save.deal_next(edit self, sea: Sea, deal: Deal) {
   claim @differs_only_in(sea, old self) and @station(sea).log == (old self).station(sea).log
+  claim @station(sea).unplayed == ((old self).station(sea).unplayed else deal)
 
   @stations[Int(sea)].deal_next(deal)
 }
 
 pub fn Save.revise(edit self, sea: Sea, book: Codebook) {
   claim @differs_only_in(sea, old self) and @station(sea).log == (old self).station(sea).log
+  claim @station(sea).book == book and @station(sea).unplayed == (old self).station(sea).unplayed
 
   @stations[Int(sea)].revise(book)
 }
 
 pub fn Save.clear_log(edit self, sea: Sea, deal: Deal) {
   claim @differs_only_in(sea, old self) and @station(sea).book == (old self).station(sea).book
+  claim @station(sea).log.is_empty()
 
   @stations[Int(sea)].clear_log(deal)
 }

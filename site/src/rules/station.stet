@@ -6,6 +6,8 @@ import ./partner
 import ./rounds { Call, Round }
 import ./seas { Sea, Waves }
 
+must not panic
+
 pub const deals_per_voyage = 10
 pub const doubles_per_voyage = 3
 
@@ -41,6 +43,8 @@ pub fn Station.voyage(self) -> [Round] {
 }
 
 pub fn Station.doubles_left(self) -> Int {
+  claim result + @voyage().count(round => round.is_doubled) == 3
+
   doubles_per_voyage - @voyage().count(round => round.is_doubled)
 }
 

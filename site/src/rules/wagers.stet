@@ -26,10 +26,19 @@ pub fn bets_on(group: Group) -> List<Bet> {
 }
 
 pub fn Bet.points_with(self, combined: Int) -> Payout {
+  claim result == if combined < @at_least { -20 } else { Int(@prize) }
+
   if combined >= @at_least { Int(@prize) } else { -loss }
 }
 
 pub fn Wager.points(self, deal: Deal) -> Payout {
+  // A bet is settled on all fourteen cards.
+  claim match self {
+    :pass => result == 0
+    :bet(bet) =>
+      result == bet.points_with((deal.yours + deal.partners).count(card => bet.group.has(card)))
+  }
+
   match self {
     :pass => 0
     :bet(bet) => bet.points_with(deal.combined(bet.group))
