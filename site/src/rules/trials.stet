@@ -9,6 +9,9 @@ import ./patterns { Pattern }
 import ./seas { Sea }
 import ./shapes
 import ./station { deals_per_voyage }
+import ./wagers
+
+must only panic explicitly
 
 const sample_size = 200
 pub const sample: List<Hand> = evenly_spaced_hands()
@@ -45,12 +48,16 @@ pub type Trial {
   costs: Map<MixUp, F64> = Map(),
 }
 
+type BetPosition = Int where 0 <= it < wagers.bets.size
+
 // What the partner does when it hears some pattern.
-type Response { bet: Int?, read_as: Description? }
+type Response { bet: BetPosition?, read_as: Description? }
 
 pub fn Trial.new(sea: Sea, book: Codebook) -> Trial { Trial { sea, book } }
 
 pub fn Trial.add(edit self, partners: Hand) {
+  claim never panics except ["deep recursion"]
+
   outlook = Outlook(partners, @book)
   responses = Map.of(patterns.all, received => {
     belief = outlook.hear(@sea, received)
@@ -59,13 +66,16 @@ pub fn Trial.add(edit self, partners: Hand) {
 
   deals = sample_size * outlook.prospects.sum(prospect => prospect.hands)
   for prospect in outlook.prospects {
+    proof patterns.is_listed(prospect.line.pattern)
     @add_line(prospect, responses, F64(deals_per_voyage) / F64(deals))
   }
 }
 
 fn Trial.add_line(edit self, prospect: Prospect, responses: Map<Pattern, Response>, weight: F64) {
+  proved require responses.has(prospect.line.pattern)
+
   (meant, sent) = (prospect.line.description, prospect.line.pattern)
-  clear = responses.get(sent) else panic("every pattern has a response")
+  clear = responses.get(sent) else never
   for received, response in responses {
     if received.size != sent.size { continue }
     share = weight * F64(@sea.likelihood(sent, received)) / F64(seas.certain)
