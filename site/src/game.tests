@@ -1,15 +1,19 @@
 // The luck that the page really deals out. A test's random numbers are the same on every run.
-import test_tabs { BrowserTab, open_tab, wait }
+import random
+import test_tabs { BrowserTab, css, open_tab, wait }
 import ./pages { open_at, saved_game, saved_harbor }
 import ./rules/cards { Card, Hand }
-import ./rules/helpers { book_of, hearts_deal }
+import ./rules/descriptions { Description }
+import ./rules/helpers { book_of, hearts_deal, random_book }
+import ./rules/model { Holding, Model }
+import ./rules/patterns { spoken }
 import ./rules/rounds { Round }
 import ./rules/station { Station }
 
 with test_tabs
 
-fn play_deal(tab: BrowserTab) {
-  tab.click("Send Anything else")
+fn play_deal(tab: BrowserTab, meant: Description = :anything) {
+  tab.click("Send {meant.title}")
   wait(3s)
   tab.press("enter")
   wait(1s)
@@ -85,4 +89,42 @@ test "each new player, each sea and each cleared log starts with different cards
   }
 
   expect Set.of(deals).size == 18
+}
+
+// The harbor gets a book of one line, the breakers twenty on one pattern, and the rest any book.
+fn odd_book(here: Sea) -> Codebook {
+  var odd = book_of("anything=-"), rng = random.new(Int(here))
+  if here == :harbor { return odd }
+  if here != :breakers { return random_book(edit rng) }
+  for description in Description.all {
+    odd.add(description)
+    odd.assign(description, [:dash, :dash, :dash, :dash])
+  }
+
+  odd
+}
+
+test "with an odd codebook, the page wagers as the plain model does, and every screen is drawn" {
+  set_time_limit(120s)
+  here = Sea.all[each(0..5)]
+  var start = Station(here, hearts_deal())
+  start.revise(odd_book(here))
+  (tab, lines, plain) = (open_at(start), start.book.lines, Model(start.book))
+  for line in lines { play_deal(tab, meant: line.description) }
+  log = copy saved_game(tab).station(here).log
+  expect log.map(round => (round.meant, round.sent))
+    == lines.map(line => (line.description, line.pattern))
+  for round in log {
+    rows = plain.rows(Holding.of(round.deal.partners))
+    expect round.decision == model.decision(rows, here, round.received)
+    expect round.clear_wager == model.decision(rows, here, round.sent).wager
+  }
+
+  tab.click("Log")
+  expect tab.texts(css("tbody .marks"))
+    == log.reversed().flat_map(round => [spoken(round.sent), spoken(round.received)])
+  tab.click("Codebook")
+  wait(1s)
+  expect tab.count(css(".line")) == lines.size and tab.count(css(".chart button")) == 30
+  expect tab.count(css(".rating")) == 1
 }
