@@ -13,12 +13,16 @@ data Staged is Json { sea: Sea, stations: List<Station> }
 
 pub fn hearts_station() -> Station { Station(:harbor, hearts_deal()) }
 
-// Opens the page in this station's sea.
-pub fn open_at(station: Station) -> BrowserTab {
+// Saves a game in this station's sea, as another tab would.
+pub fn store_station(tab: BrowserTab, station: Station) {
   var game = Staged { sea: station.sea, stations: Save(1).stations }
   game.stations[Int(station.sea)] = station
-  tab = open_blank_tab()
   tab.store(:local, storage_key, json.encode(game))
+}
+
+pub fn open_at(station: Station) -> BrowserTab {
+  tab = open_blank_tab()
+  store_station(tab, station)
   tab.visit("/")
   tab
 }

@@ -7,10 +7,13 @@ import ./rules/rounds { Call }
 import ./signs { Marks, Meaning }
 
 pub view Radio(hand: Hand) {
-  var is_doubled = false
+  var wants_double = false
   live tally = Tally.of(hand)
   live book_call = game.book.call_for(@tally)
   live doubles_left = game.station.doubles_left()
+
+  // Another tab may use the last double while this one's switch is on.
+  live is_doubled = @wants_double and @doubles_left > 0
 
   fn send(line: Line) {
     game.transmit(Call { line, is_doubled: @is_doubled })
@@ -26,7 +29,8 @@ pub view Radio(hand: Hand) {
         role="switch"
         aria-label="Double"
         disabled={@doubles_left <= 0}
-        checked={edit @is_doubled}
+        checked={@is_doubled}
+        on.change={@wants_double = checked}
       />
       <span>"Double this deal " <span class="note">"({@doubles_left} left)"</span></span>
     </label>

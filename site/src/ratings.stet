@@ -26,9 +26,12 @@ task run_trials {
   }
 }
 
-// The starter code earns no stars, so it isn't tried until its report is on the screen.
+// The starter code earns no stars, so it isn't tried until its report is on the screen, or there's
+// an earlier code's rating to replace.
 fn is_wanted(sea: Sea) -> Bool {
-  game.books[Int(sea)] != Codebook.starter() or (sea == game.sea and game.screen == :codebook)
+  @finished.has(sea)
+    or game.books[Int(sea)] != Codebook.starter()
+    or (sea == game.sea and game.screen == :codebook)
 }
 
 pub fn is_current(sea: Sea) -> Bool { @finished.get(sea)?.book == game.books[Int(sea)] }

@@ -29,3 +29,14 @@ test "the trial names the starter's flaw, and mending it earns a star" {
   wait(1s)
   expect tab.count(css(".seas button:first-child .earned")) == 1
 }
+
+test "a star goes with the code that earned it, even if you leave before the next trial ends" {
+  set_time_limit(120s)
+  tab = open_at(hearts_station())
+  for step in ["Codebook", "Lengthen Mostly high"] { tab.click(step) }
+  wait(1s)
+  expect tab.count(css(".seas .earned")) == 1
+  for step in ["Undo", "Play"] { tab.click(step) }
+  wait(1s)
+  expect tab.count(css(".seas .earned")) == 0
+}

@@ -1,5 +1,5 @@
 import test_tabs { css, wait }
-import ./pages { hearts_station, open_at, saved_harbor }
+import ./pages { hearts_station, open_at, saved_harbor, store_station }
 import ./rules/helpers { calm, hearts_deal }
 import ./rules/rounds { Call }
 
@@ -48,4 +48,21 @@ test "each sea has its own voyage, and leaving one mid-signal loses nothing" {
   expect tab.is_visible("Send one signal") and saved_harbor(tab) == hearts_station()
   tab.click("Full Gale")
   expect tab.is_visible("Next deal")
+}
+
+test "a tab with Double switched on can still send, once another has used the last double" {
+  var harbor = hearts_station()
+  tab = open_at(harbor)
+  tab.click("Double")
+  for _ in 0..3 {
+    expect harbor.send(Call { line: harbor.book.lines[3], is_doubled: true }, calm)
+    harbor.deal_next(hearts_deal())
+  }
+
+  // A tab that was asleep hears of all three deals at once.
+  store_station(tab, harbor)
+  wait(100ms)
+  expect tab.is_visible("(0 left)") and not tab.is_checked("Double")
+  tab.click("Send Long in hearts")
+  expect saved_harbor(tab).log.map(round => round.is_doubled) == [true, true, true, false]
 }
