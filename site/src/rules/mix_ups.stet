@@ -52,6 +52,9 @@ pub fn costliest(log: [Round]) -> List<Damage> {
       0 <= found.times <= at and found.cost.abs() <= at * max_cost
     }
 
+    // A garbled round that isn't a mix-up cost nothing, so skipping it loses no points.
+    invariant rows.values().sum(found => found.cost)
+      == log[..at].sum(past => if past.is_garbled() { past.cost() } else { 0 })
     invariant every kind: MixUp {
       (rows.get(kind)?.times else 0) == log[..at].count(past => mix_up_in(past) == kind)
         and (rows.get(kind)?.cost else 0)
