@@ -76,7 +76,6 @@ pub fn Deal.shuffled(edit rng: Rng) -> Deal {
     partners: arranged(cards[hand_size..2 * hand_size]),
   }
 
-  prove is_permutation(deal.yours + deal.partners, cards[..2 * hand_size])
   proof permutation_distinct(deal.yours + deal.partners, cards[..2 * hand_size], card => card)
   deal
 }

@@ -63,10 +63,7 @@ proof fn lines_add_up(known: Knowledge, outlook: Outlook, index: Size, lines: Si
 
   if lines > 0 {
     spec last = lines - 1
-    spec likelihood = known.sea.likelihood(known.book.lines[last].pattern, known.received)
     lines_add_up(known, outlook, index, last)
-    prove outlook.prospects[last].weighted(known.sea, known.received, index)
-      == likelihood * points_sending(known.book, last, yours, bet, known.hand)
     adds_one_line(known, bet, yours, last)
   }
 }

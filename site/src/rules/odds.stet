@@ -31,6 +31,8 @@ pub proof fn likelihood_counts_waves(sea: Sea, sent: Pattern, received: Pattern)
   }
 
   sum_over_rolls(trip, 0, trip.odds(1) * (trip.odds(2) * trip.odds(3)), a => trip.ways_after_one(a))
+
+  // That product is the one that `likelihood` works out.
   prove sea.likelihood(sent, received)
       == trip.odds(0) * (trip.odds(1) * (trip.odds(2) * trip.odds(3))) by {
     cases sent.size
@@ -121,6 +123,8 @@ proof fn after_two(trip: Trip, a: Int, b: Int) {
     == if trip.allows(0, a) and trip.allows(1, b) { trip.odds(2) * trip.odds(3) } else { 0 }
 
   spec later = if trip.allows(0, a) and trip.allows(1, b) { trip.odds(3) } else { 0 }
+
+  // The last roll is counted first, and the lemmas above work back from it.
   prove every c in rolls() {
     trip.ways_after_three(a, b, c) == Int(trip.allows(2, c)) * later
   } by {

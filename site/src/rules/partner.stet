@@ -156,6 +156,7 @@ fn Spread.points(self, bet: Bet, hand: Hand) -> Points {
   own = bet.group.count_in(hand)
   var total = 0
   for yours, hands in @holding[Int(bet.group)] {
+    // The total so far is for the hands with fewer than `yours` cards of the group.
     invariant total == @worth(bet, hand, yours)
     invariant total.abs() <= max_payout * @holding[Int(bet.group)][..yours].sum()
 

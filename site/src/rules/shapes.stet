@@ -56,8 +56,6 @@ fn complete(edit found: List<Shape>, edit hand: List<Card>, piles: [Pile], ways:
         + ways * draws(pile.size, cards_in(piles[1..]), hand_size - held, taken)
 
     if taken > 0 { hand.push(pile[taken - 1]) }
-    proof table_is_right(pile.size, taken)
-    prove ways * ways_to_choose[pile.size][taken] <= 4.power(held + taken) by { cases taken }
     complete(edit found, edit hand, piles[1..], ways * ways_to_choose[pile.size][taken])
   }
 
@@ -86,14 +84,6 @@ proof fn draws_add_up(pile: Int, rest: Int, wanted: Int) {
   claim draws(pile, rest, wanted, min(pile, wanted) + 1) == choose(pile + rest, wanted) by {
     cases pile
     cases wanted
-  }
-}
-
-proof fn table_is_right(n: Int, k: Int) {
-  require 0 <= k <= n <= 4
-  claim ways_to_choose[n][k] == choose(n, k) and choose(n, k) <= 4.power(k) by {
-    cases n
-    cases k
   }
 }
 
