@@ -75,7 +75,7 @@ pub fn Codebook.meanings_of(self, pattern: Pattern) -> List<Description> {
 
 // A new line goes at the top, where no other can hide it, and gets the shortest free pattern.
 pub fn Codebook.add(edit self, description: Description) {
-  claim if old @has(description) {
+  claim if (old @lines).any(line => line.description == description) {
     @lines == old @lines
   } else {
     @lines[0].description == description

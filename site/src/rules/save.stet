@@ -13,6 +13,10 @@ pub type Save { pub sea: Sea = :harbor, pub readonly stations: List<Station> }
   where stations.size == Sea.all.size
   // Each station is filed under its own sea, so its noise is the one in that sea's forecast.
   claim every at, filed in @stations { Int(filed.sea) == at }
+  // No sea's log loses or changes a round, except by being cleared.
+  claim every method except [clear_log] {
+    every at, filed in old @stations { filed.log.is_prefix_of(@stations[at].log) }
+  }
 
 pub Save is Json
 
