@@ -30,28 +30,54 @@ These were decided here:
 - Patterns may differ in length, so length is the one thing that always gets through. Lines may share a pattern. The last line is always "Anything else".
 - A mix-up costs what that deal would have scored with no mark flipped, less what it did score. Lucky static counts against the losses of the same mix-up. The log shows the six costliest.
 - You may revise the code after seeing your hand, and your partner uses the new code at once. Stars go by the sea trial, so that can't earn any.
-- A sea trial is an estimate, from a fixed sample of 200 partner's hands. For the starter and the three-star codes in the tests, it's up to about two points above the exact average.
+- A sea trial is an estimate, from a fixed sample of 200 partner's hands. For the starter and the three-star codes in the tests, it's 1 to 2.1 points above the exact average.
 - A round takes about 860 bytes, so a browser has room for a few thousand. After that the page says that it couldn't save, and play goes on. Clearing a log makes room.
 
 ## What's proved
 
-The rules are in site/src/rules/, which has no vars or views. These hold for every call that returns. It isn't proved that nothing panics.
+The rules are in site/src/rules/, which has no vars or views. The proofs take the claims of Stet's own libraries as given.
+
+**The brief's rules**
 
 - Two rounds with the same partner's cards, codebook, sea and received marks get the same wager, whatever you held, meant, sent or doubled (rounds.stet).
 - A message arrives at the length that it was sent, and a mark flips just when its roll is under the sea's chance for it (seas.stet).
-- Any line of the book can be sent, and a deal takes only one. That adds one round to the log, with exactly the pattern sent, the pattern that arrived and the partner's decision on it. Sending, dealing and revising leave the earlier rounds alone (station.stet).
-- By its own sums, the partner takes the best bet, and passes just when none would gain (partner.stet). The sums are only tested.
-- Mix-ups are ranked costliest first, each adds up its own rounds, and together they add up to the cost of all garbled rounds (mix_ups.stet). What one round costs, and which mix-up it counts as, are only tested.
-- A codebook has a line for every hand and no description twice, and a hand's call is the first line that fits (codebook.stet). Which hands fit a description is only tested.
+- Any line of the book can be sent, and a deal takes only one. That adds one round to the log, with exactly the cards, what you meant, sent and doubled, what arrived, the partner's decision on it, and its wager on a clear signal. Nothing but clearing changes the earlier rounds (station.stet).
+
+**The partner**
+
+- The noise that it believes in is the noise that the radio makes. For any sea and two patterns, its likelihood is exactly how many of the 100,000,000 rolls of the waves turn one into the other (odds.stet). That the page rolls them fairly is only tested.
+- It takes the bet with the best average over the hands that you could hold, and passes just when none would gain (partner.stet, expectation.stet). The proof goes by a list of the shapes of hand, with a count for each. That list is only tested.
+- Each of its guesses is a line of your book with the length that arrived, and by its own weights the first is the likeliest. The weights and percentages are only tested.
+
+**The game**
+
+- No card is dealt twice. A bet is settled on all fourteen cards, and pays its prize or loses 20. A double doubles that, and no voyage gets a fourth (cards.stet, wagers.stet, rounds.stet, station.stet).
+- A round's cost is what the wager on a clear signal would have scored, less what was scored. Each mix-up in the log has one row, which adds up its own rounds. The rows are ranked costliest first, and add up to the cost of all garbled rounds (rounds.stet, mix_ups.stet).
+- A codebook has a line for every hand and no description twice, and a hand's call is the first line that fits. Adding, removing or changing a line leaves the others alone, a new line gets an unused pattern, and moving one loses none (codebook.stet). Where a moved line lands is only tested.
+- Revising leaves the cards on the table alone, dealing can't replace an unplayed hand, and only revising changes the codebook, so clearing a log keeps it (station.stet).
+- Each station is filed under its own sea, a signal sent in a sea gets that sea's noise, and a move in one sea leaves the others alone (save.stet). That the page passes the sea whose forecast it shows is only tested.
 - The page only calls for a log to be cleared after a yes (app.stet). This rests on Stet's experimental model of a page.
+
+**No panics**
+
+- For any codebook and log, nothing panics in editing the book, dealing, sending, the partner's decision, scoring, ranking mix-ups or adding up a sea trial. The partner always reaches a decision.
+- That leaves out rounding a trial's rating, the page's views and handlers, and running out of memory.
+
+## What's checked at run time
+
+A saved game is checked as it's read: the sizes of hands and patterns, that each message kept its length, the codebook's rules, and that each station is under its own sea. If that fails, the page starts a new game.
 
 ## What's only tested
 
-- The partner's sums match dealing out all 480,700 hands, for one hand and signal.
-- The radio garbles as often as the partner believes, and as the forecasts say.
-- Prizes, doubles, voyages' scores and the editor's changes.
-- Sea trials match figures from a separate program, which isn't kept here, and three stars can be earned in every sea.
-- What the page shows, including reloads, two tabs, double clicks, full storage and a phone's width. If two tabs save within a few milliseconds, one change may be lost.
+site/src/rules/model.tests is a slow, plain version of the partner and the sea trial, which calls none of the rules' functions.
+
+- The list of shapes is right beside each of the 3,144 shapes of partner's hand. For one hand and signal, the partner's sums also match dealing out all 480,700 hands.
+- Every shape of hand fits just the descriptions whose words it matches. Which cards are in each group, the prizes, and voyages' scores are tested by examples.
+- The partner's sums and guesses match the model for all thirty signals in every sea, on random hands and codebooks and on some extreme ones.
+- Sea trials match the model, on random codebooks and the starter. It also works out the tests' reference figures and the exact averages. Three stars can be earned in every sea, by codes that are kept in trials.tests. The search that found them isn't kept, so there may be better ones.
+- The forecasts state the chances that the radio uses. Over 150 signals in each sea, the page itself flips each mark that often, to within four standard deviations, which would miss a small bias.
+- The page's deals don't repeat, and any card may go to either hand.
+- What the page shows, including odd codebooks, reloads, two tabs, double clicks, full storage and a phone's width. If two tabs save within a few milliseconds, one change may be lost.
 
 The animation has only been looked at. The sound is tested not to break a deal, but nobody has listened to it.
 
