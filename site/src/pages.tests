@@ -13,11 +13,11 @@ data Staged is Json { sea: Sea, stations: List<Station> }
 
 pub fn hearts_station() -> Station { Station(:harbor, hearts_deal()) }
 
-// Saves a game in this station's sea, as another tab would.
-pub fn store_station(tab: BrowserTab, station: Station) {
+// Saves a game in this station's sea, as another tab would. A tab that's asleep may not hear of it.
+pub fn store_station(tab: BrowserTab, station: Station, is_heard: Bool = true) {
   var game = Staged { sea: station.sea, stations: Save(1).stations }
   game.stations[Int(station.sea)] = station
-  tab.store(:local, storage_key, json.encode(game))
+  tab.store(:local, storage_key, json.encode(game), is_heard: is_heard)
 }
 
 pub fn open_at(station: Station) -> BrowserTab {
