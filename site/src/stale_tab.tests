@@ -1,5 +1,5 @@
 // Moves that are made in a tab before it has heard what another has saved.
-import test_tabs { css }
+import test_tabs { css, wait }
 import ./pages { hearts_station, open_at, saved_harbor, store_station }
 import ./rules/cards { Deal }
 import ./rules/helpers { book_of, calm, hearts_deal }
@@ -8,10 +8,14 @@ import ./rules/station { Station }
 
 with test_tabs
 
+fn other_deal() -> Deal {
+  Deal { yours: hearts_deal().partners, partners: hearts_deal().yours }
+}
+
 fn one_deal_on() -> Station {
   var harbor = hearts_station()
   expect harbor.send(Call { line: harbor.book.lines[3] }, calm)
-  harbor.deal_next(Deal { yours: hearts_deal().partners, partners: hearts_deal().yours })
+  harbor.deal_next(other_deal())
   harbor
 }
 
@@ -36,4 +40,43 @@ test "a signal isn't sent for a hand that this tab hasn't shown" {
   tab.click("Send Long in hearts")
   expect saved_harbor(tab).log.size == 1
   expect tab.is_visible("Deal 2 of 10") and tab.is_visible("Send one signal")
+}
+
+// Each kind of move, as the clicks that lead up to it and then the one that makes it.
+const moves: List<List<Text>> = [
+  ["Send Long in hearts"],
+  ["Double", "Send Long in hearts"],
+  ["Send Long in hearts", "Next deal"],
+  ["Codebook", "Add Balanced"],
+  ["Codebook", "Remove Long in hearts"],
+  ["Codebook", "Lengthen Long in hearts"],
+  ["Codebook", "Add Balanced", "Undo"],
+  ["Codebook", "Add Balanced", "Undo", "Redo"],
+  ["Codebook", "Add Balanced", "Replace with…", "The starter code"],
+  ["Codebook", "Add Balanced", "Replace with…", "Your code for Fog Bank"],
+]
+
+test "a move is made just when the code and the cards that it was chosen for are still there" {
+  set_time_limit(120s)
+  clicks = moves[each(0..10)]
+  (is_recoded, is_redealt) = (each(false, true), each(false, true))
+  tab = open_at(hearts_station())
+  for click in clicks[..clicks.size - 1] {
+    tab.click(click)
+    if click.starts_with("Send") { wait(3s) }
+  }
+
+  var newest = saved_harbor(tab)
+  if is_recoded { newest.revise(recoded().book) }
+  if is_redealt { newest.clear_log(other_deal()) }
+  store_station(tab, newest, is_heard: false)
+  move = clicks[clicks.size - 1]
+  tab.click(move)
+  is_outdated = match move {
+    "Send Long in hearts" => is_recoded or is_redealt
+    "Next deal" => is_redealt
+    else => is_recoded
+  }
+
+  expect (saved_harbor(tab) == newest) == is_outdated
 }
