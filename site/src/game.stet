@@ -46,8 +46,8 @@ pub action transmit(call: Call) {
   skip if running
 
   var rng = random.new(random_seed())
-  (here, waves) = (@sea, seas.roll_waves(edit rng))
-  if not @saved.change(it => it.send(here, call, waves)) { return }
+  (seen, waves) = (@station.seen(), seas.roll_waves(edit rng))
+  if not @saved.change(it => it.send(seen, call, waves)) { return }
   await sleep(flight_time + mark_gap * (call.line.pattern.size - 1))
 }
 
@@ -97,6 +97,6 @@ pub fn redo_revision() {
 }
 
 fn keep(draft: Codebook) {
-  here = @sea
-  @saved.change(it => it.revise(here, draft))
+  seen = @station.seen()
+  if not @saved.change(it => it.revise(seen, draft)) { @history.clear() }
 }

@@ -5,7 +5,7 @@ import ./cards { Deal }
 import ./codebook { Codebook }
 import ./rounds { Call }
 import ./seas { Sea, Waves }
-import ./station { Station }
+import ./station { Seen, Station }
 
 must not panic
 
@@ -31,21 +31,28 @@ pub fn Save.station(self, sea: Sea) -> read Station {
   @stations[Int(sea)]
 }
 
-pub fn Save.send(edit self, sea: Sea, call: Call, waves: Waves) -> Bool {
-  claim @differs_only_in(sea, old self)
+// Returns false if the call isn't allowed, or another tab has changed what it was chosen for.
+pub fn Save.send(edit self, seen: Seen, call: Call, waves: Waves) -> Bool {
+  claim @differs_only_in(seen.sea, old self)
 
-  // What's logged is the deal that was on this sea's table, played by its codebook in its noise.
-  spec before = (old self).station(sea)
+  spec before = (old self).station(seen.sea)
   claim result
     == (before.unplayed is not none
+      and before.unplayed == seen.unplayed
+      and before.book == seen.book
       and before.book.lines.has(call.line)
       and (not call.is_doubled or before.doubles_left() > 0))
+
+  // What's logged is the deal that was on this sea's table, played by its codebook in its noise.
   claim if result {
     before.unplayed is some(deal)
-      and @station(sea).log == before.log + [rounds.play(deal, before.book, sea, call, waves)]
+      and @station(seen.sea).log
+        == before.log + [rounds.play(deal, before.book, seen.sea, call, waves)]
+  } else {
+    self == old self
   }
 
-  @stations[Int(sea)].send(call, waves)
+  @station(seen.sea).seen() == seen and @stations[Int(seen.sea)].send(call, waves)
 }
 
 pub fn Save.deal_next(edit self, sea: Sea, deal: Deal) {
@@ -55,11 +62,17 @@ pub fn Save.deal_next(edit self, sea: Sea, deal: Deal) {
   @stations[Int(sea)].deal_next(deal)
 }
 
-pub fn Save.revise(edit self, sea: Sea, book: Codebook) {
-  claim @differs_only_in(sea, old self) and @station(sea).log == (old self).station(sea).log
-  claim @station(sea).book == book and @station(sea).unplayed == (old self).station(sea).unplayed
+// Only the code that the player saw can be replaced. Returns false if another tab has changed it.
+pub fn Save.revise(edit self, seen: Seen, book: Codebook) -> Bool {
+  spec before = (old self).station(seen.sea)
+  claim result == (before.book == seen.book)
+  claim @station(seen.sea).book == if result { book } else { before.book }
+  claim @differs_only_in(seen.sea, old self)
+  claim @station(seen.sea).log == before.log and @station(seen.sea).unplayed == before.unplayed
 
-  @stations[Int(sea)].revise(book)
+  if @station(seen.sea).book != seen.book { return false }
+  @stations[Int(seen.sea)].revise(book)
+  true
 }
 
 pub fn Save.clear_log(edit self, sea: Sea, deal: Deal) {

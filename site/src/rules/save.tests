@@ -2,7 +2,7 @@ import ./helpers { calm }
 
 test "a game reads back as it was saved" (seed: u64, sea: Sea) {
   var game = Save(seed)
-  expect game.send(sea, Call { line: Codebook.starter().lines[0] }, calm)
+  expect game.send(game.station(sea).seen(), Call { line: Codebook.starter().lines[0] }, calm)
   expect json.try_decode<Save>(json.encode(game)) == game
 }
 

@@ -27,11 +27,16 @@ pub type Station {
 
 pub Station is Json
 
+// What a player had before them when they chose a move.
+pub data Seen { sea: Sea, book: Codebook, unplayed: Deal? }
+
 pub fn Station.new(sea: Sea, deal: Deal) -> Station {
   claim result.sea == sea and result.unplayed == deal and result.log.is_empty()
 
   Station { sea, book: Codebook.starter(), log: [], unplayed: deal }
 }
+
+pub fn Station.seen(self) -> Seen { Seen { sea: @sea, book: @book, unplayed: @unplayed } }
 
 // The rounds that have been played in the voyage that's on the table.
 pub fn Station.voyage(self) -> [Round] {
