@@ -20,6 +20,8 @@ pub fn store_station(tab: BrowserTab, station: Station, is_heard: Bool = true) {
   tab.store(:local, storage_key, json.encode(game), is_heard: is_heard)
 }
 
+pub fn store_game(tab: BrowserTab, game: Save) { tab.store(:local, storage_key, json.encode(game)) }
+
 pub fn open_at(station: Station) -> BrowserTab {
   tab = open_blank_tab()
   store_station(tab, station)

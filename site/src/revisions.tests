@@ -1,6 +1,10 @@
-import test_tabs { open_tab, wait }
-import ./pages { hearts_station, open_at, saved_harbor }
+import random
+import test_tabs { css, open_tab, wait }
+import ./pages { hearts_station, open_at, saved_game, saved_harbor, store_game }
+import ./rules/cards { Deal }
+import ./rules/codebook { Codebook }
 import ./rules/helpers { book_of }
+import ./rules/seas { Sea }
 
 with test_tabs
 
@@ -20,4 +24,62 @@ test "a code that was replaced can be brought back after a look at another sea, 
   expect tab.is_enabled("Undo")
   tab.click("Undo")
   expect saved_harbor(tab).book == harbor.book
+}
+
+// Every version of one sea's code that should be within reach, and which is in use.
+data Trail { versions: List<Codebook>, at: Int = 0 }
+
+fn with_first_mark_flipped(take book: Codebook, line: Int) -> Codebook {
+  var changed = copy book.lines[line]
+  changed.pattern[0] = changed.pattern[0].flipped()
+  book.assign(changed.description, changed.pattern)
+  book
+}
+
+test "each sea's Undo and Redo reach every version, until another tab changes that sea's code" {
+  set_time_limit(120s)
+  tab = open_at(hearts_station())
+  tab.click("Codebook")
+  var rng = random.new(each(0..3)), here = Sea.harbor
+  var trails = List.filled(2, Trail { versions: [Codebook.starter()] })
+  for _ in 0..80 {
+    (there, line) = (Sea.all[rng.below(2)], rng.below(6))
+    var elsewhere = saved_game(tab)
+    match rng.below(10) {
+      0..=2 => {
+        tab.click(css(".lines li:nth-child({line + 1}) .key:first-child"))
+        edit trail = trails[Int(here)]
+        trail.versions.truncate(trail.at + 1)
+        trail.versions.push(with_first_mark_flipped(trail.versions[trail.at], line))
+        trail.at += 1
+      }
+      3 | 4 if tab.is_enabled("Undo") => {
+        tab.click("Undo")
+        trails[Int(here)].at -= 1
+      }
+      5 if tab.is_enabled("Redo") => {
+        tab.click("Redo")
+        trails[Int(here)].at += 1
+      }
+      6 => {
+        elsewhere.clear_log(there, Deal.shuffled(edit rng))
+        store_game(tab, elsewhere)
+      }
+      7 => {
+        theirs = with_first_mark_flipped(elsewhere.station(there).book, line)
+        expect elsewhere.revise(elsewhere.station(there).seen(), theirs)
+        store_game(tab, elsewhere)
+        trails[Int(there)] = Trail { versions: [theirs] }
+      }
+      else => {
+        tab.click(there.title)
+        here = there
+      }
+    }
+
+    expect saved_game(tab).stations[..2].map(it => it.book) == trails.map(it => it.versions[it.at])
+    shown = trails[Int(here)]
+    expect tab.is_enabled("Undo") == (shown.at > 0)
+    expect tab.is_enabled("Redo") == (shown.at < shown.versions.size - 1)
+  }
 }
