@@ -20,11 +20,14 @@ pub table Screen | title: Str {
 
 pub var screen = Screen.play
 
-// The earlier versions of this sea's codebook.
-pub var history = undo.History<Codebook>.new()
+// A codebook as this tab last left it, and the versions that Undo and Redo lead to from there.
+data Revisions { book: Codebook, history: undo.History<Codebook> }
+
+var revisions = Map<Sea, Revisions>()
+pub live history = @revisions.get(@sea)?.history else undo.History<Codebook>.new()
 
 var first_save = Save(random_seed())
-live saved = storage.slot("bidding-through-static", @first_save, on.outside_change: leave_station())
+live saved = storage.slot("bidding-through-static", @first_save, on.outside_change: catch_up())
 
 pub live sea = @saved.value.sea
 pub live station = @saved.value.station(@sea)
@@ -55,14 +58,15 @@ pub fn show(next: Screen) { @screen = next }
 
 pub fn sail_to(next: Sea) {
   if next == @sea { return }
-  leave_station()
+  transmit.stop()
   @saved.change(it => it.sea = next)
 }
 
-// Drops what only made sense for the station as this tab last saw it.
-fn leave_station() {
+fn catch_up() {
   transmit.stop()
-  @history.clear()
+
+  // Where another tab has changed the code, Undo would erase its work.
+  @revisions.retain((revised, kept) => kept.book == @saved.value.station(revised).book)
 }
 
 pub fn deal_next() {
@@ -77,26 +81,18 @@ pub fn clear_log(cleared: Sea) {
 }
 
 pub fn revise(change: fn(edit Codebook)) {
-  var draft = copy @book
-  change(edit draft)
-  if draft == @book { return }
-  @history.record(@book)
-  keep(draft)
+  keep(draft => draft.history.change(edit draft.book, change))
 }
 
 pub fn copy_book_from(other: Sea) { revise(draft => draft = @saved.value.station(other).book) }
 
-pub fn undo_revision() {
-  var draft = copy @book
-  if @history.undo(edit draft) { keep(draft) }
-}
+pub fn undo_revision() { keep(draft => draft.history.undo(edit draft.book)) }
+pub fn redo_revision() { keep(draft => draft.history.redo(edit draft.book)) }
 
-pub fn redo_revision() {
-  var draft = copy @book
-  if @history.redo(edit draft) { keep(draft) }
-}
-
-fn keep(draft: Codebook) {
-  seen = @station.seen()
-  if not @saved.change(it => it.revise(seen, draft)) { @history.clear() }
+fn keep(step: fn(edit Revisions)) {
+  var draft = Revisions { book: @book, history: @history }
+  step(edit draft)
+  (seen, revised) = (@station.seen(), draft.book)
+  if revised == seen.book { return }
+  if @saved.change(it => it.revise(seen, revised)) { @revisions[seen.sea] = draft }
 }

@@ -79,4 +79,7 @@ test "a move is made just when the code and the cards that it was chosen for are
   }
 
   expect (saved_harbor(tab) == newest) == is_outdated
+  if clicks[0] == "Codebook" {
+    expect (tab.is_disabled("Undo") and tab.is_disabled("Redo")) == is_recoded
+  }
 }
