@@ -1,4 +1,5 @@
 // The page's state, and the moves that change it.
+import page
 import random { Rng }
 import storage
 import extra/undo
@@ -11,6 +12,8 @@ import ./rules/seas { Sea }
 // How long a mark takes to cross the water, and how far behind it the next one follows.
 pub const flight_time = 1200ms
 pub const mark_gap = 350ms
+
+const storage_key = "bidding-through-static"
 
 pub table Screen | title: Str {
   play           | "Play"
@@ -27,7 +30,8 @@ var revisions = Map<Sea, Revisions>()
 pub live history = @revisions.get(@sea)?.history else undo.History<Codebook>.new()
 
 var first_save = Save(random_seed())
-live saved = storage.slot("bidding-through-static", @first_save, on.outside_change: catch_up())
+var area = move_to_safest_area()
+live saved = storage.slot(storage_key, @first_save, area: @area, on.outside_change: catch_up())
 
 pub live sea = @saved.value.sea
 pub live station = @saved.value.station(@sea)
@@ -36,6 +40,16 @@ pub live books = @saved.value.stations.map(it => it.book)
 
 // The round whose result is on the table, if there is one.
 pub live played = if @station.unplayed is none { @station.log.last() } else { none }
+
+// Only :unsent outlasts a crash. Earlier versions of the page saved in :local, and a game stays
+// there for as long as there's no room to copy it.
+fn move_to_safest_area() -> page.StorageArea {
+  text = Storage.get(:local, storage_key) else return :unsent
+  if Storage.get(:unsent, storage_key) is not none { return :unsent }
+  if not Storage.set(:unsent, storage_key, text) { return :local }
+  _ = Storage.set(:local, storage_key, none)
+  :unsent
+}
 
 fn random_seed() -> u64 { Random.bytes(8).load_le64(0) }
 

@@ -1,12 +1,12 @@
 // Ways for page tests to start from a known game, and to read what was saved.
 import json { Json }
-import test_tabs { BrowserTab, open_blank_tab }
+import test_tabs { BrowserTab, open_tab }
 import ./rules/helpers { hearts_deal }
 import ./rules/save { Save }
 import ./rules/seas { Sea }
 import ./rules/station { Station }
 
-const storage_key = "bidding-through-static"
+pub const storage_key = "bidding-through-static"
 
 // What a Save is stored as. A real one doesn't let its stations be replaced.
 data Staged is Json { sea: Sea, stations: List<Station> }
@@ -17,20 +17,20 @@ pub fn hearts_station() -> Station { Station(:harbor, hearts_deal()) }
 pub fn store_station(tab: BrowserTab, station: Station, is_heard: Bool = true) {
   var game = Staged { sea: station.sea, stations: Save(1).stations }
   game.stations[Int(station.sea)] = station
-  tab.store(:local, storage_key, json.encode(game), is_heard: is_heard)
+  tab.store(:unsent, storage_key, json.encode(game), is_heard: is_heard)
 }
 
-pub fn store_game(tab: BrowserTab, game: Save) { tab.store(:local, storage_key, json.encode(game)) }
+pub fn store_game(tab: BrowserTab, game: Save) { tab.store(:unsent, storage_key, json.encode(game)) }
 
 pub fn open_at(station: Station) -> BrowserTab {
-  tab = open_blank_tab()
+  tab = open_tab("/")
   store_station(tab, station)
-  tab.visit("/")
+  tab.reload()
   tab
 }
 
 pub fn saved_game(tab: BrowserTab) -> Save {
-  json.decode<Save>(tab.stored(:local, storage_key) else panic("nothing is saved"))
+  json.decode<Save>(tab.stored(:unsent, storage_key) else panic("nothing is saved"))
 }
 
 pub fn saved_harbor(tab: BrowserTab) -> Station { saved_game(tab).stations[0] }

@@ -1,5 +1,9 @@
 // What's kept from one visit to the next.
-import test_tabs { open_tab }
+import json
+import test_tabs { open_blank_tab, open_tab }
+import ./pages { saved_game, storage_key, store_game }
+import ./rules/helpers { book_of }
+import ./rules/save { Save }
 
 with test_tabs
 
@@ -9,4 +13,37 @@ test "a code is saved where it outlasts a crash" {
   for step in ["Codebook", "Add Balanced"] { tab.click(step) }
   expect tab.stored_keys(:unsent)
     .any(name => (tab.stored(:unsent, name) else "").contains("balanced"))
+}
+
+fn old_game() -> Save {
+  var game = Save(1)
+  expect game.revise(game.station(:harbor).seen(), book_of("mostly_red=. anything=--"))
+  game
+}
+
+test "a game that an earlier version saved is carried over" {
+  tab = open_blank_tab()
+  tab.store(:local, storage_key, json.encode(old_game()))
+  tab.visit("/")
+  expect tab.is_visible("Send Mostly red")
+  expect saved_game(tab) == old_game() and tab.stored(:local, storage_key) is none
+}
+
+test "an earlier version's game is played on, and not lost, while storage is too full to move it" {
+  tab = open_blank_tab()
+  tab.store(:local, storage_key, json.encode(old_game()))
+  tab.set_storage_full(true)
+  tab.visit("/")
+  expect tab.is_visible("Send Mostly red")
+  tab.set_storage_full(false)
+  tab.reload()
+  expect saved_game(tab) == old_game()
+}
+
+test "what an earlier version saves later, from a tab left open, doesn't replace the game" {
+  tab = open_tab("/")
+  store_game(tab, Save(2))
+  tab.store(:local, storage_key, json.encode(old_game()))
+  tab.reload()
+  expect saved_game(tab) == Save(2)
 }
