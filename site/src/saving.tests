@@ -1,6 +1,6 @@
 // What's kept from one visit to the next.
 import json
-import test_tabs { open_blank_tab, open_tab }
+import test_tabs { css, open_blank_tab, open_tab }
 import ./pages { saved_game, storage_key, store_game }
 import ./rules/helpers { book_of }
 import ./rules/save { Save }
@@ -46,4 +46,11 @@ test "what an earlier version saves later, from a tab left open, doesn't replace
   tab.store(:local, storage_key, json.encode(old_game()))
   tab.reload()
   expect saved_game(tab) == Save(2)
+}
+
+test "a reload can't swap the very first hand for another" {
+  tab = open_tab("/")
+  dealt = tab.texts(css(".yours .sr-only"))
+  tab.reload()
+  expect dealt.size == 7 and tab.texts(css(".yours .sr-only")) == dealt
 }
