@@ -1,6 +1,6 @@
 // What's kept from one visit to the next.
 import json
-import test_tabs { css, open_blank_tab, open_tab }
+import test_tabs { css, open_blank_tab, open_tab, wait }
 import ./pages { saved_game, storage_key, store_game }
 import ./rules/helpers { book_of }
 import ./rules/save { Save }
@@ -53,4 +53,21 @@ test "a reload can't swap the very first hand for another" {
   dealt = tab.texts(css(".yours .sr-only"))
   tab.reload()
   expect dealt.size == 7 and tab.texts(css(".yours .sr-only")) == dealt
+}
+
+test "at every point of a first visit, a second tab and a reload show the same table" {
+  steps = [
+    "Send Anything else", "Next deal", "Fog Bank", "Send Mostly low", "Log", "Clear this log",
+    "Clear", "Play a deal",
+  ]
+  tab = open_tab("/")
+  for step in steps[..each(0, 1, 2, 3, 4, 8)] {
+    tab.click(step)
+    wait(3s)
+  }
+
+  shown = tab.texts(css(".play"))
+  expect shown.size == 1 and open_tab("/").texts(css(".play")) == shown
+  tab.reload()
+  expect tab.texts(css(".play")) == shown
 }
