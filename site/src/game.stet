@@ -51,6 +51,11 @@ fn move_to_safest_area() -> page.StorageArea {
   :unsent
 }
 
+// A hand that's been seen has to be played, so a new game is saved before its first move.
+task save_new_game {
+  if @saved.found is none and not @saved.is_unreadable { @saved.set(@first_save) }
+}
+
 fn random_seed() -> u64 { Random.bytes(8).load_le64(0) }
 
 fn fresh_deal() -> Deal {
