@@ -1,6 +1,6 @@
 // What's kept from one visit to the next.
 import json
-import test_tabs { css, open_blank_tab, open_tab, wait }
+import test_tabs { BrowserTab, css, open_blank_tab, open_tab, wait }
 import ./pages { saved_game, storage_key, store_game }
 import ./rules/helpers { book_of }
 import ./rules/save { Save }
@@ -70,4 +70,13 @@ test "at every point of a first visit, a second tab and a reload show the same t
   expect shown.size == 1 and open_tab("/").texts(css(".play")) == shown
   tab.reload()
   expect tab.texts(css(".play")) == shown
+}
+
+fn warns_of_loss(tab: BrowserTab) -> Bool { tab.screen().contains("saved game couldn’t be read") }
+
+test "the page says so when it can't read the saved game" {
+  tab = open_tab("/")
+  tab.store(:unsent, storage_key, json.encode(old_game()).replace("mostly_red", "two_aces"))
+  tab.reload()
+  expect warns_of_loss(tab)
 }
