@@ -80,3 +80,23 @@ test "the page says so when it can't read the saved game" {
   tab.reload()
   expect warns_of_loss(tab)
 }
+
+test "however a save is spoiled, you're warned, only a move replaces it, and its text is kept" {
+  whole = json.encode(old_game())
+  spoiled = [
+    "junk",
+    whole.first_bytes(whole.size / 2),
+    whole.replace("mostly_red", "anything"),
+    whole.replace(`"fog"`, `"gale"`),
+    whole.replace(`["dot"]`, "[]"),
+  ][each(0..5)]
+  tab = open_tab("/")
+  expect not warns_of_loss(tab)
+  tab.store(:unsent, storage_key, spoiled)
+  if each(true, false) { tab.reload() }
+  wait(1s)
+  expect warns_of_loss(tab) and tab.stored(:unsent, storage_key) == spoiled
+  tab.click("Send Anything else")
+  expect not warns_of_loss(tab) and saved_game(tab).station(:harbor).log.size == 1
+  expect tab.stored(:unsent, "{storage_key}.unread") == spoiled
+}
