@@ -26,6 +26,12 @@ view Page() {
       </hgroup>
       <SeaPicker/>
     </header>
+    if game.is_save_unreadable {
+      <p class="alert warning" role="alert">
+        "Your saved game couldn’t be read, so this is a new one, and your next move will save it in its place. "
+        "If a newer version of this page may have saved yours, reload first."
+      </p>
+    }
     <div class="bridge">
       <tabs.Tabs
         id="screens"

@@ -33,6 +33,7 @@ var first_save = Save(random_seed())
 var area = move_to_safest_area()
 live saved = storage.slot(storage_key, @first_save, area: @area, on.outside_change: catch_up())
 
+pub live is_save_unreadable = @saved.is_unreadable
 pub live sea = @saved.value.sea
 pub live station = @saved.value.station(@sea)
 pub live book = @station.book
