@@ -27,7 +27,7 @@ pub view Outcome(round: Round, children: view()) {
 view Readings(round: Round) {
   <h3>"Your partner’s best guesses"</h3>
   if round.decision.readings.is_empty() {
-    <p class="note">"None. Its own cards rule out every line of that length."</p>
+    <p class="note">"None. No hand that you could hold has a first fit of that length."</p>
   }
   <ul class="readings">
     for reading in round.decision.readings {
