@@ -9,6 +9,7 @@ import ./logbook { Logbook }
 import ./play { Play }
 import ./rules/seas
 import ./rules/station { Station }
+import ./saving
 import ./sea_picker { SeaPicker }
 import ./sound { SoundSwitch }
 import ./trial_report { RatingReminder, TrialReport }
@@ -26,7 +27,7 @@ view Page() {
       </hgroup>
       <SeaPicker/>
     </header>
-    if game.is_save_unreadable {
+    if saving.is_unreadable {
       <p class="alert warning" role="alert">
         "Your saved game couldn’t be read, so this is a new one, and your next move will save it in its place. "
         "If a newer version of this page may have saved yours, reload first."

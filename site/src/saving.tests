@@ -1,7 +1,6 @@
-// What's kept from one visit to the next.
 import json
 import test_tabs { BrowserTab, css, open_blank_tab, open_tab, wait }
-import ./pages { saved_game, storage_key, store_game }
+import ./pages { saved_game, store_game }
 import ./rules/helpers { book_of }
 import ./rules/save { Save }
 
@@ -16,9 +15,9 @@ test "a code is saved where it outlasts a crash" {
 }
 
 fn old_game() -> Save {
-  var game = Save(1)
-  expect game.revise(game.station(:harbor).seen(), book_of("mostly_red=. anything=--"))
-  game
+  var kept = Save(1)
+  expect kept.revise(kept.station(:harbor).seen(), book_of("mostly_red=. anything=--"))
+  kept
 }
 
 test "a game that an earlier version saved is carried over" {
