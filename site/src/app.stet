@@ -7,6 +7,7 @@ import ./game { Screen }
 import ./help { Help }
 import ./logbook { Logbook }
 import ./play { Play }
+import ./rules/save { Save }
 import ./rules/seas
 import ./rules/station { Station }
 import ./saving
@@ -14,7 +15,9 @@ import ./sea_picker { SeaPicker }
 import ./sound { SoundSwitch }
 import ./trial_report { RatingReminder, TrialReport }
 
+// A log is only cleared after a yes, and no move gets around that by starting a new game.
 claim before Station.clear_log(_, _) { dialog.confirm returned true }
+claim never uses Save.new except [saving.first_save]
 
 view Page() {
   <main class="dark">

@@ -17,6 +17,10 @@ pub type Save { pub sea: Sea = :harbor, pub readonly stations: List<Station> }
   claim every method except [clear_log] {
     every at, filed in old @stations { filed.log.is_prefix_of(@stations[at].log) }
   }
+  // No sea's codebook changes, except by being revised.
+  claim every method except [revise] {
+    every at, filed in old @stations { filed.book == @stations[at].book }
+  }
 
 pub Save is Json
 
@@ -52,6 +56,9 @@ pub fn Save.send(edit self, seen: Seen, call: Call, waves: Waves) -> Bool {
     self == old self
   }
 
+  // That deal can't be played again.
+  claim if result { @station(seen.sea).unplayed is none }
+
   @station(seen.sea).seen() == seen and @stations[Int(seen.sea)].send(call, waves)
 }
 
@@ -77,7 +84,7 @@ pub fn Save.revise(edit self, seen: Seen, book: Codebook) -> Bool {
 
 pub fn Save.clear_log(edit self, sea: Sea, deal: Deal) {
   claim @differs_only_in(sea, old self) and @station(sea).book == (old self).station(sea).book
-  claim @station(sea).log.is_empty()
+  claim @station(sea).log.is_empty() and @station(sea).unplayed == deal
 
   @stations[Int(sea)].clear_log(deal)
 }
