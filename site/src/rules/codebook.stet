@@ -43,7 +43,7 @@ pub fn Codebook.call_for(self, hand: Tally) -> Int {
   claim 0 <= result < @lines.size and hand.fits(@lines[result].description)
   claim every above in 0..result { not hand.fits(@lines[above].description) }
 
-  @lines.find_where(line => hand.fits(line.description)) else @lines.size - 1
+  @lines.find_where(line => hand.fits(line.description)) else never
 }
 
 // How many hands have each line as their first fit. A line that no hand reaches is left out.

@@ -43,6 +43,9 @@ pub fn decide(hand: Hand, book: Codebook, sea: Sea, received: Pattern) -> Decisi
     }
   }
 
+  // Its guesses keep their order, so the first is the likeliest.
+  claim result.readings == Outlook(hand, book).hear(sea, received).readings()
+
   claim terminates
 
   outlook = Outlook(hand, book)

@@ -45,6 +45,8 @@ pub table forecast(sea: Sea) -> Str {
 }
 
 pub fn roll_waves(edit rng: Rng) -> Waves {
+  claim never panics
+
   var rolls = List<Roll>()
   for _ in 0..max_marks { rolls.push(rng.below(100)) }
   rolls

@@ -55,12 +55,21 @@ pub fn Station.doubles_left(self) -> Int {
 
 // The scores of the voyages that have been finished.
 pub fn Station.scores(self) -> List<Int> {
+  claim result.size == @log.size / 10
+  claim every voyage, points in result { points == score(@log[10 * voyage..10 * voyage + 10]) }
+
   List.filled_by(@log.size / deals_per_voyage, voyage => {
     score(@log[voyage * deals_per_voyage..][..deals_per_voyage])
   })
 }
 
-pub fn score(played: [Round]) -> Int { played.sum(round => round.points()) }
+pub fn score(played: [Round]) -> Int {
+  // What counts is the wager that was made, static and all.
+  claim result
+    == played.sum(round => round.decision.wager.points(round.deal) * (1 + Int(round.is_doubled)))
+
+  played.sum(round => round.points())
+}
 
 // Plays the deal on the table. Returns false, and does nothing, if the call isn't allowed.
 pub fn Station.send(edit self, call: Call, waves: Waves) -> Bool {
