@@ -75,3 +75,26 @@ test "the best voyage is the highest of those that were finished" {
   tab.click("Log")
   expect tab.texts(css(".totals dd")) == ["0 of 31", "+2560", "+2560", "+880"]
 }
+
+test "of many mix-ups, the six costliest are listed" {
+  var harbor = hearts_station()
+  for line in copy harbor.book.lines {
+    for waves in [
+      calm,
+      [0, 99, 99, 99],
+      [99, 0, 99, 99],
+      [99, 99, 0, 99],
+      [0, 99, 0, 99],
+      [0, 0, 0, 0],
+    ] {
+      expect harbor.send(Call { line }, waves)
+      harbor.deal_next(hearts_deal())
+    }
+  }
+
+  losses = mix_ups.costliest(harbor.log).map(row => row.cost).filter(cost => cost > 0)
+  expect losses.size > 6
+  tab = open_at(harbor)
+  tab.click("Log")
+  expect tab.texts(css(".mix-up .cost")) == losses[..6].map(cost => "{cost} lost")
+}
