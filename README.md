@@ -8,6 +8,17 @@ It's written in Stet, whose pages are experimental, and has only been tried in C
     stet prove          # proves the claims
     stet test           # runs the tests, some of them in Chromium
 
+## Questions for the owner
+
+The brief leaves these open. Please settle the first before a release.
+
+1. **Should a new code wait for the next deal?** Today you can look at your hand, give its line a length of its own, and dodge the static altogether. From the starter code in Full Gale, that lifts a voyage from about 55 points to about 136, and it counts for "Best voyage". The first rule below still holds, since the hand leaks through the codebook. The alternative is to play each deal by the code that it was dealt under, so a change couldn't be tried at once.
+2. **Should the log's ranking drop lines that you've since revised?** It keeps them, marked, and they can crowd out what's wrong now. In one run of 100 deals and then 30 with a new code, they held five of the six places.
+3. **Is it a mix-up when two lines share a pattern?** Only what static costs is counted. So with every line on one pattern, the starter falls from 87 points to 30, and neither the log nor the sea trial lists a costly mix-up. The editor does warn of it.
+4. **Should "Replace with…" ask first?** Undo brings the old code back, but not after a reload.
+5. **Should a sea trial be exact?** Two codes that differ only by swapping high and low rate 70 and 73, so a star can turn on the sample. An exact trial would take about sixteen times today's half a second.
+6. **Should codebooks be saved apart from the logs?** Today, logs that fill the storage stop codes from being saved too, and one unreadable round makes the whole game unreadable.
+
 ## How to use it
 
 - **Play.** Look at your seven cards, and send one line of your codebook. A voyage is ten deals, and you may double three. "How to play" lists the prizes.
@@ -30,8 +41,11 @@ These were decided here:
 - Patterns may differ in length, so length is the one thing that always gets through. Lines may share a pattern. The last line is always "Anything else".
 - A mix-up costs what that deal would have scored with no mark flipped, less what it did score. Lucky static counts against the losses of the same mix-up. The log shows the six costliest.
 - You may revise the code after seeing your hand, and your partner uses the new code at once. Stars go by the sea trial, so that can't earn any.
-- A sea trial is an estimate, from a fixed sample of 200 partner's hands. For the starter and the three-star codes in the tests, it's 1 to 2.1 points above the exact average.
+- A sea trial is an estimate, from a fixed sample of 200 partner's hands. For the starter and the three-star codes in the tests, it's 1 to 2.1 points above the exact average. Other codes have been from 0.8 below to 3.1 above.
 - A round takes about 860 bytes, so a browser has room for a few thousand. After that the page says that it couldn't save, and play goes on. Clearing a log makes room.
+- The game is saved from the first hand on, and outlasts a crash of the browser. One that an earlier version saved is moved as the page opens, and that version then no longer finds it. If there's no room to copy it, it's played where it is, and a crash can take its last minute.
+- Tabs share one game, and the choice of sea. If another tab has changed the code, or the cards for a signal, before this one has shown that, the signal or edit is dropped and the tab catches up.
+- Each sea has its own Undo, which lasts until you reload, or another tab changes that sea's code.
 
 ## What's proved
 
@@ -51,12 +65,13 @@ The rules are in site/src/rules/, which has no vars or views. The proofs take th
 
 **The game**
 
-- No card is dealt twice. A bet is settled on all fourteen cards, and pays its prize or loses 20. A double doubles that, and no voyage gets a fourth (cards.stet, wagers.stet, rounds.stet, station.stet).
+- No card is dealt twice. A bet is settled on all fourteen cards, and pays its prize or loses 20. A double doubles that, and no voyage gets a fourth. A finished voyage's score is what its ten wagers won and lost (cards.stet, wagers.stet, rounds.stet, station.stet).
 - A round's cost is what the wager on a clear signal would have scored, less what was scored. Each mix-up in the log has one row, which adds up its own rounds. The rows are ranked costliest first, and add up to the cost of all garbled rounds (rounds.stet, mix_ups.stet).
 - A codebook has a line for every hand and no description twice, and a hand's call is the first line that fits. Adding, removing or changing a line leaves the others alone, a new line gets an unused pattern, and moving one loses none (codebook.stet). Where a moved line lands is only tested.
-- Revising leaves the cards on the table alone, dealing can't replace an unplayed hand, and only revising changes the codebook, so clearing a log keeps it (station.stet).
+- Revising leaves the cards on the table alone, dealing can't replace an unplayed hand, and only revising changes the codebook, so clearing a log keeps it (station.stet, save.stet).
+- A signal is only played on the cards and code that it was chosen for, and an edit only replaces the code that it was made to (save.stet). That the page passes the ones that it shows is only tested.
 - Each station is filed under its own sea, a signal sent in a sea gets that sea's noise, and a move in one sea leaves the others alone (save.stet). That the page passes the sea whose forecast it shows is only tested.
-- The page only calls for a log to be cleared after a yes (app.stet). This rests on Stet's experimental model of a page.
+- The page only calls for a log to be cleared after a yes, and only makes a new game as it opens (app.stet). This rests on Stet's experimental model of a page. That it never saves that game, or an older one, over yours is only tested.
 
 **No panics**
 
@@ -65,18 +80,20 @@ The rules are in site/src/rules/, which has no vars or views. The proofs take th
 
 ## What's checked at run time
 
-A saved game is checked as it's read: the sizes of hands and patterns, that each message kept its length, the codebook's rules, and that each station is under its own sea. If that fails, the page starts a new game.
+A saved game is checked as it's read: the sizes of hands and patterns, that each message kept its length, the codebook's rules, and that each station is under its own sea. If that fails, the page says so and shows a new game, which the next move saves. The old text is then copied to a key that ends in ".unread", but the page has no way to bring it back.
 
 ## What's only tested
 
 site/src/rules/model.tests is a slow, plain version of the partner and the sea trial, which calls none of the rules' functions.
 
 - The list of shapes is right beside each of the 3,144 shapes of partner's hand. For one hand and signal, the partner's sums also match dealing out all 480,700 hands.
-- Every shape of hand fits just the descriptions whose words it matches. Which cards are in each group, the prizes, and voyages' scores are tested by examples.
+- Every shape of hand fits just the descriptions whose words it matches. Which cards are in each group, and the prizes, are tested by examples.
 - The partner's sums and guesses match the model for all thirty signals in every sea, on random hands and codebooks and on some extreme ones.
 - Sea trials match the model, on random codebooks and the starter. It also works out the tests' reference figures and the exact averages. Three stars can be earned in every sea, by codes that are kept in trials.tests. The search that found them isn't kept, so there may be better ones.
 - The forecasts state the chances that the radio uses. Over 150 signals in each sea, the page itself flips each mark that often, to within four standard deviations, which would miss a small bias.
 - The page's deals don't repeat, and any card may go to either hand.
+- Undo and Redo match a plain list of each sea's versions, through changes of sea and another tab's saves.
+- The game is saved where Stet restores it after a crash, and old saves are carried over. Killing a browser has only been tried by hand.
 - What the page shows, including odd codebooks, reloads, two tabs, double clicks, full storage and a phone's width. If two tabs save within a few milliseconds, one change may be lost.
 
 The animation has only been looked at. The sound is tested not to break a deal, but nobody has listened to it.
@@ -86,6 +103,6 @@ The animation has only been looked at. The sound is tested not to break a deal, 
 The page uses the starter's look, extra/data_table, extra/sortable, extra/undo, icons, and the dialog, tabs and menus widgets. These were left out:
 
 - **combobox:** the unused descriptions are few enough to show at once, and a new player wouldn't know what to type.
-- **toasts:** the editor has a lasting Undo, and results stay on the table.
+- **toasts:** the editor has its own Undo button, and results stay on the table.
 - **tooltips:** meanings are written out, so that they show on a phone.
 - **shortcuts:** the focus moves to the first fit and then to "Next deal", so Enter plays through a voyage.
