@@ -80,7 +80,7 @@ The rules are in site/src/rules/, which has no vars or views. The proofs take th
 
 ## What's checked at run time
 
-A saved game is checked as it's read: the sizes of hands and patterns, that each message kept its length, the codebook's rules, and that each station is under its own sea. If that fails, the page says so and shows a new game, which the next move saves. The old text is then copied to a key that ends in ".unread", but the page has no way to bring it back.
+A saved game is checked as it's read: the sizes of hands and patterns, that each message kept its length, the codebook's rules, and that each station is under its own sea. If that fails, the page says so and shows a new game, which the next move saves. The old text is then copied to a key that ends in ".unread", but the page has no way to bring it back. If there's no room for that copy, it stays where it is, and the page says that it can't save.
 
 ## What's only tested
 
