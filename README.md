@@ -8,17 +8,6 @@ It's written in Stet, whose pages are experimental, and has only been tried in C
     stet prove          # proves the claims
     stet test           # runs the tests, some of them in Chromium
 
-## Questions for the owner
-
-The brief leaves these open. Please settle the first before a release.
-
-1. **Should a new code wait for the next deal?** Today you can look at your hand, give its line a length of its own, and dodge the static altogether. From the starter code in Full Gale, that lifts a voyage from about 55 points to about 136, and it counts for "Best voyage". The first rule below still holds, since the hand leaks through the codebook. The alternative is to play each deal by the code that it was dealt under, so a change couldn't be tried at once.
-2. **Should the log's ranking drop lines that you've since revised?** It keeps them, marked, and they can crowd out what's wrong now. In one run of 100 deals and then 30 with a new code, they held five of the six places.
-3. **Is it a mix-up when two lines share a pattern?** Only what static costs is counted. So with every line on one pattern, the starter falls from 87 points to 30, and neither the log nor the sea trial lists a costly mix-up. The editor does warn of it.
-4. **Should "Replace with…" ask first?** Undo brings the old code back, but not after a reload.
-5. **Should a sea trial be exact?** Two codes that differ only by swapping high and low rate 70 and 73, so a star can turn on the sample. An exact trial would take about sixteen times today's half a second.
-6. **Should codebooks be saved apart from the logs?** Today, logs that fill the storage stop codes from being saved too, and one unreadable round makes the whole game unreadable.
-
 ## How to use it
 
 - **Play.** Look at your seven cards, and send one line of your codebook. A voyage is ten deals, and you may double three. "How to play" lists the prizes.
@@ -39,13 +28,16 @@ These were decided here:
 
 - Your partner trusts that you sent the first line that fits your hand, though you may send any. It weighs all 480,700 hands that you could hold, and takes the wager with the best average, or passes.
 - Patterns may differ in length, so length is the one thing that always gets through. Lines may share a pattern. The last line is always "Anything else".
-- A mix-up costs what that deal would have scored with no mark flipped, less what it did score. Lucky static counts against the losses of the same mix-up. The log shows the six costliest.
+- A mix-up costs what that deal would have scored with no mark flipped, less what it did score. Lucky static counts against the losses of the same mix-up.
+- The log lists up to six mix-ups that have a net loss. Those of lines in the newest code come first, and then those marked "since revised", each costliest first. A line counts as revised if it's gone, or has another pattern.
 - You may revise the code after seeing your hand, and your partner uses the new code at once. Stars go by the sea trial, so that can't earn any.
-- A sea trial is an estimate, from a fixed sample of 200 partner's hands. For the starter and the three-star codes in the tests, it's 1 to 2.1 points above the exact average. Other codes have been from 0.8 below to 3.1 above.
+- A sea trial is an estimate, from a fixed sample of 200 partner's hands, so a star can turn on the sample. For the starter and the three-star codes in the tests, it's 1 to 2.1 points above the exact average. Other codes have been from 0.8 below to 3.1 above.
+- Codes and logs are in one save. So logs that fill the storage stop codes from being saved too, and one unreadable round makes the whole game unreadable.
 - A round takes about 860 bytes, so a browser has room for a few thousand. After that the page says that it couldn't save, and play goes on. Clearing a log makes room.
 - The game is saved from the first hand on, and outlasts a crash of the browser. One that an earlier version saved is moved as the page opens, and that version then no longer finds it. If there's no room to copy it, it's played where it is, and a crash can take its last minute.
 - Tabs share one game, and the choice of sea. If another tab has changed the code, or the cards for a signal, before this one has shown that, the signal or edit is dropped and the tab catches up.
 - Each sea has its own Undo, which lasts until you reload, or another tab changes that sea's code.
+- "Replace with…" doesn't ask first. Undo brings the old code back, but not after a reload.
 
 ## What's proved
 
