@@ -1,7 +1,7 @@
 import test_tabs { css, open_tab, wait }
 import ./pages { hearts_station, open_at, saved_harbor }
 import ./rules/descriptions { Description }
-import ./rules/helpers { calm, hand, hearts_deal }
+import ./rules/helpers { calm, five_hearts_deal, hand, hearts_deal }
 import ./rules/patterns
 import ./rules/rounds { Call }
 import ./rules/station { Station }
@@ -141,4 +141,15 @@ test "the radio marks the other lines that fit" {
   expect tab.count(css(".badge")) == 3
   expect tab.has_text("Send Long in spades", "Also fits")
   expect tab.has_text("Send Long in diamonds", "Also fits")
+}
+
+test "a line that's shortened after the deal is still sent as it was" {
+  tab = open_at(Station(:gale, five_hearts_deal()))
+  for step in ["Codebook", "Shorten Long in hearts", "Play", "Send Long in hearts"] {
+    tab.click(step)
+  }
+
+  wait(3s)
+  expect tab.texts(css(".sent .marks")) == ["dot dash"]
+  expect tab.count(css(".readings li")) == 3
 }

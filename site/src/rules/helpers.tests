@@ -30,6 +30,11 @@ pub fn hearts_deal() -> Deal {
   Deal { yours: hand("As Jh 10h 9h Kc 7c 7d"), partners: hand("Ks 9s Ah Kh Qh 8h 9c") }
 }
 
+// You're long in hearts, and the two hands have just the five that the lowest wager takes.
+pub fn five_hearts_deal() -> Deal {
+  Deal { yours: hand("Qs Ah Kh 9h 8h 7c 10d"), partners: hand("As 8s Qh 10h Kc Jd 9d") }
+}
+
 // Sends "long in hearts" from the starter codebook, in the harbor.
 pub fn hearts_round(waves: Waves, is_doubled: Bool = false) -> Round {
   book = Codebook.starter()
