@@ -3,7 +3,7 @@ import json { Json }
 import random
 import ./cards { Deal }
 import ./codebook { Codebook }
-import ./rounds { Call }
+import ./rounds { Call, Round }
 import ./seas { Sea, Waves }
 import ./station { Seen, Station }
 
@@ -87,6 +87,29 @@ pub fn Save.clear_log(edit self, sea: Sea, deal: Deal) {
   claim @station(sea).log.is_empty() and @station(sea).unplayed == deal
 
   @stations[Int(sea)].clear_log(deal)
+}
+
+// Revise any sea's code in any way. The same calls are then allowed, and each logs the same round.
+// That holds of every game, and so after any number of revisions.
+pub proof fn revising_comes_too_late(
+  game: Save,
+  seen: Seen,
+  book: Codebook,
+  sea: Sea,
+  call: Call,
+  waves: Waves,
+) {
+  claim log_after(revised(game, seen, book), sea, call, waves) == log_after(game, sea, call, waves)
+}
+
+fn revised(take game: Save, seen: Seen, book: Codebook) -> Save {
+  _ = game.revise(seen, book)
+  game
+}
+
+fn log_after(take game: Save, sea: Sea, call: Call, waves: Waves) -> List<Round> {
+  _ = game.send(game.station(sea).seen(), call, waves)
+  game.station(sea).log
 }
 
 spec fn Save.differs_only_in(self, sea: Sea, before: Save) -> Bool {
