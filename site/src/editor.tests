@@ -10,7 +10,7 @@ fn open_editor() -> BrowserTab {
   tab
 }
 
-test "a pattern that's tapped out outlasts a reload, and is the one that's sent" {
+test "a pattern that's tapped out outlasts a reload, and is sent from the next deal on" {
   tab = open_editor()
   tab.click("Shorten Long in hearts")
   expect tab.is_disabled("Shorten Long in hearts")
@@ -18,8 +18,12 @@ test "a pattern that's tapped out outlasts a reload, and is the one that's sent"
   expect tab.is_disabled("Lengthen Long in hearts")
   tab.click("Long in hearts, mark 3: dot")
   tab.reload()
-  tab.click("Send Long in hearts")
-  expect saved_harbor(tab).log[0].sent == pattern("..-.")
+  for step in ["Send Long in hearts", "Next deal", "Send Long in hearts"] {
+    tab.click(step)
+    wait(3s)
+  }
+
+  expect saved_harbor(tab).log.map(round => round.sent) == [pattern(".-"), pattern("..-.")]
 }
 
 test "each line says how many hands it takes, and warns if it's hidden or shares a pattern" {

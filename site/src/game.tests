@@ -4,11 +4,10 @@ import test_tabs { BrowserTab, css, open_tab, wait }
 import ./pages { open_at, saved_game, saved_harbor }
 import ./rules/cards { Card, Hand }
 import ./rules/descriptions { Description }
-import ./rules/helpers { book_of, hearts_deal, random_book }
+import ./rules/helpers { book_of, dealt_under, hearts_deal, random_book }
 import ./rules/model { Holding, Model }
 import ./rules/patterns { spoken }
 import ./rules/rounds { Round }
-import ./rules/station { Station }
 
 with test_tabs
 
@@ -44,9 +43,7 @@ fn parting_rate(here: Sea, at: Int) -> F64 {
 test "the page flips marks as often as its forecast says" {
   set_time_limit(180s)
   here = Sea.all[each(0..5)]
-  var start = Station(here, hearts_deal())
-  start.revise(book_of("anything=-..-"))
-  tab = open_at(start)
+  tab = open_at(dealt_under(book_of("anything=-..-"), hearts_deal(), sea: here))
   for _ in 0..150 { play_deal(tab) }
   log = copy saved_game(tab).station(here).log
   expect log.size == 150 and tab.is_visible(seas.forecast(here))
@@ -107,8 +104,7 @@ fn odd_book(here: Sea) -> Codebook {
 test "with an odd codebook, the page wagers as the plain model does, and every screen is drawn" {
   set_time_limit(120s)
   here = Sea.all[each(0..5)]
-  var start = Station(here, hearts_deal())
-  start.revise(odd_book(here))
+  start = dealt_under(odd_book(here), hearts_deal(), sea: here)
   (tab, lines, plain) = (open_at(start), start.book.lines, Model(start.book))
   for line in lines { play_deal(tab, meant: line.description) }
   log = copy saved_game(tab).station(here).log

@@ -1,7 +1,8 @@
 import test_tabs { css, open_tab, wait }
 import ./pages { hearts_station, open_at, saved_harbor }
+import ./rules/codebook { Codebook }
 import ./rules/descriptions { Description }
-import ./rules/helpers { calm, five_hearts_deal, hand, hearts_deal }
+import ./rules/helpers { calm, dealt_under, five_hearts_deal, hand, hearts_deal }
 import ./rules/patterns
 import ./rules/rounds { Call }
 import ./rules/station { Station }
@@ -88,9 +89,9 @@ test "two tabs can't both play one deal" {
 
 test "a double click on Next deal doesn't send the line that appears under it" {
   set_time_limit(120s)
-  var harbor = hearts_station(), book = copy harbor.book
+  var book = Codebook.starter()
   for description in Description.all { book.add(description) }
-  harbor.revise(book)
+  var harbor = dealt_under(book, hearts_deal())
   expect harbor.send(Call { line: book.lines[0] }, calm)
   tab = open_at(harbor)
   tab.resize(390, 800)

@@ -1,15 +1,15 @@
 // Choosing the signal to send.
 import ./game
 import ./rules/cards { Hand }
-import ./rules/codebook { Line }
+import ./rules/codebook { Codebook, Line }
 import ./rules/descriptions { Tally }
 import ./rules/rounds { Call }
 import ./signs { Marks, Meaning }
 
-pub view Radio(hand: Hand) {
+pub view Radio(hand: Hand, book: Codebook) {
   var wants_double = false
   live tally = Tally.of(hand)
-  live book_call = game.book.call_for(@tally)
+  live book_call = book.call_for(@tally)
   live doubles_left = game.station.doubles_left()
 
   // Another tab may use the last double while this one's switch is on.
@@ -35,7 +35,7 @@ pub view Radio(hand: Hand) {
       <span>"Double this deal " <span class="note">"({@doubles_left} left)"</span></span>
     </label>
     <ul>
-      for at, line in game.book.lines {
+      for at, line in book.lines {
         <li>
           <button
             class="plain"

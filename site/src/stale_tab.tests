@@ -2,7 +2,7 @@
 import test_tabs { css, wait }
 import ./pages { hearts_station, open_at, saved_harbor, store_station }
 import ./rules/cards { Deal }
-import ./rules/helpers { book_of, calm, hearts_deal }
+import ./rules/helpers { book_of, calm, dealt_under, hearts_deal }
 import ./rules/rounds { Call }
 import ./rules/station { Station }
 
@@ -42,6 +42,13 @@ test "a signal isn't sent for a hand that this tab hasn't shown" {
   expect tab.is_visible("Deal 2 of 10") and tab.is_visible("Send one signal")
 }
 
+test "nor is it sent if the same cards have been dealt again under another code" {
+  tab = open_at(hearts_station())
+  store_station(tab, dealt_under(recoded().book, hearts_deal()), is_heard: false)
+  tab.click("Send Long in hearts")
+  expect saved_harbor(tab).log.is_empty() and tab.is_visible("Send Mostly red")
+}
+
 // Each kind of move, as the clicks that lead up to it and then the one that makes it.
 const moves: List<List<Text>> = [
   ["Send Long in hearts"],
@@ -73,8 +80,7 @@ test "a move is made just when the code and the cards that it was chosen for are
   move = clicks[clicks.size - 1]
   tab.click(move)
   is_outdated = match move {
-    "Send Long in hearts" => is_recoded or is_redealt
-    "Next deal" => is_redealt
+    "Send Long in hearts" | "Next deal" => is_redealt
     else => is_recoded
   }
 

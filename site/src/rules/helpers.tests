@@ -5,7 +5,8 @@ import ./codebook { Codebook }
 import ./descriptions { Description }
 import ./patterns { Mark, Pattern }
 import ./rounds { Call, Round }
-import ./seas { Waves }
+import ./seas { Sea, Waves }
+import ./station { Station }
 
 // Reads a hand such as "As Kh 10h 9h 8c 7c 7d".
 pub fn hand(text: Str) -> Hand {
@@ -39,6 +40,14 @@ pub fn five_hearts_deal() -> Deal {
 pub fn hearts_round(waves: Waves, is_doubled: Bool = false) -> Round {
   book = Codebook.starter()
   rounds.play(hearts_deal(), book, :harbor, Call { line: book.lines[3], is_doubled }, waves)
+}
+
+// A station whose first hand was dealt under this code.
+pub fn dealt_under(book: Codebook, deal: Deal, sea: Sea = :harbor) -> Station {
+  var dealt = Station(sea, deal)
+  dealt.revise(book)
+  dealt.clear_log(deal)
+  dealt
 }
 
 // Reads a codebook such as "long_hearts=.- anything=.".

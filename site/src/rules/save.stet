@@ -43,15 +43,16 @@ pub fn Save.send(edit self, seen: Seen, call: Call, waves: Waves) -> Bool {
   claim result
     == (before.unplayed is not none
       and before.unplayed == seen.unplayed
-      and before.book == seen.book
-      and before.book.lines.has(call.line)
+      and before.dealt_book() == seen.dealt_book
+      and before.dealt_book().lines.has(call.line)
       and (not call.is_doubled or before.doubles_left() > 0))
 
-  // What's logged is the deal that was on this sea's table, played by its codebook in its noise.
+  // What's logged is the deal that was on this sea's table, played in its noise, by the code that
+  // it was dealt under.
   claim if result {
     before.unplayed is some(deal)
       and @station(seen.sea).log
-        == before.log + [rounds.play(deal, before.book, seen.sea, call, waves)]
+        == before.log + [rounds.play(deal, before.dealt_book(), seen.sea, call, waves)]
   } else {
     self == old self
   }
@@ -59,12 +60,18 @@ pub fn Save.send(edit self, seen: Seen, call: Call, waves: Waves) -> Bool {
   // That deal can't be played again.
   claim if result { @station(seen.sea).unplayed is none }
 
-  @station(seen.sea).seen() == seen and @stations[Int(seen.sea)].send(call, waves)
+  now = @station(seen.sea).seen()
+  if now.unplayed != seen.unplayed or now.dealt_book != seen.dealt_book { return false }
+  @stations[Int(seen.sea)].send(call, waves)
 }
 
 pub fn Save.deal_next(edit self, sea: Sea, deal: Deal) {
   claim @differs_only_in(sea, old self) and @station(sea).log == (old self).station(sea).log
   claim @station(sea).unplayed == ((old self).station(sea).unplayed else deal)
+
+  spec before = (old self).station(sea)
+  claim @station(sea).dealt_book()
+    == if before.unplayed is none { before.book } else { before.dealt_book() }
 
   @stations[Int(sea)].deal_next(deal)
 }
@@ -85,6 +92,7 @@ pub fn Save.revise(edit self, seen: Seen, book: Codebook) -> Bool {
 pub fn Save.clear_log(edit self, sea: Sea, deal: Deal) {
   claim @differs_only_in(sea, old self) and @station(sea).book == (old self).station(sea).book
   claim @station(sea).log.is_empty() and @station(sea).unplayed == deal
+  claim @station(sea).dealt_book() == @station(sea).book
 
   @stations[Int(sea)].clear_log(deal)
 }

@@ -11,12 +11,14 @@ must not panic
 pub const deals_per_voyage = 10
 pub const doubles_per_voyage = 3
 
-// `unplayed` is none while the last round's result is on the table.
+// `book` is the newest code. `unplayed` is none while the last round's result is on the table.
 pub type Station {
   pub readonly sea: Sea,
   pub readonly book: Codebook,
   pub readonly log: List<Round>,
   pub readonly unplayed: Deal?,
+  // The code that `unplayed` was dealt under. It's none until a revision has replaced that code.
+  superseded: Codebook? = none,
 }
   claim @unplayed is not none or @log.size >= 1
   // A station never moves to another sea, and only revising changes its codebook.
@@ -24,19 +26,31 @@ pub type Station {
   claim every method except [revise] { @book == old @book }
   // Short of clearing the log, nothing changes or drops a round that's in it.
   claim every method except [clear_log] { (old @log).is_prefix_of(@log) }
+  // A waiting hand keeps its cards and its code until it's played or thrown in.
+  claim every method except [send, clear_log] {
+    if old @unplayed is not none {
+      @unplayed == old @unplayed and @dealt_book() == (old self).dealt_book()
+    }
+  }
 
 pub Station is Json
 
 // What a player had before them when they chose a move.
-pub data Seen { sea: Sea, book: Codebook, unplayed: Deal? }
+pub data Seen { sea: Sea, book: Codebook, dealt_book: Codebook, unplayed: Deal? }
 
 pub fn Station.new(sea: Sea, deal: Deal) -> Station {
   claim result.sea == sea and result.unplayed == deal and result.log.is_empty()
+  claim result.dealt_book() == result.book
 
   Station { sea, book: Codebook.starter(), log: [], unplayed: deal }
 }
 
-pub fn Station.seen(self) -> Seen { Seen { sea: @sea, book: @book, unplayed: @unplayed } }
+// The code that the waiting hand is played by. Between hands, it's the newest.
+pub fn Station.dealt_book(self) -> Codebook { @superseded else @book }
+
+pub fn Station.seen(self) -> Seen {
+  Seen { sea: @sea, book: @book, dealt_book: @dealt_book(), unplayed: @unplayed }
+}
 
 // The rounds that have been played in the voyage that's on the table.
 pub fn Station.voyage(self) -> [Round] {
@@ -73,10 +87,12 @@ pub fn score(played: [Round]) -> Int {
 
 // Plays the deal on the table. Returns false, and does nothing, if the call isn't allowed.
 pub fn Station.send(edit self, call: Call, waves: Waves) -> Bool {
-  // Any line of the book may be sent, and doubled while doubles last.
+  spec agreed = (old self).dealt_book()
+
+  // Any line of that code may be sent, and doubled while doubles last.
   claim result
     == (old @unplayed is not none
-      and @book.lines.has(call.line)
+      and agreed.lines.has(call.line)
       and (not call.is_doubled or old @doubles_left() > 0))
 
   // Each deal gets just one signal.
@@ -96,14 +112,14 @@ pub fn Station.send(edit self, call: Call, waves: Waves) -> Bool {
     round.deal == old @unplayed
       and round.sent == call.line.pattern
       and round.received == @sea.garble(call.line.pattern, waves)
-      and round.decision == partner.decide(round.deal.partners, @book, @sea, round.received)
+      and round.decision == partner.decide(round.deal.partners, agreed, @sea, round.received)
   }
 
   // It also has what its points and its cost are worked out from.
   claim if result and @log.last() is some(round) {
     round.meant == call.line.description
       and round.is_doubled == call.is_doubled
-      and round.clear_wager == partner.decide(round.deal.partners, @book, @sea, round.sent).wager
+      and round.clear_wager == partner.decide(round.deal.partners, agreed, @sea, round.sent).wager
   }
 
   // A double is spent just when it's called, and no voyage gets a fourth.
@@ -114,29 +130,31 @@ pub fn Station.send(edit self, call: Call, waves: Waves) -> Bool {
   claim if result and call.is_doubled { @voyage().count(round => round.is_doubled) <= 3 }
 
   deal = @unplayed else return false
-  if not @book.lines.has(call.line) { return false }
+  if not @dealt_book().lines.has(call.line) { return false }
   if call.is_doubled and @doubles_left() <= 0 { return false }
-  @log.push(rounds.play(deal, @book, @sea, call, waves))
-  @unplayed = none
+  @log.push(rounds.play(deal, @dealt_book(), @sea, call, waves))
+  (@unplayed, @superseded) = (none, none)
   true
 }
 
 // A hand that's been seen has to be played, so this does nothing if one is waiting.
 pub fn Station.deal_next(edit self, deal: Deal) {
   claim @log == old @log and @unplayed == (old @unplayed else deal)
+  claim if old @unplayed is none { @dealt_book() == @book }
 
-  if @unplayed is none { @unplayed = deal }
+  if @unplayed is none { (@unplayed, @superseded) = (deal, none) }
 }
 
 pub fn Station.revise(edit self, book: Codebook) {
   claim @book == book and @log == old @log and @unplayed == old @unplayed
 
+  if @unplayed is not none { @superseded = @dealt_book() }
   @book = book
 }
 
 pub fn Station.clear_log(edit self, deal: Deal) {
-  claim @log.is_empty() and @unplayed == deal
+  claim @log.is_empty() and @unplayed == deal and @dealt_book() == @book
 
-  @unplayed = deal
+  (@unplayed, @superseded) = (deal, none)
   @log.clear()
 }

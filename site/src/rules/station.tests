@@ -13,11 +13,20 @@ test "a deal takes one signal, and can't be swapped for another" {
   expect station.log.size == 1
 }
 
-test "a line can't be sent once its pattern has changed" {
+test "a line's new pattern replaces the old one at the next deal, and no sooner" {
   var station = Station(:harbor, hearts_deal()), book = Codebook.starter()
   book.assign(:long_hearts, pattern("----"))
   station.revise(book)
+  expect not station.send(Call { line: book.lines[3] }, calm)
+  if each(true, false) {
+    expect station.call_hearts()
+    station.deal_next(hearts_deal())
+  } else {
+    station.clear_log(hearts_deal())
+  }
+
   expect not station.call_hearts()
+  expect station.send(Call { line: book.lines[3] }, calm)
 }
 
 test "a voyage has ten deals and three doubles" {
