@@ -31,7 +31,7 @@ These were decided here:
 - A mix-up costs what that deal would have scored with no mark flipped, less what it did score. Lucky static counts against the losses of the same mix-up.
 - The log lists up to six mix-ups that have a net loss. Those of lines in the newest code come first, and then those marked "since revised", each costliest first. A line counts as revised if it's gone, or has another pattern.
 - Each hand is played by the code that it was dealt under: the lines that you may send, the first fit, your partner's reading and the cost. A hand that an earlier version saved counts as dealt under the saved code.
-- A revision is saved at once. The editor, the sea trial and the stars go by the newest code, and so does the next hand.
+- A revision is saved at once. The editor, the sea trial and the stars go by the newest code, and so does the next hand. While an unplayed hand's code differs from the newest, Play and Codebook both say so.
 - A sea trial is an estimate, from a fixed sample of 200 partner's hands, so a star can turn on the sample. For the starter and the three-star codes in the tests, it's 1 to 2.1 points above the exact average. Other codes have been from 0.8 below to 3.1 above.
 - Codes and logs are in one save. So logs that fill the storage stop codes from being saved too, and one unreadable round makes the whole game unreadable.
 - A round takes about 860 bytes, so a browser has room for a few thousand. After that the page says that it couldn't save, and play goes on. Clearing a log makes room.

@@ -6,6 +6,7 @@ import ./editor { Editor }
 import ./game { Screen }
 import ./help { Help }
 import ./logbook { Logbook }
+import ./pending_changes { PendingChanges }
 import ./play { Play }
 import ./rules/save { Save }
 import ./rules/seas
@@ -62,7 +63,11 @@ view Page() {
 
 view Workbench() {
   <div class="workbench">
-    <div><Editor/><RatingReminder sea={game.sea}/></div>
+    <div>
+      <Editor/>
+      // The notice is below the editor, so that it can't move a mark that's being tapped.
+      <div class="pinned"><PendingChanges/><RatingReminder sea={game.sea}/></div>
+    </div>
     <div class="instruments">
       <TrialReport sea={game.sea}/>
       <Chart/>

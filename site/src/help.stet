@@ -43,7 +43,8 @@ view Steps() {
     </li>
     <li>
       <b>"Revise your code. "</b>
-      "The log shows which mix-ups cost most. Each sea has its own codebook, which can earn three stars."
+      "The log shows which mix-ups cost most. Each sea has its own codebook, which can earn three stars. "
+      "A hand is played by the code that it was dealt under, so changes start with the next deal."
     </li>
   </ol>
 }

@@ -2,6 +2,7 @@
 import ./game
 import ./hands { HiddenHand, OpenHand }
 import ./outcome { Outcome }
+import ./pending_changes { PendingChanges }
 import ./radio { Radio }
 import ./rules/cards { Deal, Group }
 import ./rules/wagers { Wager }
@@ -12,6 +13,7 @@ pub view Play() {
   live deal = game.station.unplayed else game.played?.deal
   live wager = if game.transmit.running { none } else { game.played?.decision.wager }
 
+  <PendingChanges/>
   <div class="play" tabindex="-1">
     <div class="sea">
       <Storm sea={game.sea} round={game.played} is_in_flight={game.transmit.running}/>

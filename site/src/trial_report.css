@@ -7,7 +7,7 @@ header { font-size: 1.4rem }
 .target { fill: var(--muted-foreground); font-size: 9px; text-anchor: middle }
 .target path { stroke: var(--card); stroke-width: 1.5 }
 .reached { fill: var(--lamp) }
-.reminder { position: sticky; bottom: .5rem; display: flex; gap: .5rem; align-items: center; width: fit-content; margin: .5rem auto 0; padding: .4rem 1rem; border: 1px solid var(--lamp); border-radius: 2rem; background: var(--background) }
+.reminder { display: flex; gap: .5rem; align-items: center; width: fit-content; margin: 0 auto; padding: .4rem 1rem; border: 1px solid var(--lamp); border-radius: 2rem; background: var(--background) }
 
 @media (min-width: 72.01rem) {
   .reminder { display: none }
