@@ -32,11 +32,12 @@ These were decided here:
 - The log lists up to six mix-ups that have a net loss. Those of lines in the newest code come first, and then those marked "since revised", each costliest first. A line counts as revised if it's gone, or has another pattern.
 - Each hand is played by the code that it was dealt under: the lines that you may send, the first fit, your partner's reading and the cost. A hand that an earlier version saved counts as dealt under the saved code.
 - A revision is saved at once. The editor, the sea trial and the stars go by the newest code, and so does the next hand. While an unplayed hand's code differs from the newest, Play and Codebook both say so.
+- While a sea's log is empty, that notice offers "Deal again with the new code", which deals fresh cards to both boats. Otherwise a hand that's been seen has to be played, unless you clear the log.
 - A sea trial is an estimate, from a fixed sample of 200 partner's hands, so a star can turn on the sample. For the starter and the three-star codes in the tests, it's 1 to 2.1 points above the exact average. Other codes have been from 0.8 below to 3.1 above.
 - Codes and logs are in one save. So logs that fill the storage stop codes from being saved too, and one unreadable round makes the whole game unreadable.
 - A round takes about 860 bytes, so a browser has room for a few thousand. After that the page says that it couldn't save, and play goes on. Clearing a log makes room.
 - The game is saved from the first hand on, and outlasts a crash of the browser. One that an earlier version saved is moved as the page opens, and that version then no longer finds it. If there's no room to copy it, it's played where it is, and a crash can take its last minute.
-- Tabs share one game, and the choice of sea. A signal is dropped if another tab has played or replaced its hand, and an edit if another tab has changed the code, before this one has shown that. The tab then catches up.
+- Tabs share one game, and the choice of sea. A signal is dropped if another tab has played or replaced its hand, and an edit if another tab has changed the code, before this one has shown that. Either drops "Deal again". The tab then catches up.
 - Each sea has its own Undo, which lasts until you reload, or another tab changes that sea's code.
 - "Replace with…" doesn't ask first. Undo brings the old code back, but not after a reload.
 

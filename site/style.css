@@ -20,6 +20,9 @@
   --gain: #7fdcae;
 }
 
+/* A control that gets the focus is scrolled clear of the notice that's pinned over the editor. */
+:root:has(.pinned .pending) { scroll-padding-bottom: 8rem }
+
 h1, h2, h3, p { margin: 0 }
 h1, h2 { font-family: var(--font-heading); font-weight: 600; letter-spacing: 0 }
 h2 { font-size: 1.35rem }

@@ -8,7 +8,7 @@ h1 { font-size: clamp(1.5rem, 4vw, 2rem); color: var(--lamp) }
 .bridge :global([role=tab]) { font-size: 1.05rem }
 .screen { display: grid; grid-template-columns: minmax(0, 1fr); gap: 1rem; margin: 0; padding: 0 }
 .workbench { display: grid; grid-template-columns: minmax(0, 1fr) 29rem; gap: 1rem; align-items: start }
-.pinned { position: sticky; bottom: .5rem; display: grid; gap: .5rem; margin-top: .5rem; pointer-events: none }
+.pinned { position: sticky; bottom: .5rem; display: grid; gap: .5rem; margin-top: .5rem; outline: none; pointer-events: none }
 .pinned > :global(*) { pointer-events: auto }
 .instruments { display: grid; grid-template-columns: minmax(0, 1fr); gap: 1rem }
 

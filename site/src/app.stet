@@ -66,7 +66,7 @@ view Workbench() {
     <div>
       <Editor/>
       // The notice is below the editor, so that it can't move a mark that's being tapped.
-      <div class="pinned"><PendingChanges/><RatingReminder sea={game.sea}/></div>
+      <div class="pinned" tabindex="-1"><PendingChanges/><RatingReminder sea={game.sea}/></div>
     </div>
     <div class="instruments">
       <TrialReport sea={game.sea}/>

@@ -71,6 +71,11 @@ pub fn deal_next() {
   saving.change(it => it.deal_next(here, deal))
 }
 
+pub fn deal_again() {
+  (seen, deal) = (@station.seen(), fresh_deal())
+  saving.change(it => it.deal_again(seen, deal))
+}
+
 pub fn clear_log(cleared: Sea) {
   deal = fresh_deal()
   transmit.stop()

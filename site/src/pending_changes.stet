@@ -5,6 +5,14 @@ pub view PendingChanges() {
   if game.station.has_pending_changes() {
     <div class="pending" role="status">
       <p>"Your changes to the code start with the next deal."</p>
+      if game.station.can_deal_again() {
+        <button class="small" on.click={deal_again()}>"Deal again with the new code"</button>
+      }
     </div>
   }
+}
+
+fn deal_again() {
+  game.deal_again()
+  if game.screen == :play { Window.focus("first-fit") }
 }

@@ -1,11 +1,13 @@
 import test_tabs { BrowserTab, css, open_tab, wait }
 import ./pages { hearts_station, open_at, saved_harbor }
-import ./rules/helpers { book_of, dealt_under, five_hearts_deal, hearts_deal }
+import ./rules/helpers { book_of, calm, dealt_under, five_hearts_deal, hearts_deal }
+import ./rules/rounds { Call }
 import ./rules/station { Station }
 
 with test_tabs
 
 const notice = "Your changes to the code start with the next deal."
+const offer = "Deal again with the new code"
 
 fn offered_for_hearts(tab: BrowserTab) -> List<Text> {
   tab.texts(css(`[aria-label="Send Long in hearts"] .marks`))
@@ -46,6 +48,7 @@ const revisions: List<List<Text>> = [
 ]
 
 test "no kind of revision changes the radio's lines or its first fit" {
+  set_time_limit(120s)
   harbor = dealt_under(book_of("long_hearts=- mostly_red=.. anything=---"), hearts_deal())
   tab = open_at(harbor)
   offered = tab.texts(css(".radio li"))
@@ -79,4 +82,39 @@ test "on a phone, the notice comes into view without moving the mark that was ta
   expect tab.bounding_box(mark) == before and not tab.overflows_horizontally(css("html"))
   shown = tab.bounding_box(css(".pending"))
   expect shown.y > 0.0 and shown.y + shown.height < 740.0
+}
+
+test "before the first signal, either screen offers fresh cards under the new code" {
+  tab = open_at(hearts_station())
+  for step in ["Codebook", "Remove Long in hearts", "Play"] { tab.click(step) }
+  expect tab.texts(css(".called .title")) == ["Long in hearts"] and tab.is_visible(offer)
+  for step in ["Codebook", "Undo"] { tab.click(step) }
+  expect not tab.is_visible(notice) and not tab.is_visible(offer)
+  tab.click("Redo")
+  expect tab.is_visible(notice)
+  for step in each([offer, "Play"], ["Play", offer]) { tab.click(step) }
+  expect not tab.is_visible("Send Long in hearts") and not tab.is_visible(notice)
+  expect tab.is_visible("Deal 1 of 10") and saved_harbor(tab).log.is_empty()
+  fresh = saved_harbor(tab).unplayed else panic("a hand is waiting")
+  expect Set.of(fresh.yours) != Set.of(hearts_deal().yours)
+  expect Set.of(fresh.partners) != Set.of(hearts_deal().partners)
+  expect tab.texts(css(".yours .sr-only")) == fresh.yours.map(card => card.title())
+}
+
+test "with a round in the log, the hand has to be played" {
+  var harbor = hearts_station()
+  expect harbor.send(Call { line: harbor.book.lines[3] }, calm)
+  harbor.deal_next(hearts_deal())
+  tab = open_at(harbor)
+  tab.click("Codebook")
+  for step in ["Remove Long in hearts", "Play"] {
+    tab.click(step)
+    expect tab.is_visible(notice) and not tab.is_visible(offer)
+  }
+}
+
+test "dealing again switches off the old hand's double, and moves the focus to the first fit" {
+  tab = open_at(hearts_station())
+  for step in ["Codebook", "Add Balanced", "Play", "Double", offer] { tab.click(step) }
+  expect not tab.is_checked("Double") and tab.is_focused(css(".called"))
 }

@@ -49,6 +49,15 @@ test "nor is it sent if the same cards have been dealt again under another code"
   expect saved_harbor(tab).log.is_empty() and tab.is_visible("Send Mostly red")
 }
 
+test "dealing again is dropped once another tab has sent a signal, dealt again or revised" {
+  tab = open_at(recoded())
+  var newest = each(one_deal_on(), Station(:harbor, other_deal()), recoded())
+  newest.revise(if newest == recoded() { book_of("anything=-") } else { recoded().book })
+  store_station(tab, newest, is_heard: false)
+  tab.click("Deal again with the new code")
+  expect saved_harbor(tab) == newest
+}
+
 // Each kind of move, as the clicks that lead up to it and then the one that makes it.
 const moves: List<List<Text>> = [
   ["Send Long in hearts"],

@@ -21,6 +21,14 @@ pub type Save { pub sea: Sea = :harbor, pub readonly stations: List<Station> }
   claim every method except [revise] {
     every at, filed in old @stations { filed.book == @stations[at].book }
   }
+  // In every sea, a waiting hand keeps its cards and its code until it's played or thrown in.
+  claim every method except [send, deal_again, clear_log] {
+    every at, filed in old @stations {
+      if filed.unplayed is not none {
+        filed.unplayed == @stations[at].unplayed and filed.dealt_book() == @stations[at].dealt_book()
+      }
+    }
+  }
 
 pub Save is Json
 
@@ -74,6 +82,26 @@ pub fn Save.deal_next(edit self, sea: Sea, deal: Deal) {
     == if before.unplayed is none { before.book } else { before.dealt_book() }
 
   @stations[Int(sea)].deal_next(deal)
+}
+
+// A hand is only thrown in before the first signal, for a new code, by a player who has seen both.
+pub fn Save.deal_again(edit self, seen: Seen, deal: Deal) {
+  claim @differs_only_in(seen.sea, old self)
+
+  spec before = (old self).station(seen.sea)
+  spec is_allowed = before.log.is_empty()
+    and before.unplayed is not none
+    and before.dealt_book() != before.book
+    and before.seen() == seen
+  claim if is_allowed {
+    @station(seen.sea).unplayed == deal
+      and @station(seen.sea).dealt_book() == before.book
+      and @station(seen.sea).log.is_empty()
+  } else {
+    self == old self
+  }
+
+  if @station(seen.sea).seen() == seen { @stations[Int(seen.sea)].deal_again(deal) }
 }
 
 // Only the code that the player saw can be replaced. Returns false if another tab has changed it.

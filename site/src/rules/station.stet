@@ -27,7 +27,7 @@ pub type Station {
   // Short of clearing the log, nothing changes or drops a round that's in it.
   claim every method except [clear_log] { (old @log).is_prefix_of(@log) }
   // A waiting hand keeps its cards and its code until it's played or thrown in.
-  claim every method except [send, clear_log] {
+  claim every method except [send, deal_again, clear_log] {
     if old @unplayed is not none {
       @unplayed == old @unplayed and @dealt_book() == (old self).dealt_book()
     }
@@ -146,6 +146,13 @@ pub fn Station.deal_next(edit self, deal: Deal) {
   claim if old @unplayed is none { @dealt_book() == @book }
 
   if @unplayed is none { (@unplayed, @superseded) = (deal, none) }
+}
+
+pub fn Station.can_deal_again(self) -> Bool { @log.is_empty() and @has_pending_changes() }
+
+// Lets a code that was designed before a sea's first signal be used at once, on other cards.
+pub fn Station.deal_again(edit self, deal: Deal) {
+  if @can_deal_again() { (@unplayed, @superseded) = (deal, none) }
 }
 
 pub fn Station.revise(edit self, book: Codebook) {
