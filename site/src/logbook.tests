@@ -1,6 +1,8 @@
 import test_tabs { css }
 import ./pages { hearts_station, open_at, saved_harbor }
-import ./rules/helpers { calm, hearts_deal }
+import ./rules/cards { Deal }
+import ./rules/codebook { Codebook }
+import ./rules/helpers { calm, dealt_under, five_hearts_deal, hand, hearts_deal, pattern }
 import ./rules/rounds { Call }
 import ./rules/station { Station }
 
@@ -97,4 +99,35 @@ test "of many mix-ups, the six costliest are listed" {
   tab = open_at(harbor)
   tab.click("Log")
   expect tab.texts(css(".mix-up .cost")) == losses[..6].map(cost => "{cost} lost")
+}
+
+test "a signal that arrives intact but is doubted costs what it would have won" {
+  var breakers = Station(:breakers, five_hearts_deal())
+  expect breakers.send(Call { line: breakers.book.lines[3], is_doubled: true }, calm)
+  tab = open_at(breakers)
+  expect tab.texts(css(".readings .title"))[0] == "Long in hearts"
+  expect tab.texts(css(".readings .number"))[0] == "32%" and tab.is_visible("Partner passes")
+  tab.click("Log")
+  expect tab.texts(css(".story")) == ["“Long in hearts” was put in doubt"]
+  expect tab.texts(css(".mix-up .cost")) == ["40 lost"]
+  expect tab.texts(css(".totals dd")) == ["0 of 1", "0", "+40", "None yet"]
+}
+
+// "Mostly high" has been sent on the pattern that it shares with "Mostly low", and no mark flipped.
+fn shared_pattern_station() -> Station {
+  var book = Codebook.starter()
+  book.assign(:mostly_high, pattern("..."))
+  deal = Deal { yours: hand("As Ks Ah Qh Kc Jd 8d"), partners: hand("Qs 9s Jh 8h Ac 7c Kd") }
+  var harbor = dealt_under(book, deal)
+  expect harbor.send(Call { line: book.lines[0] }, calm)
+  harbor
+}
+
+test "a line that's taken for another with the same pattern is a mix-up" {
+  tab = open_at(shared_pattern_station())
+  expect tab.texts(css(".readings .title"))[0] == "Mostly low"
+  expect tab.texts(css(".readings .number"))[0] == "55%" and tab.is_visible("Partner passes")
+  tab.click("Log")
+  expect tab.texts(css(".story")) == ["“Mostly high” read as “Mostly low”"]
+  expect tab.texts(css(".mix-up .cost")) == ["25 lost"]
 }
