@@ -21,7 +21,11 @@ pub view Play() {
       <Scoreboard/>
     </div>
     if game.station.unplayed is some(unplayed) {
-      <Radio hand={unplayed.yours} book={game.station.dealt_book()} key={(game.sea, unplayed.yours)}/>
+      <Radio
+        hand={unplayed.yours}
+        book={game.station.dealt_book()}
+        key={(game.sea, unplayed.yours)}
+      />
     } else if game.transmit.running {
       <section class="panel waiting"><h2>"Sending…"</h2></section>
     } else if game.played is some(round) {

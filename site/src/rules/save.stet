@@ -25,7 +25,8 @@ pub type Save { pub sea: Sea = :harbor, pub readonly stations: List<Station> }
   claim every method except [send, deal_again, clear_log] {
     every at, filed in old @stations {
       if filed.unplayed is not none {
-        filed.unplayed == @stations[at].unplayed and filed.dealt_book() == @stations[at].dealt_book()
+        filed.unplayed == @stations[at].unplayed
+          and filed.dealt_book() == @stations[at].dealt_book()
       }
     }
   }

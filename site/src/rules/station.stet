@@ -49,7 +49,9 @@ pub fn Station.new(sea: Sea, deal: Deal) -> Station {
 pub fn Station.dealt_book(self) -> Codebook { @superseded else @book }
 
 // Whether there are changes to the code that the waiting hand is played without.
-pub fn Station.has_pending_changes(self) -> Bool { @unplayed is not none and @dealt_book() != @book }
+pub fn Station.has_pending_changes(self) -> Bool {
+  @unplayed is not none and @dealt_book() != @book
+}
 
 pub fn Station.seen(self) -> Seen {
   Seen { sea: @sea, book: @book, dealt_book: @dealt_book(), unplayed: @unplayed }
