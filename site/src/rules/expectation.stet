@@ -36,6 +36,21 @@ spec fn points_sending(book: Codebook, line: Int, yours: [Shape], bet: Bet, hand
   })
 }
 
+// Whether this is the bet that's worth most over the hands whose first fit is this line, or a pass
+// when none is worth anything.
+pub spec fn is_best_for_line(wager: Wager, hand: Hand, book: Codebook, line: Int) -> Bool {
+  yours = shapes.all_without(hand)
+  match wager {
+    :bet(chosen) => {
+      worth = points_sending(book, line, yours, chosen, hand)
+      wagers.bets.has(chosen)
+        and worth > 0
+        and every bet in wagers.bets { points_sending(book, line, yours, bet, hand) <= worth }
+    }
+    :pass => every bet in wagers.bets { points_sending(book, line, yours, bet, hand) <= 0 }
+  }
+}
+
 // What a bet scores over the hands that have fewer than `limit` cards of its group.
 spec fn Spread.worth(self, bet: Bet, hand: Hand, limit: Int) -> Int {
   if not (0 < limit <= hand_size + 1) { return 0 }

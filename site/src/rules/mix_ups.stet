@@ -41,9 +41,9 @@ pub fn costliest(log: [Round]) -> List<Damage> {
 
   claim result.all_distinct(row => row.mix_up)
 
-  // No point that static took is left out, or counted twice.
+  // No point between the log's two totals is left out, or counted twice.
   claim result.sum(row => row.cost)
-    == log.sum(round => if round.is_garbled() { round.cost() } else { 0 })
+    == log.sum(round => round.clear_points()) - log.sum(round => round.points())
 
   var rows = Map<MixUp, Damage>()
   for at, round in log {

@@ -8,7 +8,7 @@ import ./mix_ups { MixUp }
 import ./partner { Decision, Reading }
 import ./patterns { Mark, Pattern }
 import ./seas { Sea }
-import ./wagers { Bet }
+import ./wagers { Bet, Wager }
 
 // How many cards a hand has from each pile of four: high spades, low spades, high hearts and so on.
 pub type Holding { piles: [Int; 8] }
@@ -154,12 +154,20 @@ pub fn totals(rows: [Row], sea: Sea, received: Pattern) -> List<Int> {
   sums
 }
 
-pub fn decision(rows: [Row], sea: Sea, received: Pattern) -> Decision {
-  var decided = Decision { wager: :pass, readings: [] }, best = 0
-  for at, points in totals(rows, sea, received) {
-    if points > best { (best, decided.wager) = (points, :bet(bets[at])) }
+fn best_wager(sums: [Int]) -> Wager {
+  var wager = Wager.pass, best = 0
+  for at, points in sums {
+    if points > best { (best, wager) = (points, :bet(bets[at])) }
   }
 
+  wager
+}
+
+// What the partner wagers if it's told that you sent this line.
+pub fn Row.wager_if_told(self) -> Wager { best_wager(@points) }
+
+pub fn decision(rows: [Row], sea: Sea, received: Pattern) -> Decision {
+  var decided = Decision { wager: best_wager(totals(rows, sea, received)), readings: [] }
   weights = rows.map(row => (row.meant, chance(sea, row.sent, received) * row.hands))
   whole = weights.sum(it => it.1)
   for (description, weight) in weights.sorted_by(it => -it.1) {
@@ -175,8 +183,8 @@ pub fn all_hands() -> List<(Holding, Int)> {
   holdings.map(holding => (holding, holding.hands_beside(Holding { piles: [0; 8] })))
 }
 
-// What ten deals score on average, what they would with no flips, and what each mix-up costs.
-pub data Voyage { points: F64 = 0.0, clear_points: F64 = 0.0, costs: Map<MixUp, F64> = Map() }
+// What ten deals score on average, what they would if understood, and what each mix-up costs.
+pub data Voyage { points: F64 = 0.0, understood_points: F64 = 0.0, costs: Map<MixUp, F64> = Map() }
 
 pub fn Model.average_voyage(self, sea: Sea, hands: [(Holding, Int)]) -> Voyage {
   var voyage = Voyage {}
@@ -185,19 +193,19 @@ pub fn Model.average_voyage(self, sea: Sea, hands: [(Holding, Int)]) -> Voyage {
     rows = @rows(partners)
     decisions = Map.of(patterns.all, received => (received, decision(rows, sea, received)))
     for row in rows {
-      clear = row.score(decisions.get(row.sent) else panic("no such pattern"))
+      understood = row.score(row.wager_if_told())
       for received, heard in decisions {
         share = 10.0 * F64(count) / deals * F64(chance(sea, row.sent, received)) / 1e8
         if share == 0.0 { continue }
-        voyage.clear_points += share * clear
-        voyage.points += share * row.score(heard)
+        voyage.understood_points += share * understood
+        voyage.points += share * row.score(heard.wager)
         mix_up = MixUp {
           meant: row.meant,
           sent: row.sent,
           read_as: heard.readings.first()?.description,
         }
 
-        voyage.costs.get_or_insert(mix_up, 0.0) += share * (clear - row.score(heard))
+        voyage.costs.get_or_insert(mix_up, 0.0) += share * (understood - row.score(heard.wager))
       }
     }
   }
@@ -205,7 +213,7 @@ pub fn Model.average_voyage(self, sea: Sea, hands: [(Holding, Int)]) -> Voyage {
   voyage
 }
 
-fn Row.score(self, decided: Decision) -> F64 {
-  :bet(bet) = decided.wager else return 0.0
+fn Row.score(self, wager: Wager) -> F64 {
+  :bet(bet) = wager else return 0.0
   F64(@points[bets.find(bet) else panic("no such bet")])
 }

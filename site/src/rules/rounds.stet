@@ -37,6 +37,13 @@ pub fn play(deal: Deal, book: Codebook, sea: Sea, call: Call, waves: Waves) -> R
   claim result.deal == deal and result.meant == call.line.description
   claim result.is_doubled == call.is_doubled
 
+  // The cost goes by the best wager for the line that was sent, whatever its pattern or the sea.
+  claim every at, line in book.lines {
+    if line.description == result.meant {
+      partner.is_best_for_line(result.clear_wager, deal.partners, book, at)
+    }
+  }
+
   // Static is never blamed for a message that arrived intact.
   claim if result.received == result.sent { result.cost() == 0 }
 

@@ -100,8 +100,11 @@ fn good_code(sea: Sea) -> Str {
   }
 }
 
-test "the mix-ups add up to all that flips take from the 135.89 that the starter would score" {
-  trial = finished(:harbor, Codebook.starter())
-  expect (modeled(trial).clear_points - 135.89).abs() < 0.01
-  expect (trial.points + trial.costs.values().sum() - 135.89).abs() < 0.01
+test "in every sea, the starter's rating and mix-ups add up to what it would score if understood" {
+  set_time_limit(120s)
+  trial = finished(Sea.all[each(0..5)], Codebook.starter())
+  exact = Model(trial.book).average_voyage(trial.sea, model.all_hands())
+  expect (exact.understood_points - 143.1).abs() < 0.05
+  expect (modeled(trial).understood_points - 143.76).abs() < 0.01
+  expect (trial.points + trial.costs.values().sum() - 143.76).abs() < 0.01
 }
