@@ -28,7 +28,9 @@ These were decided here:
 
 - Your partner trusts that you sent the first line that fits your hand, though you may send any. It weighs all 480,700 hands that you could hold, and takes the wager with the best average, or passes.
 - Patterns may differ in length, so length is the one thing that always gets through. Lines may share a pattern. The last line is always "Anything else".
-- A mix-up costs what that deal would have scored with no mark flipped, less what it did score. Lucky static counts against the losses of the same mix-up.
+- A round costs what it would have scored had your partner been told which line you sent, less what it did score. That partner is told nothing more: it weighs the hands whose first fit is that line, chooses as usual, and passes if there are none. The outcome, the log and the sea trial all use this cost.
+- A round is a mix-up if its cost isn't zero, or your partner's first guess isn't the line that you sent, whether or not a mark flipped. Doubles count, and luck counts against the losses of the same mix-up.
+- A round that an earlier version saved keeps its cost, which counts only what the flips took. "If understood" goes by that cost, and the log says when it has such rounds.
 - The log lists up to six mix-ups that have a net loss. Those of lines in the newest code come first, and then those marked "since revised", each costliest first. A line counts as revised if it's gone, or has another pattern.
 - Each hand is played by the code that it was dealt under: the lines that you may send, the first fit, your partner's reading and the cost. A hand that an earlier version saved counts as dealt under the saved code.
 - A revision is saved at once. The editor, the sea trial and the stars go by the newest code, and so does the next hand. While an unplayed hand's code differs from the newest, Play and Codebook both say so.

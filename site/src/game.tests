@@ -113,7 +113,8 @@ test "with an odd codebook, the page wagers as the plain model does, and every s
   for round in log {
     rows = plain.rows(Holding.of(round.deal.partners))
     expect round.decision == model.decision(rows, here, round.received)
-    expect round.clear_wager == model.decision(rows, here, round.sent).wager
+    expect round.understood_wager
+      == rows.first_where(row => row.meant == round.meant)?.wager_if_told()
   }
 
   tab.click("Log")

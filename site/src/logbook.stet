@@ -35,7 +35,9 @@ view Totals(log: [Round]) {
       <dt>"Signals garbled"</dt><dd>"{log.count(round => round.is_garbled())} of {log.size}"</dd>
     </div>
     <div><dt>"Points"</dt><dd>{signed(score(log))}</dd></div>
-    <div><dt>"Without the flips"</dt><dd>{signed(log.sum(round => round.clear_points()))}</dd></div>
+    <div>
+      <dt>"If understood"</dt><dd>{signed(log.sum(round => round.understood_points()))}</dd>
+    </div>
     <div>
       <dt>"Best voyage"</dt><dd>{game.station.scores().max().map(signed) else "None yet"}</dd>
     </div>
@@ -51,7 +53,10 @@ view Costliest(log: [Round]) {
       <button class="primary" on.click={game.show(:codebook)}>"Revise the code"</button>
     </header>
     <p class="note">
-      "A mix-up costs what the deal would have scored with no flips, less what it did score."
+      "A mix-up costs what the deal would have scored had your partner been told your line, less what it did score."
+      if log.any(round => round.counts_only_flips) {
+        " Deals from an earlier version of the game keep their costs, which count only flips."
+      }
     </p>
     if @costly.is_empty() { <p>"No mix-up has left you worse off so far."</p> }
     <ol class="ranking">
@@ -80,7 +85,7 @@ view Signals(log: [Round]) {
     column("read_as", "Read as"),
     column("wager", "Wager"),
     column("points", "Points"),
-    column("cost", "Cost of static"),
+    column("cost", "Cost of mix-up"),
   ]
   live table =
     data_table.table(@entries, entry => "{entry.number}", @columns, default_sort: "-number")

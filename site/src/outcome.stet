@@ -51,21 +51,27 @@ fn verdict(round: Round) -> Text {
   "Together you hold {round.deal.combined(bet.group)}.{doubled}"
 }
 
+// A cost may come of a flip, of an unclear code or of both, so this doesn't say which.
 fn blame(round: Round) -> Text {
-  if not round.is_garbled() { return "Every mark got through." }
-  if round.clear_wager == round.decision.wager {
-    return "The static didn’t change your partner’s mind."
+  is_same = round.understood_wager == round.decision.wager
+  if is_same and not round.is_garbled() { return "Every mark got through." }
+  premise = if round.counts_only_flips and round.is_garbled() {
+    "On a clear signal"
+  } else {
+    "If you’d been understood"
   }
 
-  instead = match round.clear_wager {
+  if is_same { return "{premise}, your partner would have done the same." }
+  instead = match round.understood_wager {
     :pass => "passed"
-    :bet(_) => "wagered {round.clear_wager.title()}, for {signed(round.clear_points())}"
+    :bet(_) => "wagered {round.understood_wager.title()}"
   }
 
-  "{damage(round.cost())} On a clear signal, your partner would have {instead}."
+  points = signed(round.understood_points())
+  "{damage(round.cost())} {premise}, your partner would have {instead}, for {points}."
 }
 
 fn damage(cost: Int) -> Text {
-  if cost > 0 { return "Static cost you {cost}." }
-  if cost < 0 { "Lucky static gained you {-cost}." } else { "Static cost you nothing." }
+  if cost > 0 { return "The mix-up cost you {cost}." }
+  if cost < 0 { "A lucky mix-up gained you {-cost}." } else { "You’re no worse off." }
 }

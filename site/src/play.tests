@@ -50,7 +50,7 @@ test "a mix-up shows the flipped mark, the partner's guesses and the cost" {
   expect tab.texts(css(".outcome .score")) == ["−40"]
   expect tab.is_visible("Together you hold 3. You doubled.")
   expect tab.texts(css(".blame")) == [
-    "Static cost you 200. On a clear signal, your partner would have wagered 7+ hearts, for +160.",
+    "The mix-up cost you 200. If you’d been understood, your partner would have wagered 7+ hearts, for +160.",
   ]
 }
 
@@ -113,7 +113,7 @@ test "lucky static is owned up to, and each boat shows its own marks" {
   expect harbor.send(Call { line: harbor.book.lines[2] }, [99, 0, 0, 0])
   tab = open_at(harbor)
   expect tab.is_visible("You meant “Long in spades”.")
-  expect tab.has_text(css(".blame"), "Lucky static gained you 100.")
+  expect tab.has_text(css(".blame"), "A lucky mix-up gained you 100.")
   expect tab.count(css(".placard .dot")) == 3 and tab.count(css(".placard .dash.flipped")) == 1
   tab.click("Log")
   expect tab.is_visible("100 gained") and tab.is_visible("No mix-up has left you worse off so far.")

@@ -34,7 +34,7 @@ pub view Onward() {
 
   if @is_over {
     <p class="landfall">{landfall(game.station.scores())}</p>
-    <button on.click={game.show(:log)}>"See what the static cost"</button>
+    <button on.click={game.show(:log)}>"See what the mix-ups cost"</button>
   }
   <button class="primary" autofocus on.click={deal_next()}>
     if @is_over { "Start a new voyage" } else { "Next deal" }

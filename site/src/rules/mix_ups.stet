@@ -5,21 +5,19 @@ import ./rounds { Round, max_cost }
 
 must not panic
 
-// `read_as` is the partner's best guess. It's the same as `meant` if static only raised a doubt.
+// `read_as` is the partner's best guess. It's the same as `meant` if the line was only doubted.
 pub data MixUp { meant: Description, sent: Pattern, read_as: Description? }
 
 pub data Damage { key mix_up: MixUp, times: Int, cost: Int }
 
-// A garbled signal is a mix-up, unless it was read correctly and made no difference to the score.
+// A signal is a mix-up, unless it was read correctly and made no difference to the score.
 pub fn mix_up_in(round: Round) -> MixUp? {
   spec best_guess = round.decision.readings.first()?.description
-  claim (result is not none)
-    == (round.received != round.sent and (best_guess != round.meant or round.cost() != 0))
+  claim (result is not none) == (best_guess != round.meant or round.cost() != 0)
   claim if result is some(found) {
     found.meant == round.meant and found.sent == round.sent and found.read_as == best_guess
   }
 
-  if not round.is_garbled() { return none }
   if round.read_as() == round.meant and round.cost() == 0 { return none }
   MixUp { meant: round.meant, sent: round.sent, read_as: round.read_as() }
 }
@@ -43,7 +41,7 @@ pub fn costliest(log: [Round]) -> List<Damage> {
 
   // No point between the log's two totals is left out, or counted twice.
   claim result.sum(row => row.cost)
-    == log.sum(round => round.clear_points()) - log.sum(round => round.points())
+    == log.sum(round => round.understood_points()) - log.sum(round => round.points())
 
   var rows = Map<MixUp, Damage>()
   for at, round in log {
@@ -52,9 +50,9 @@ pub fn costliest(log: [Round]) -> List<Damage> {
       0 <= found.times <= at and found.cost.abs() <= at * max_cost
     }
 
-    // A garbled round that isn't a mix-up cost nothing, so skipping it loses no points.
+    // A round that isn't a mix-up cost nothing, so skipping it loses no points.
     invariant rows.values().sum(found => found.cost)
-      == log[..at].sum(past => if past.is_garbled() { past.cost() } else { 0 })
+      == log[..at].sum(past => past.understood_points()) - log[..at].sum(past => past.points())
     invariant every kind: MixUp {
       (rows.get(kind)?.times else 0) == log[..at].count(past => mix_up_in(past) == kind)
         and (rows.get(kind)?.cost else 0)

@@ -66,6 +66,17 @@ pub fn decide(hand: Hand, book: Codebook, sea: Sea, received: Pattern) -> Decisi
   }
 }
 
+// What it would wager if it were told which line you sent, and nothing more. Only costs use this.
+pub fn wager_if_told(hand: Hand, book: Codebook, meant: Description) -> Wager uses nothing {
+  claim every at, line in book.lines {
+    if line.description == meant { is_best_for_line(result, hand, book, at) }
+  }
+
+  line = book.position_of(meant) else return :pass
+  best = Outlook(hand, book).prospects[line].best_bet() else return :pass
+  :bet(wagers.bets[best])
+}
+
 // These bounds show that no sum overflows.
 const max_points = max_payout * possible_hands
 const max_weight = seas.certain * possible_hands
@@ -216,18 +227,21 @@ pub fn Outlook.hear(self, sea: Sea, received: Pattern) -> Belief {
   Belief { weights, points: totals }
 }
 
-// Returns a position in `wagers.bets`, or none to pass.
-pub fn Belief.best_bet(self) -> Int? {
+pub fn Belief.best_bet(self) -> Int? { best_of(@points) }
+pub fn Prospect.best_bet(self) -> Int? { best_of(@points) }
+
+// Takes what each of `wagers.bets` is worth, and returns a position there, or none to pass.
+fn best_of(points: [Int]) -> Int? {
   // It never makes a bet that it expects to lose by, and never passes up a better one.
   claim match result {
-    some(at) => 0 <= at < @points.size
-      and @points[at] > 0
-      and every other in @points { other <= @points[at] }
-    none => every points in @points { points <= 0 }
+    some(at) => 0 <= at < points.size
+      and points[at] > 0
+      and every other in points { other <= points[at] }
+    none => every other in points { other <= 0 }
   }
 
-  most = try @points.max()
-  if most > 0 { @points.find(most) } else { none }
+  most = try points.max()
+  if most > 0 { points.find(most) } else { none }
 }
 
 pub fn Belief.readings(self) -> List<Reading> {

@@ -12,8 +12,6 @@ pub type Pattern = List<Mark> where 1 <= it.size <= max_marks
 // Every pattern, shortest first.
 pub const all: List<Pattern> = list_all()
 
-pub proof fn is_listed(pattern: Pattern) { claim all.has(pattern) }
-
 pub fn Mark.flipped(self) -> Mark {
   claim result != self
 

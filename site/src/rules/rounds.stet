@@ -23,29 +23,28 @@ pub type Round {
   pub readonly received: Pattern,
   pub readonly is_doubled: Bool,
   pub readonly decision: Decision,
-  // What the partner would have wagered if no mark had flipped.
-  pub readonly clear_wager: Wager,
+  // What the partner would have wagered had it been told which line you sent.
+  pub readonly understood_wager: Wager,
+  // A round that an earlier version saved keeps its cost, and has the wager with no flips there.
+  pub readonly counts_only_flips: Bool = true,
 }
   claim @received.size == @sent.size
 
-pub Round is Json
+pub Round is Json { understood_wager as "clear_wager" }
 
 pub fn play(deal: Deal, book: Codebook, sea: Sea, call: Call, waves: Waves) -> Round {
   claim result.sent == call.line.pattern and result.received == sea.garble(call.line.pattern, waves)
   claim result.decision == partner.decide(deal.partners, book, sea, result.received)
-  claim result.clear_wager == partner.decide(deal.partners, book, sea, result.sent).wager
+  claim result.understood_wager == partner.wager_if_told(deal.partners, book, result.meant)
   claim result.deal == deal and result.meant == call.line.description
-  claim result.is_doubled == call.is_doubled
+  claim result.is_doubled == call.is_doubled and not result.counts_only_flips
 
   // The cost goes by the best wager for the line that was sent, whatever its pattern or the sea.
   claim every at, line in book.lines {
     if line.description == result.meant {
-      partner.is_best_for_line(result.clear_wager, deal.partners, book, at)
+      partner.is_best_for_line(result.understood_wager, deal.partners, book, at)
     }
   }
-
-  // Static is never blamed for a message that arrived intact.
-  claim if result.received == result.sent { result.cost() == 0 }
 
   sent = call.line.pattern
   received = sea.garble(sent, waves)
@@ -56,7 +55,8 @@ pub fn play(deal: Deal, book: Codebook, sea: Sea, call: Call, waves: Waves) -> R
     received,
     is_doubled: call.is_doubled,
     decision: partner.decide(deal.partners, book, sea, received),
-    clear_wager: partner.decide(deal.partners, book, sea, sent).wager,
+    understood_wager: partner.wager_if_told(deal.partners, book, call.line.description),
+    counts_only_flips: false,
   }
 }
 
@@ -88,17 +88,17 @@ pub fn Round.points(self) -> Int {
   @stake() * @decision.wager.points(@deal)
 }
 
-pub fn Round.clear_points(self) -> Int { @stake() * @clear_wager.points(@deal) }
+pub fn Round.understood_points(self) -> Int { @stake() * @understood_wager.points(@deal) }
 
-// The points that static took away. It's negative if the static was lucky.
+// The points that were lost by not being understood. It's negative if that was lucky.
 pub fn Round.cost(self) -> Int {
-  claim @points() + result == @clear_wager.points(@deal) * (1 + Int(@is_doubled))
+  claim @points() + result == @understood_wager.points(@deal) * (1 + Int(@is_doubled))
 
-  // Static that didn't change the wager is never blamed, or thanked.
-  claim if @decision.wager == @clear_wager { result == 0 }
+  // A mix-up that didn't change the wager is never blamed, or thanked.
+  claim if @decision.wager == @understood_wager { result == 0 }
   claim result.abs() <= max_cost
 
-  @clear_points() - @points()
+  @understood_points() - @points()
 }
 
 pub fn Round.is_garbled(self) -> Bool { @received != @sent }

@@ -1,5 +1,6 @@
 import random
-import ./helpers { calm, hearts_deal, hearts_round, pattern }
+import ./helpers { calm, hearts_deal, hearts_round, pattern, random_book }
+import ./model { Holding, Model }
 
 test "a clear signal finds the fit, and costs nothing" {
   round = hearts_round(calm)
@@ -7,7 +8,7 @@ test "a clear signal finds the fit, and costs nothing" {
   expect (round.decision.wager.title(), round.points(), round.cost()) == ("7+ hearts", 80, 0)
 }
 
-test "a mix-up costs what the clear signal would have won, as well as what was lost" {
+test "a mix-up costs what being understood would have won, as well as what was lost" {
   round = hearts_round([99, 0, 0, 0])
   expect (round.sent, round.received) == (pattern(".-"), pattern(".."))
   expect round.read_as() == :long_spades
@@ -25,4 +26,17 @@ test "a round reads back exactly as it was saved" (seed: u32, sea: Sea, call: Ca
   deal = Deal.shuffled(edit rng)
   round = play(deal, Codebook.starter(), sea, call, seas.roll_waves(edit rng))
   expect json.try_decode<Round>(json.encode(round)) == round
+}
+
+test "any line's cost goes by what the plain model wagers when it's told that line" (
+  seed: u32,
+  sea: Sea,
+) {
+  set_time_limit(120s)
+  var rng = random.new(seed)
+  deal = Deal.shuffled(edit rng)
+  book = random_book(edit rng)
+  at = rng.below(book.lines.size)
+  round = play(deal, book, sea, Call { line: book.lines[at] }, seas.roll_waves(edit rng))
+  expect round.understood_wager == Model(book).rows(Holding.of(deal.partners))[at].wager_if_told()
 }

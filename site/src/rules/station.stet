@@ -124,7 +124,7 @@ pub fn Station.send(edit self, call: Call, waves: Waves) -> Bool {
   claim if result and @log.last() is some(round) {
     round.meant == call.line.description
       and round.is_doubled == call.is_doubled
-      and round.clear_wager == partner.decide(round.deal.partners, agreed, @sea, round.sent).wager
+      and round.understood_wager == partner.wager_if_told(round.deal.partners, agreed, round.meant)
   }
 
   // A double is spent just when it's called, and no voyage gets a fourth.

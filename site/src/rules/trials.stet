@@ -66,27 +66,25 @@ pub fn Trial.add(edit self, partners: Hand) {
 
   deals = sample_size * outlook.prospects.sum(prospect => prospect.hands)
   for prospect in outlook.prospects {
-    proof patterns.is_listed(prospect.line.pattern)
     @add_line(prospect, responses, F64(deals_per_voyage) / F64(deals))
   }
 }
 
 fn Trial.add_line(edit self, prospect: Prospect, responses: Map<Pattern, Response>, weight: F64) {
-  proved require responses.has(prospect.line.pattern)
-
   (meant, sent) = (prospect.line.description, prospect.line.pattern)
-  clear = responses.get(sent) else never
+  understood = points_for(prospect.best_bet(), prospect)
   for received, response in responses {
     if received.size != sent.size { continue }
     share = weight * F64(@sea.likelihood(sent, received)) / F64(seas.certain)
-    @points += share * response.points(prospect)
-    cost = share * (clear.points(prospect) - response.points(prospect))
+    scored = points_for(response.bet, prospect)
+    @points += share * scored
+    cost = share * (understood - scored)
     @costs.get_or_insert(MixUp { meant, sent: copy sent, read_as: response.read_as }, 0.0) += cost
   }
 }
 
-fn Response.points(self, prospect: Prospect) -> F64 {
-  if @bet is some(at) { F64(prospect.points[at]) } else { 0.0 }
+fn points_for(bet: BetPosition?, prospect: Prospect) -> F64 {
+  if bet is some(at) { F64(prospect.points[at]) } else { 0.0 }
 }
 
 pub fn Trial.rating(self) -> Int { @points.round().to_int() else panic("points are finite") }
