@@ -2,9 +2,13 @@ import random
 import test_tabs { css }
 import ./pages { open_at }
 import ./rules/cards { Deal }
-import ./rules/helpers { book_of, calm, dealt_under, hearts_deal, random_book }
+import ./rules/codebook { Codebook }
+import ./rules/helpers {
+  book_of, calm, dealt_under, five_hearts_deal, hearts_deal, pattern, random_book,
+}
 import ./rules/model { Holding, Model }
 import ./rules/rounds { Call }
+import ./rules/station { Station }
 
 with test_tabs
 
@@ -39,4 +43,57 @@ test "that reason is given just when the plain model finds it true, and otherwis
   }
 
   expect 0 < baffled < 30
+}
+
+test "the guesses and the cost go by the code that the hand was dealt under" {
+  var gale = Station(:gale, five_hearts_deal()), book = Codebook.starter()
+  book.assign(:long_hearts, pattern("-"))
+  gale.revise(book)
+  expect gale.send(Call { line: Codebook.starter().lines[3] }, [0, 99, 99, 99])
+  tab = open_at(gale)
+  expect tab.texts(css(".tape .marks")) == ["dot dash", "dash dash"]
+  expect tab.texts(css(".readings .title"))
+    == ["Long in diamonds", "Long in clubs", "Long in hearts"]
+  expect tab.texts(css(".readings .number")) == ["41%", "28%", "21%"]
+  expect tab.is_visible("Partner passes")
+  expect tab.texts(css(".blame")) == [
+    "The mix-up cost you 20. If you’d been understood, your partner would have wagered 5+ hearts, for +20.",
+  ]
+}
+
+test "an intact signal that's doubted gets the other wager and its points, and no flip is blamed" {
+  var breakers = Station(:breakers, five_hearts_deal())
+  expect breakers.send(Call { line: breakers.book.lines[3], is_doubled: true }, calm)
+  expect open_at(breakers).texts(css(".blame")) == [
+    "The mix-up cost you 40. If you’d been understood, your partner would have wagered 5+ hearts, for +40.",
+  ]
+}
+
+test "a line that's never the first fit would be passed even if understood" {
+  var book = Codebook.starter()
+  book.add(:very_long_hearts)
+  book.move_above(:very_long_hearts, :anything)
+  book.assign(:very_long_hearts, pattern("----"))
+  (waves, said) = each(
+    (calm, "Every mark got through."),
+    ([0, 99, 99, 99], "If you’d been understood, your partner would have done the same."),
+  )
+  var harbor = dealt_under(book, five_hearts_deal())
+  expect harbor.send(Call { line: book.lines[6] }, waves)
+  expect (harbor.log[0].understood_wager, harbor.log[0].cost()) == (:pass, 0)
+  tab = open_at(harbor)
+  expect tab.is_visible(no_guess) and tab.is_visible("Partner passes")
+  expect tab.texts(css(".blame")) == [said]
+  tab.click("Log")
+  expect tab.is_visible("No mix-up has left you worse off so far.")
+    and tab.count(css(".mix-up")) == 0
+}
+
+test "a hidden line that's taken for one with the same pattern can be lucky" {
+  book = book_of("long_hearts=. very_long_hearts=. anything=--")
+  var harbor = dealt_under(book, hearts_deal())
+  expect harbor.send(Call { line: book.lines[1] }, calm)
+  expect open_at(harbor).texts(css(".blame")) == [
+    "A lucky mix-up gained you 80. If you’d been understood, your partner would have passed, for 0.",
+  ]
 }

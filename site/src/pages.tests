@@ -6,7 +6,7 @@ import ./rules/save { Save }
 import ./rules/seas { Sea }
 import ./rules/station { Station }
 
-const storage_key = "bidding-through-static"
+pub const storage_key = "bidding-through-static"
 
 // What a Save is stored as. A real one doesn't let its stations be replaced.
 data Staged is Json { sea: Sea, stations: List<Station> }

@@ -1,0 +1,56 @@
+// A game that was saved when a revision counted at once, and a cost counted only flips.
+import test_tabs { BrowserTab, css, open_tab, wait }
+import ./pages { saved_game, storage_key }
+
+with test_tabs
+
+// That version wrote this. In three seas, "Long in hearts" has been sent on `five_hearts_deal`.
+const saved_text: Str = embed "earlier_game.json"
+
+const caveat = "keep their costs, which count only flips"
+
+fn open_earlier_game() -> BrowserTab {
+  tab = open_tab("/")
+  tab.store(:unsent, storage_key, saved_text)
+  tab.reload()
+  tab
+}
+
+test "its waiting hand counts as dealt under its revised code, and stays so" {
+  tab = open_earlier_game()
+  expect tab.texts(css(".yours .sr-only")) == [
+    "ace of spades", "jack of hearts", "ten of hearts", "nine of hearts", "king of clubs",
+    "seven of clubs", "seven of diamonds",
+  ]
+  expect tab.texts(css(".called .marks")) == ["dash"] and tab.count(css(".pending")) == 0
+  for step in ["Codebook", "Lengthen Long in hearts", "Play"] { tab.click(step) }
+  expect tab.texts(css(".called .marks")) == ["dash"] and tab.count(css(".pending")) == 1
+}
+
+test "its doubted round still costs nothing, even once the game has been saved again" {
+  tab = open_earlier_game()
+  tab.click("Log")
+  expect tab.texts(css("tbody td"))
+    == ["1", "Long in hearts", "dot dash", "dot dash", "Long in hearts", "Pass, doubled", "0", "0"]
+  expect tab.texts(css(".totals dt"))[1..3] == ["Points", "If understood"]
+  expect tab.texts(css(".totals dd")) == ["0 of 1", "0", "0", "None yet"]
+  for step in ["Play", "Send Long in hearts"] { tab.click(step) }
+  [first, _] = saved_game(tab).station(:breakers).log else panic("two rounds were played")
+  expect first.cost() == 0 and first.counts_only_flips
+}
+
+test "its costs aren't passed off as those of being understood" {
+  tab = open_earlier_game()
+  tab.click("Full Gale")
+  expect tab.texts(css(".blame")) == [
+    "The mix-up cost you 20. On a clear signal, your partner would have wagered 5+ hearts, for +20.",
+  ]
+  tab.click("Harbor Chop")
+  expect tab.texts(css(".blame")) == ["Every mark got through."]
+  tab.click("Log")
+  expect tab.screen().contains(caveat)
+  for step in ["Fog Bank", "Play", "Send Anything else"] { tab.click(step) }
+  wait(3s)
+  tab.click("Log")
+  expect tab.is_visible("Costliest mix-ups") and not tab.screen().contains(caveat)
+}
