@@ -4,13 +4,10 @@ import extra/data_table { column }
 import widgets/dialog
 import ./game
 import ./mix_up_row { MixUpRow }
-import ./rules/codebook { Line }
 import ./rules/mix_ups
 import ./rules/rounds { Round }
 import ./rules/station { score }
 import ./signs { Marks, Points, signed }
-
-const listed_mix_ups = 6
 
 // The parts of a round that the table sorts by. `number` counts from 1.
 data Entry { number: Int, meant: Text, read_as: Text, wager: Text, points: Int, cost: Int }
@@ -45,7 +42,8 @@ view Totals(log: [Round]) {
 }
 
 view Costliest(log: [Round]) {
-  live costly = mix_ups.costliest(log).filter(row => row.cost > 0)
+  live costly = mix_ups.ranking(log, game.book)
+  live greatest_cost = @costly.map(row => row.cost).max() else 0
 
   <section class="panel">
     <header>
@@ -60,15 +58,14 @@ view Costliest(log: [Round]) {
     </p>
     if @costly.is_empty() { <p>"No mix-up has left you worse off so far."</p> }
     <ol class="ranking">
-      for row in @costly[..min(@costly.size, listed_mix_ups)] {
-        line = Line { description: row.mix_up.meant, pattern: row.mix_up.sent }
+      for row in @costly {
         <MixUpRow
           mix_up={row.mix_up}
           cost="{row.cost} lost"
-          percent={100 * row.cost / @costly[0].cost}
+          percent={100 * row.cost / @greatest_cost}
         >
           {row.times.with_noun("time", "times")}
-          if not game.book.lines.has(line) { ", since revised" }
+          if row.mix_up.is_revised_in(game.book) { ", since revised" }
         </MixUpRow>
       }
     </ol>

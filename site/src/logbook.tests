@@ -78,7 +78,8 @@ test "the best voyage is the highest of those that were finished" {
   expect tab.texts(css(".totals dd")) == ["0 of 31", "+2560", "+2560", "+880"]
 }
 
-test "of many mix-ups, the six costliest are listed" {
+// Every line has been sent through six kinds of waves.
+fn battered_station() -> Station {
   var harbor = hearts_station()
   for line in copy harbor.book.lines {
     for waves in [
@@ -94,6 +95,11 @@ test "of many mix-ups, the six costliest are listed" {
     }
   }
 
+  harbor
+}
+
+test "of many mix-ups, the six costliest are listed" {
+  harbor = battered_station()
   losses = mix_ups.costliest(harbor.log).map(row => row.cost).filter(cost => cost > 0)
   expect losses.size > 6
   tab = open_at(harbor)
@@ -130,4 +136,46 @@ test "a line that's taken for another with the same pattern is a mix-up" {
   tab.click("Log")
   expect tab.texts(css(".story")) == ["“Mostly high” read as “Mostly low”"]
   expect tab.texts(css(".mix-up .cost")) == ["25 lost"]
+}
+
+test "a revised line's mix-up drops below a cheaper one, until Undo" {
+  var harbor = shared_pattern_station()
+  harbor.deal_next(five_hearts_deal())
+  expect harbor.send(Call { line: harbor.book.lines[3] }, [0, 99, 99, 99])
+  tab = open_at(harbor)
+  expect tab.is_visible("Partner wagers 5+ diamonds")
+  tab.click("Log")
+  expect tab.texts(css(".mix-up .cost")) == ["40 lost", "25 lost"]
+  expect tab.texts(css(".totals dd")) == ["1 of 2", "−20", "+45", "None yet"]
+  for step in ["Codebook", "Shorten Long in hearts", "Long in hearts, mark 1: dot", "Log"] {
+    tab.click(step)
+  }
+
+  expect tab.texts(css(".mix-up .cost")) == ["25 lost", "40 lost"]
+  expect tab.texts(css(".remark")) == ["1 time", "1 time, since revised"]
+  expect (tab.attribute(css(".mix-up:first-child .bar > span"), "style") else "").contains("62%")
+  expect (tab.attribute(css(".mix-up:last-child .bar > span"), "style") else "").contains("100%")
+
+  // That change took two taps, and Undo takes back one at a time.
+  for step in ["Codebook", "Undo", "Undo", "Log"] { tab.click(step) }
+  expect tab.texts(css(".mix-up .cost")) == ["40 lost", "25 lost"]
+}
+
+test "revised lines get what's left of the six places" {
+  var harbor = battered_station(), book = Codebook.starter()
+  losses = mix_ups.costliest(harbor.log).filter(row => row.cost > 0)
+  kept = losses[losses.size - 1].mix_up.meant
+  for line in harbor.book.lines {
+    if line.description != kept { book.assign(line.description, pattern("-")) }
+  }
+
+  harbor.revise(book)
+  current = losses.filter(row => row.mix_up.meant == kept)
+  listed = current + losses.filter(row => row.mix_up.meant != kept)[..6 - current.size]
+  tab = open_at(harbor)
+  tab.click("Log")
+  expect tab.texts(css(".mix-up .cost")) == listed.map(row => "{row.cost} lost")
+  expect tab.texts(css(".remark")).map(remark => remark.ends_with("since revised"))
+    == List.filled_by(6, at => at >= current.size)
+  expect current.size < 6
 }

@@ -1,9 +1,12 @@
 // Which mix-ups in a log cost the most.
+import ./codebook { Codebook, Line }
 import ./descriptions { Description }
 import ./patterns { Pattern }
 import ./rounds { Round, max_cost }
 
 must not panic
+
+const ranking_places = 6
 
 // `read_as` is the partner's best guess. It's the same as `meant` if the line was only doubted.
 pub data MixUp { meant: Description, sent: Pattern, read_as: Description? }
@@ -66,4 +69,45 @@ pub fn costliest(log: [Round]) -> List<Damage> {
   }
 
   rows.values().sorted_by(row => -row.cost)
+}
+
+pub fn MixUp.is_revised_in(self, book: Codebook) -> Bool {
+  claim result == every line in book.lines { line.description != @meant or line.pattern != @sent }
+
+  not book.lines.has(Line { description: @meant, pattern: @sent })
+}
+
+// The mix-ups that the log lists. `book` is the newest code.
+pub fn ranking(log: [Round], book: Codebook) -> List<Damage> {
+  spec rows = costliest(log)
+  claim result.size == min(rows.count(row => row.cost > 0), 6)
+  claim every row in result { rows.has(row) and row.cost > 0 }
+  claim result.all_distinct(row => row.mix_up)
+  claim every at in 1..result.size { not outranks(result[at], result[at - 1], book) }
+
+  // No loss is crowded out by one that matters less.
+  claim every row in rows {
+    if row.cost > 0 and not result.has(row) {
+      every listed in result { not outranks(row, listed, book) }
+    }
+  }
+
+  var losses = costliest(log).filter(row => row.cost > 0)
+  losses.sort_by(row => (row.mix_up.is_revised_in(book), -row.cost))
+  prove every row in rows { row.cost <= 0 or losses.has(row) }
+  prove every later in 0..losses.size {
+    every earlier in 0..later { not outranks(losses[later], losses[earlier], book) }
+  }
+
+  losses.truncate(ranking_places)
+  losses
+}
+
+// A line that's still in the code comes before a revised one, and otherwise the costlier is first.
+spec fn outranks(one: Damage, other: Damage, book: Codebook) -> Bool {
+  if one.mix_up.is_revised_in(book) == other.mix_up.is_revised_in(book) {
+    one.cost > other.cost
+  } else {
+    other.mix_up.is_revised_in(book)
+  }
 }
