@@ -19,7 +19,7 @@ pub view Scoreboard() {
         </li>
       }
     </ol>
-    <p class="total">"Voyage " <Points points={score(@shown)}/></p>
+    <p class="total">"Score " <Points points={score(@shown)}/></p>
   </div>
 }
 

@@ -16,6 +16,7 @@ test "the scoreboard adds up the voyage, and doesn't spoil a signal that's cross
   expect tab.is_visible("Deal 3 of 10")
   tab.click("Send Long in hearts")
   expect tab.texts(css(".scoreboard .points")) == ["+80", "−20", "+60"]
+  expect tab.texts(css(".total")) == ["Score +60"]
   wait(2s)
   expect tab.is_visible("Deal 3 of 10") and tab.count(css(".scoreboard li .points")) == 3
 }
