@@ -40,3 +40,15 @@ test "a star goes with the code that earned it, even if you leave before the nex
   wait(1s)
   expect tab.count(css(".seas .earned")) == 0
 }
+
+test "in The Breakers, the trial puts the starter's greatest loss down to doubt" {
+  set_time_limit(120s)
+  tab = open_at(hearts_station())
+  for step in ["The Breakers", "Codebook"] { tab.click(step) }
+  wait(1s)
+  expect tab.texts(css(".story"))[0] == "“Mostly low” was put in doubt"
+
+  // These are the plain model's figures.
+  expect tab.texts(css(".rating")) == ["69"]
+  expect tab.texts(css(".mix-up .cost")) == ["8.4", "7.2", "6.2"]
+}
