@@ -12,7 +12,7 @@ It's written in Stet, whose pages are experimental, and has only been tried in C
 
 - **Play.** Look at your seven cards, and send one line of your codebook. A voyage is ten deals, and you may double three. "How to play" lists the prizes.
 - **Log.** See every signal as it was sent and received, and which mix-ups have cost the most.
-- **Codebook.** Choose among twenty descriptions, put them in order, and give each a pattern of one to four marks. A sea trial rates each change and awards up to three stars.
+- **Codebook.** Choose among twenty descriptions, put them in order, and give each a pattern of one to four marks. A sea trial rates each change and awards up to three stars. Changes start with the next deal.
 
 There are five seas, each with its own noise, codebook and log. All of it is kept in your browser.
 
@@ -37,9 +37,10 @@ These were decided here:
 - While a sea's log is empty, that notice offers "Deal again with the new code", which deals fresh cards to both boats. Otherwise a hand that's been seen has to be played, unless you clear the log.
 - A sea trial is an estimate, from a fixed sample of 200 partner's hands, so a star can turn on the sample. For the starter and the three-star codes in the tests, it's 1 to 2.1 points above the exact average. Other codes have been from 0.8 below to 3.1 above.
 - Codes and logs are in one save. So logs that fill the storage stop codes from being saved too, and one unreadable round makes the whole game unreadable.
-- A round takes about 860 bytes, so a browser has room for a few thousand. After that the page says that it couldn't save, and play goes on. Clearing a log makes room.
+- A round takes about 900 bytes, so a browser has room for a few thousand. After that the page says that it couldn't save, and play goes on. Clearing a log makes room.
 - The game is saved from the first hand on, and outlasts a crash of the browser. One that an earlier version saved is moved as the page opens, and that version then no longer finds it. If there's no room to copy it, it's played where it is, and a crash can take its last minute.
-- Tabs share one game, and the choice of sea. A signal is dropped if another tab has played or replaced its hand, and an edit if another tab has changed the code, before this one has shown that. Either drops "Deal again". The tab then catches up.
+- A tab that's still running an earlier version plays by its rules. When it saves, waiting hands take the newest code, and every round is labeled as an earlier version's, though no cost changes.
+- Tabs share one game, and the choice of sea. A tab that's behind drops a signal if another has played or replaced the hand, an edit if another has changed the code, and "Deal again" in either case. It then catches up.
 - Each sea has its own Undo, which lasts until you reload, or another tab changes that sea's code.
 - "Replace with…" doesn't ask first. Undo brings the old code back, but not after a reload.
 
@@ -49,9 +50,9 @@ The rules are in site/src/rules/, which has no vars or views. The proofs take th
 
 **The brief's rules**
 
-- Two rounds with the same partner's cards, codebook, sea and received marks get the same wager, whatever you held, meant, sent or doubled (rounds.stet).
+- Two rounds with the same partner's cards, codebook, sea and received marks get the same wager, whatever you held, meant, sent or doubled. So the line that you sent never reaches the real wager (rounds.stet).
 - A message arrives at the length that it was sent, and a mark flips just when its roll is under the sea's chance for it (seas.stet).
-- Any line of the book can be sent, and a deal takes only one. That adds one round to the log, with exactly the cards, what you meant, sent and doubled, what arrived, the partner's decision on it, and its wager on a clear signal. Nothing but clearing changes the earlier rounds (station.stet).
+- Any line of the code that a hand was dealt under can be sent, and a deal takes only one. That adds one round to the log, with exactly the cards, what you meant, sent and doubled, what arrived, the partner's decision on it, and its wager if told your line. Nothing but clearing changes the earlier rounds (station.stet).
 
 **The partner**
 
@@ -62,9 +63,12 @@ The rules are in site/src/rules/, which has no vars or views. The proofs take th
 **The game**
 
 - No card is dealt twice. A bet is settled on all fourteen cards, and pays its prize or loses 20. A double doubles that, and no voyage gets a fourth. A finished voyage's score is what its ten wagers won and lost (cards.stet, wagers.stet, rounds.stet, station.stet).
-- A round's cost is what the wager on a clear signal would have scored, less what was scored. Each mix-up in the log has one row, which adds up its own rounds. The rows are ranked costliest first, and add up to the cost of all garbled rounds (rounds.stet, mix_ups.stet).
+- A new round's cost is what the best wager for your line would have scored, less what was scored. That's the bet with the best average over the hands whose first fit is that line, or a pass if none would gain. This goes by the same list of shapes (rounds.stet, partner.stet).
+- Each mix-up in a log has one row, which adds up its own rounds. For any log, the rows, listed or not, add up to its points if understood less the points that it scored (mix_ups.stet).
+- The ranking has six different rows with a net loss, or all that there are. Lines that are still in the code come first, then revised ones, each costliest first, and no row is left out for one that ranks lower (mix_ups.stet). That the page passes the newest code is only tested.
 - A codebook has a line for every hand and no description twice, and a hand's call is the first line that fits. Adding, removing or changing a line leaves the others alone, a new line gets an unused pattern, and moving one loses none (codebook.stet). Where a moved line lands is only tested.
-- Revising leaves the cards on the table alone, dealing can't replace an unplayed hand, and only revising changes the codebook, so clearing a log keeps it (station.stet, save.stet).
+- No revision changes which signals you can send for a waiting hand, or anything in the round that one logs (save.stet). That the radio shows that code's lines and first fit, and that it outlasts a reload, is only tested.
+- A waiting hand keeps its cards and its code until you play it, clear the log or deal again. Dealing again needs an empty log and a changed code, and every new hand gets the newest code. Only revising changes that code, so clearing a log keeps it (station.stet, save.stet).
 - A signal is only played on the cards and code that it was chosen for, and an edit only replaces the code that it was made to (save.stet). That the page passes the ones that it shows is only tested.
 - Each station is filed under its own sea, a signal sent in a sea gets that sea's noise, and a move in one sea leaves the others alone (save.stet). That the page passes the sea whose forecast it shows is only tested.
 - The page only calls for a log to be cleared after a yes, and only makes a new game as it opens (app.stet). This rests on Stet's experimental model of a page. That it never saves that game, or an older one, over yours is only tested.
@@ -85,11 +89,11 @@ site/src/rules/model.tests is a slow, plain version of the partner and the sea t
 - The list of shapes is right beside each of the 3,144 shapes of partner's hand. For one hand and signal, the partner's sums also match dealing out all 480,700 hands.
 - Every shape of hand fits just the descriptions whose words it matches. Which cards are in each group, and the prizes, are tested by examples.
 - The partner's sums and guesses match the model for all thirty signals in every sea, on random hands and codebooks and on some extreme ones.
-- Sea trials match the model, on random codebooks and the starter. It also works out the tests' reference figures and the exact averages. Three stars can be earned in every sea, by codes that are kept in trials.tests. The search that found them isn't kept, so there may be better ones.
+- Sea trials' ratings and costs match the model, on random codebooks and the starter. In every sea, the starter's add up to 143.8, where the exact figure is 143.1. The model also works out the tests' reference figures and the exact averages. Three stars can be earned in every sea, by codes that are kept in trials.tests. The search that found them isn't kept, so there may be better ones.
 - The forecasts state the chances that the radio uses. Over 150 signals in each sea, the page itself flips each mark that often, to within four standard deviations, which would miss a small bias.
 - The page's deals don't repeat, and any card may go to either hand.
 - Undo and Redo match a plain list of each sea's versions, through changes of sea and another tab's saves.
-- The game is saved where Stet restores it after a crash, and old saves are carried over. Killing a browser has only been tried by hand.
+- The game is saved where Stet restores it after a crash, and old saves are carried over. One that an earlier version wrote, site/src/earlier_game.json, opens with its hands, code and costs. Killing a browser has only been tried by hand.
 - What the page shows, including odd codebooks, reloads, two tabs, double clicks, full storage and a phone's width. If two tabs save within a few milliseconds, one change may be lost.
 
 The animation has only been looked at. The sound is tested not to break a deal, but nobody has listened to it.
