@@ -12,7 +12,7 @@ It's written in Stet, whose pages are experimental, and has only been tried in C
 
 - **Play.** Look at your seven cards, and send one line of your codebook. A voyage is ten deals, and you may double three. "How to play" lists the prizes.
 - **Log.** See every signal as it was sent and received, and which mix-ups have cost the most.
-- **Codebook.** Choose among twenty descriptions, put them in order, and give each a pattern of one to four marks. A sea trial rates each change and awards up to three stars. Changes start with the next deal.
+- **Codebook.** Choose among twenty descriptions or write your own, put them in order, and give each a pattern of one to four marks. A sea trial rates each change and awards up to four stars. Changes start with the next deal.
 
 There are five seas, each with its own noise, codebook and log. All of it is kept in your browser.
 
@@ -24,6 +24,23 @@ The brief sets three:
 2. Static never changes a message's length.
 3. The log keeps both the sent and the received pattern exactly.
 
+Three more must hold of descriptions:
+
+4. Every line of a code fits some hand, and no two fit exactly the same hands.
+5. No name or wording changes a wager, a percentage, a cost or a rating. Only which hands fit does.
+6. Nothing that you do to a description changes a waiting hand's code or a logged round.
+
+Your own descriptions work like this:
+
+- One has a name and one to four conditions, and fits the hands that meet them all. A condition gives the least and most of one count: spades, hearts, clubs, diamonds, high, low, black or red cards. No count appears twice, 0 to 7 is dropped, and the meaning is written in that order.
+- A name is trimmed, and has 1 to 24 characters, counted as they're seen, so an emoji or an accented letter is one. Ignoring case, it can't belong to one of the twenty, or to another line of the code.
+- A code has up to thirty lines, counting "Anything else", which fits every hand. A save or an addition that would break that, or rule 4, is refused with the reason. Lines may overlap, or be hidden.
+- A new line goes at the top, with the shortest unused pattern. An edited one keeps its place and pattern, and copies in other seas are left alone. A save is one revision, or none if it changes nothing.
+- A draft lasts until you save, cancel or reload. It's checked against the newest code of the sea where it was opened, and is saved there, even if another tab has moved to another sea.
+- An edit is refused if another tab has removed its line, or changed the name or conditions. If that tab only moved the line or changed its pattern, the edit is saved, and keeps those changes.
+- A round keeps the names and meanings that it was played with. The ranking knows a description by which hands fit it, and a row takes each name from the newest code, or else from the row's latest round.
+- A share of hands that rounds to zero, but isn't, reads "<0.1%".
+
 These were decided here:
 
 - Your partner trusts that you sent the first line that fits your hand, though you may send any. It weighs all 480,700 hands that you could hold, and takes the wager with the best average, or passes.
@@ -31,7 +48,7 @@ These were decided here:
 - A round costs what it would have scored had your partner been told which line you sent, less what it did score. That partner is told nothing more: it weighs the hands whose first fit is that line, chooses as usual, and passes if there are none. The outcome, the log and the sea trial all use this cost.
 - A round is a mix-up if its cost isn't zero, or your partner's first guess isn't the line that you sent, whether or not a mark flipped. Doubles count, and luck counts against the losses of the same mix-up.
 - A round that an earlier version saved keeps its cost, which counts only what the flips took. "If understood" goes by that cost, and the log says when it has such rounds.
-- The log lists up to six mix-ups that have a net loss. Those of lines in the newest code come first, and then those marked "since revised", each costliest first. A line counts as revised if it's gone, or has another pattern.
+- The log lists up to six mix-ups that have a net loss. Those of lines in the newest code come first, and then those marked "since revised", each costliest first. A line counts as revised unless the newest code has one with the same hands and pattern.
 - Each hand is played by the code that it was dealt under: the lines that you may send, the first fit, your partner's reading and the cost. A hand that an earlier version saved counts as dealt under the saved code.
 - A revision is saved at once. The editor, the sea trial and the stars go by the newest code, and so does the next hand. While an unplayed hand's code differs from the newest, Play and Codebook both say so.
 - While a sea's log is empty, that notice offers "Deal again with the new code", which deals fresh cards to both boats. Otherwise a hand that's been seen has to be played, unless you clear the log.
