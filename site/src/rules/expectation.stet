@@ -61,7 +61,7 @@ spec fn Spread.worth(self, bet: Bet, hand: Hand, limit: Int) -> Int {
 spec fn Prospect.weighted(self, sea: Sea, received: Pattern, index: Int) -> Int {
   claim result.abs() <= seas.certain * max_points
 
-  sea.likelihood(@line.pattern, received) * (@points.get(index) else 0)
+  sea.likelihood(@pattern, received) * (@points.get(index) else 0)
 }
 
 // The partner adds up line by line. Each hand has just one first fit, so that misses none, and

@@ -2,7 +2,7 @@
 // hand that you could hold by Bayes' rule, and takes the wager that pays most on average.
 import json { Json }
 import ./cards { Group, Hand, hand_size }
-import ./codebook { Codebook, Line, max_lines }
+import ./codebook { Codebook, max_lines }
 import ./descriptions { Description, Tally }
 import ./patterns { Pattern }
 import ./seas { Sea }
@@ -44,7 +44,7 @@ pub fn decide(hand: Hand, book: Codebook, sea: Sea, received: Pattern) -> Decisi
   }
 
   // Its guesses keep their order, so the first is the likeliest.
-  claim result.readings == Outlook(hand, book).hear(sea, received).readings()
+  claim result.readings == Outlook(hand, book).hear(sea, received).readings(book)
 
   claim terminates
 
@@ -62,7 +62,7 @@ pub fn decide(hand: Hand, book: Codebook, sea: Sea, received: Pattern) -> Decisi
 
   Decision {
     wager: if belief.best_bet() is some(at) { :bet(wagers.bets[at]) } else { :pass },
-    readings: belief.readings(),
+    readings: belief.readings(book),
   }
 }
 
@@ -87,29 +87,31 @@ type Weight = Int where 1 <= it <= max_weight
 // The hands with which you would send one line. `points` has what each of `wagers.bets` would
 // score, added up over those hands.
 pub type Prospect {
-  pub readonly line: Line,
+  pub readonly pattern: Pattern,
   pub readonly hands: HandCount,
   pub readonly points: List<Points>,
 } where points.size == wagers.bets.size
   claim @hands > 0 or every total in @points { total == 0 }
 
-// What the partner can work out before it hears anything.
+// What the partner can work out before it hears anything. From here on, a line is known only by
+// its position in the book, so no sum can depend on what it's called.
 pub type Outlook { pub readonly prospects: List<Prospect> } where prospects.size <= max_lines
 
 pub fn Outlook.new(hand: Hand, book: Codebook) -> Outlook {
   claim result.prospects.size == book.lines.size
   claim every at, prospect in result.prospects {
-    prospect.line == book.lines[at] and every index, bet in wagers.bets {
+    prospect.pattern == book.lines[at].pattern and every index, bet in wagers.bets {
       prospect.points[index] == points_sending(book, at, shapes.all_without(hand), bet, hand)
     }
   }
 
-  var spreads = book.lines.map(line => Spread { line })
+  var spreads = book.lines.map(line => Spread { pattern: line.pattern })
   yours = shapes.all_without(hand)
   for done, shape in yours {
     invariant spreads.size == book.lines.size
     invariant every at, spread in spreads {
-      spread.line == book.lines[at] and spread.hands <= yours[..done].sum(past => past.hands)
+      spread.pattern == book.lines[at].pattern
+        and spread.hands <= yours[..done].sum(past => past.hands)
     }
 
     invariant every at, spread in spreads {
@@ -127,7 +129,7 @@ pub fn Outlook.new(hand: Hand, book: Codebook) -> Outlook {
 }
 
 // Of one line's hands, `holding[group][n]` have exactly n cards of that group.
-type Spread { line: Line, hands: HandCount = 0, holding: [[HandCount; 8]; 6] = [[0; 8]; 6] }
+type Spread { pattern: Pattern, hands: HandCount = 0, holding: [[HandCount; 8]; 6] = [[0; 8]; 6] }
   claim every row in @holding { row.sum() == @hands }
 
 fn Spread.add(edit self, tally: Tally, count: HandCount) {
@@ -160,7 +162,7 @@ fn Spread.add(edit self, tally: Tally, count: HandCount) {
 }
 
 fn Spread.prospect_beside(self, hand: Hand) -> Prospect {
-  Prospect { line: @line, hands: @hands, points: wagers.bets.map(bet => @points(bet, hand)) }
+  Prospect { pattern: @pattern, hands: @hands, points: wagers.bets.map(bet => @points(bet, hand)) }
 }
 
 fn Spread.points(self, bet: Bet, hand: Hand) -> Points {
@@ -181,7 +183,7 @@ fn Spread.points(self, bet: Bet, hand: Hand) -> Points {
 }
 
 // An outlook in which each line is weighted by how well it explains the marks.
-pub type Belief { weights: List<(Description, Weight)>, points: List<Int> }
+pub type Belief { weights: List<(Size, Weight)>, points: List<Int> }
   where weights.size <= max_lines and points.size == wagers.bets.size
 
 pub fn Outlook.hear(self, sea: Sea, received: Pattern) -> Belief {
@@ -190,18 +192,14 @@ pub fn Outlook.hear(self, sea: Sea, received: Pattern) -> Belief {
   }
 
   claim every weight in result.weights {
-    any prospect in @prospects {
-      prospect.line.description == weight.0 and prospect.line.pattern.size == received.size
-    }
+    weight.0 < @prospects.size and @prospects[weight.0].pattern.size == received.size
   }
 
-  var weights = List<(Description, Weight)>(), totals = List.filled(wagers.bets.size, 0)
+  var weights = List<(Size, Weight)>(), totals = List.filled(wagers.bets.size, 0)
   for done, prospect in @prospects {
     invariant weights.size <= done and totals.size == wagers.bets.size
     invariant every weight in weights {
-      any past in @prospects {
-        past.line.description == weight.0 and past.line.pattern.size == received.size
-      }
+      weight.0 < done and @prospects[weight.0].pattern.size == received.size
     }
 
     invariant every total in totals { total.abs() <= done * seas.certain * max_points }
@@ -209,9 +207,9 @@ pub fn Outlook.hear(self, sea: Sea, received: Pattern) -> Belief {
       total == @prospects[..done].sum(past => past.weighted(sea, received, index))
     }
 
-    likelihood = sea.likelihood(prospect.line.pattern, received)
+    likelihood = sea.likelihood(prospect.pattern, received)
     if likelihood == 0 or prospect.hands == 0 { continue }
-    weights.push((prospect.line.description, likelihood * prospect.hands))
+    weights.push((done, likelihood * prospect.hands))
     spec before = totals
     for at, points in prospect.points {
       invariant totals.size == before.size
@@ -244,19 +242,32 @@ fn best_of(points: [Int]) -> Int? {
   if most > 0 { points.find(most) } else { none }
 }
 
-pub fn Belief.readings(self) -> List<Reading> {
+// A reading, by its line's position in the book.
+pub data Guess { line: Size, percent: Int }
+
+pub fn Belief.guesses(self) -> List<Guess> {
+  claim every guess in result {
+    any weight in @weights { weight.0 == guess.line }
+  }
+
   // The first, which names a mix-up, is the likeliest.
   claim result.is_empty() == @weights.is_empty()
   claim if result.first() is some(first) {
     any best in @weights {
-      best.0 == first.description and every other in @weights { other.1 <= best.1 }
+      best.0 == first.line and every other in @weights { other.1 <= best.1 }
     }
   }
 
   total = @weights.sum(((_, weight)) => weight)
   var likeliest = @weights.sorted_by(((_, weight)) => -weight)
   likeliest.truncate(max_readings)
-  likeliest.map(((description, weight)) => {
-    Reading { description, percent: (100 * weight + total / 2) / total }
+  likeliest.map(((line, weight)) => Guess { line, percent: (100 * weight + total / 2) / total })
+}
+
+fn Belief.readings(self, book: Codebook) -> List<Reading> {
+  proved require every weight in @weights { weight.0 < book.lines.size }
+
+  @guesses().map(guess => {
+    Reading { description: book.lines[guess.line].description, percent: guess.percent }
   })
 }

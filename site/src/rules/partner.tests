@@ -57,7 +57,7 @@ fn expect_as_modeled(own: Hand, book: Codebook) {
     for received in patterns.all {
       belief = outlook.hear(sea, received)
       expect belief.points == model.totals(rows, sea, received)
-      expect belief.readings() == model.decision(rows, sea, received).readings
+      expect belief.readings(book) == model.decision(rows, sea, received).readings
     }
 
     for line in book.lines[..min(book.lines.size, 2)] {

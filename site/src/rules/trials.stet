@@ -2,7 +2,6 @@
 // and for each one averages over every hand that you could hold and every way that marks can flip.
 import ./cards { Hand }
 import ./codebook { Codebook }
-import ./descriptions { Description }
 import ./mix_ups { MixUp }
 import ./partner { Outlook, Prospect }
 import ./patterns { Pattern }
@@ -40,56 +39,90 @@ fn evenly_spaced_hands() -> List<Hand> {
   hands
 }
 
+pub type Trial { pub readonly sea: Sea, pub readonly book: Codebook, sums: Sums = Sums {} }
+  claim every slip, _ in @sums.costs { slip.is_within(@book.lines.size) }
+
 // Both `points` and `costs` are for an average voyage, once the whole sample has been added.
-pub type Trial {
-  pub readonly sea: Sea,
-  pub readonly book: Codebook,
-  points: F64 = 0.0,
-  costs: Map<MixUp, F64> = Map(),
-}
+type Sums { points: F64 = 0.0, costs: Map<Slip, F64> = Map() }
+
+// A mix-up, by its lines' positions in the book.
+data Slip { meant: Size, read_as: Size? }
+
+spec fn Slip.is_within(self, lines: Int) -> Bool { @meant < lines and (@read_as else 0) < lines }
 
 type BetPosition = Int where 0 <= it < wagers.bets.size
 
 // What the partner does when it hears some pattern.
-type Response { bet: BetPosition?, read_as: Description? }
+type Response { bet: BetPosition?, read_as: Size? }
 
 pub fn Trial.new(sea: Sea, book: Codebook) -> Trial { Trial { sea, book } }
 
 pub fn Trial.add(edit self, partners: Hand) {
   claim never panics except ["deep recursion"]
 
-  outlook = Outlook(partners, @book)
-  responses = Map.of(patterns.all, received => {
-    belief = outlook.hear(@sea, received)
-    (received, Response { bet: belief.best_bet(), read_as: belief.readings().first()?.description })
-  })
-
-  deals = sample_size * outlook.prospects.sum(prospect => prospect.hands)
-  for prospect in outlook.prospects {
-    @add_line(prospect, responses, F64(deals_per_voyage) / F64(deals))
-  }
+  @sums = @sums.plus(Outlook(partners, @book), @sea)
 }
 
-fn Trial.add_line(edit self, prospect: Prospect, responses: Map<Pattern, Response>, weight: F64) {
-  (meant, sent) = (prospect.line.description, prospect.line.pattern)
-  understood = points_for(prospect.best_bet(), prospect)
-  for received, response in responses {
-    if received.size != sent.size { continue }
-    share = weight * F64(@sea.likelihood(sent, received)) / F64(seas.certain)
-    scored = points_for(response.bet, prospect)
-    @points += share * scored
-    cost = share * (understood - scored)
-    @costs.get_or_insert(MixUp { meant, sent: copy sent, read_as: response.read_as }, 0.0) += cost
+fn Sums.plus(take self, outlook: Outlook, sea: Sea) -> Sums {
+  spec lines = outlook.prospects.size
+  claim every slip, _ in result.costs { (old @costs).has(slip) or slip.is_within(lines) }
+
+  responses = responses_of(outlook, sea)
+  deals = sample_size * outlook.prospects.sum(prospect => prospect.hands)
+  weight = F64(deals_per_voyage) / F64(deals)
+  for meant, prospect in outlook.prospects {
+    invariant every slip, _ in @costs { (old @costs).has(slip) or slip.is_within(lines) }
+
+    understood = points_for(prospect.best_bet(), prospect)
+    for received, response in responses {
+      invariant every slip, _ in @costs { (old @costs).has(slip) or slip.is_within(lines) }
+
+      if received.size != prospect.pattern.size { continue }
+      share = weight * F64(sea.likelihood(prospect.pattern, received)) / F64(seas.certain)
+      scored = points_for(response.bet, prospect)
+      @points += share * scored
+      cost = share * (understood - scored)
+      @costs.get_or_insert(Slip { meant, read_as: response.read_as }, 0.0) += cost
+    }
   }
+
+  self
+}
+
+fn responses_of(outlook: Outlook, sea: Sea) -> Map<Pattern, Response> {
+  claim every _, response in result {
+    if response.read_as is some(line) { line < outlook.prospects.size }
+  }
+
+  var responses = Map<Pattern, Response>()
+  for received in patterns.all {
+    belief = outlook.hear(sea, received)
+    responses[received] = Response {
+      bet: belief.best_bet(),
+      read_as: belief.guesses().first()?.line,
+    }
+  }
+
+  responses
 }
 
 fn points_for(bet: BetPosition?, prospect: Prospect) -> F64 {
   if bet is some(at) { F64(prospect.points[at]) } else { 0.0 }
 }
 
-pub fn Trial.rating(self) -> Int { @points.round().to_int() else panic("points are finite") }
+pub fn Trial.rating(self) -> Int {
+  @sums.points.round().to_int() else panic("points are finite")
+}
+
+fn Trial.costs(self) -> List<(MixUp, F64)> {
+  @sums.costs.map((slip, cost) => {
+    line = @book.lines[slip.meant]
+    read_as = slip.read_as.map(at => @book.lines[at].description)
+    (MixUp { meant: line.description, sent: line.pattern, read_as }, cost)
+  })
+}
 
 // The mix-ups that cost at least a tenth of a point, costliest first.
 pub fn Trial.costliest(self) -> List<(MixUp, F64)> {
-  @costs.map((mix_up, cost) => (mix_up, cost)).filter(row => row.1 >= 0.1).sorted_by(row => -row.1)
+  @costs().filter(row => row.1 >= 0.1).sorted_by(row => -row.1)
 }

@@ -16,9 +16,10 @@ fn modeled(trial: Trial) -> model.Voyage {
 
 fn expect_as_modeled(trial: Trial) {
   plain = modeled(trial)
-  expect (trial.points - plain.points).abs() < 1e-6
-  for mix_up in trial.costs.keys() + plain.costs.keys() {
-    expect ((trial.costs.get(mix_up) else 0.0) - (plain.costs.get(mix_up) else 0.0)).abs() < 1e-6
+  expect (trial.sums.points - plain.points).abs() < 1e-6
+  costs = Map.of(trial.costs(), row => row)
+  for mix_up in costs.keys() + plain.costs.keys() {
+    expect ((costs.get(mix_up) else 0.0) - (plain.costs.get(mix_up) else 0.0)).abs() < 1e-6
   }
 }
 
@@ -32,7 +33,7 @@ test "the starter code scores what the plain model works out, and earns no star"
   sea = Sea.all[each(0..5)]
   trial = finished(sea, Codebook.starter())
   expect_as_modeled(trial)
-  expect (trial.points - [87.31, 69.41, 72.49, 95.33, 54.80][Int(sea)]).abs() < 0.01
+  expect (trial.sums.points - [87.31, 69.41, 72.49, 95.33, 54.80][Int(sea)]).abs() < 0.01
   expect stars(sea, trial.rating()) == 0
 }
 
@@ -46,7 +47,7 @@ test "three stars can be earned in every sea, and take about 95% of the best cod
   sea = Sea.all[each(0..5)]
   trial = finished(sea, book_of(good_code(sea)))
   expect stars(sea, trial.rating()) == max_stars
-  expect (F64(star_targets(sea)[2]) - 0.95 * trial.points).abs() < 1.0
+  expect (F64(star_targets(sea)[2]) - 0.95 * trial.sums.points).abs() < 1.0
 }
 
 test "each star is earned at its target, and not a point sooner" (sea: Sea) {
@@ -57,7 +58,7 @@ test "each star is earned at its target, and not a point sooner" (sea: Sea) {
 
 // How far a trial is above the exact average, over every hand that the partner could hold.
 fn excess(trial: Trial) -> F64 {
-  trial.points - Model(trial.book).average_voyage(trial.sea, model.all_hands()).points
+  trial.sums.points - Model(trial.book).average_voyage(trial.sea, model.all_hands()).points
 }
 
 test "the sample rates the starter and the three-star codes 1 to 2.1 points too high" {
@@ -106,5 +107,5 @@ test "in every sea, the starter's rating and mix-ups add up to what it would sco
   exact = Model(trial.book).average_voyage(trial.sea, model.all_hands())
   expect (exact.understood_points - 143.1).abs() < 0.05
   expect (modeled(trial).understood_points - 143.76).abs() < 0.01
-  expect (trial.points + trial.costs.values().sum() - 143.76).abs() < 0.01
+  expect (trial.sums.points + trial.costs().sum(row => row.1) - 143.76).abs() < 0.01
 }
