@@ -33,6 +33,7 @@ pub type CardCount = Int where 0 <= it <= hand_size
 
 // How many cards of each group a hand holds, in the order of `Group.all`.
 pub type Tally { counts: [CardCount; 6] }
+  claim @counts[0] + @counts[1] + @counts[2] + @counts[3] == hand_size
 
 pub fn Tally.of(hand: Hand) -> Tally {
   claim every group: Group { result.count(group) == hand.count(card => group.has(card)) }
@@ -40,6 +41,7 @@ pub fn Tally.of(hand: Hand) -> Tally {
   var counts: [CardCount; 6] = [0; 6]
   for at, card in hand {
     invariant every count in counts { count <= at }
+    invariant counts[0] + counts[1] + counts[2] + counts[3] == at
     invariant every group: Group {
       counts[Int(group)] == hand[..at].count(held => group.has(held))
     }

@@ -2,6 +2,7 @@
 import random { Rng }
 import ./cards { Card, Deal, Hand, Rank, Suit }
 import ./codebook { Codebook }
+import ./conditions { Condition, Conditions, Count }
 import ./descriptions { Description }
 import ./patterns { Mark, Pattern }
 import ./rounds { Call, Round }
@@ -22,6 +23,18 @@ pub fn hand(text: Str) -> Hand {
 // Reads a pattern such as ".-".
 pub fn pattern(text: Str) -> Pattern {
   text.bytes.map(symbol => if symbol == '.' { Mark.dot } else { Mark.dash })
+}
+
+// Reads conditions such as "hearts:3-7,high:5-7".
+pub fn conditions_of(text: Str) -> Conditions {
+  text.split(',').list().map(part => {
+    (name, some(range)) = part.cut(':') else panic("no range")
+    Condition {
+      count: Count.from_name(name) else panic("no such count"),
+      least: Int(range[0] - '0'),
+      most: Int(range[2] - '0'),
+    }
+  })
 }
 
 pub const calm: Waves = [99, 99, 99, 99]
