@@ -32,9 +32,9 @@ view Spot(pattern: Pattern, sent: Pattern, on.choose) {
   >
     <Marks pattern={pattern}/>
     <span class="holders">
-      for description in game.book.meanings_of(pattern) {
+      for description in game.book.meanings_of(pattern) key description {
         <Emblem description={description}/>
-        <span class="sr-only">{description.title}</span>
+        <span class="sr-only">{description.title()}</span>
       }
       if @likelihood > 0 {
         <span class="chance">

@@ -24,7 +24,7 @@ pub view Editor() {
       <Sortable
         items={@lines[..@lines.size - 1]}
         id={line => line.description}
-        name={line => line.description.title}
+        name={line => line.description.title()}
         label="Codebook"
         on.move={game.revise(book => book.move_above(value.id, value.before else :anything))}
       >
@@ -81,14 +81,14 @@ view LineRow(line: Line, hands: Int) {
       "{(100.0 * F64(hands) / F64(shapes.possible_hands)).to_fixed(1)}% of hands"
     </span>
     <PatternKeys
-      label={@description.title}
+      label={@description.title()}
       pattern={line.pattern}
       on.change={game.revise(book => book.assign(line.description, value))}
     />
     if @description != :anything {
       <button
         class="ghost icon small"
-        aria-label="Remove {@description.title}"
+        aria-label="Remove {@description.title()}"
         on.click={game.revise(book => book.remove(line.description))}
       >
         <Icon name={icons.x}/>
@@ -98,20 +98,20 @@ view LineRow(line: Line, hands: Int) {
       }
     }
     if not @sharers.is_empty() {
-      <p class="caution">"Same pattern as: {@sharers.map(other => other.title).join(", ")}"</p>
+      <p class="caution">"Same pattern as: {@sharers.map(other => other.title()).join(", ")}"</p>
     }
   </div>
 }
 
 view Unused() {
-  live unused = Description.all.filter(description => not game.book.has(description))
+  live unused = descriptions.presets.filter(description => not game.book.has(description))
 
   if not @unused.is_empty() { <h3>"Add a line at the top"</h3> }
   <div class="unused" tabindex="-1">
-    for description in @unused {
+    for description in @unused key description {
       <button
         class="plain"
-        aria-label="Add {description.title}"
+        aria-label="Add {description.title()}"
         on.click={game.revise(book => book.add(description))}
       >
         <Meaning description={description} is_explained={true}/>

@@ -12,7 +12,7 @@ import ./rules/rounds { Round }
 with test_tabs
 
 fn play_deal(tab: BrowserTab, meant: Description = :anything) {
-  tab.click("Send {meant.title}")
+  tab.click("Send {meant.title()}")
   wait(3s)
   tab.press("enter")
   wait(1s)
@@ -93,7 +93,7 @@ fn odd_book(here: Sea) -> Codebook {
   var odd = book_of("anything=-"), rng = random.new(Int(here))
   if here == :harbor { return odd }
   if here != :breakers { return random_book(edit rng) }
-  for description in Description.all {
+  for description in descriptions.presets {
     odd.add(description)
     odd.assign(description, [:dash, :dash, :dash, :dash])
   }

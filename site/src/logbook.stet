@@ -111,8 +111,8 @@ view Signals(log: [Round]) {
 fn entry_for(round: Round, number: Int) -> Entry {
   Entry {
     number,
-    meant: round.meant.title,
-    read_as: round.read_as()?.title else "Nothing",
+    meant: round.meant.title(),
+    read_as: round.read_as()?.title() else "Nothing",
     wager: round.decision.wager.title() + (if round.is_doubled { ", doubled" } else { "" }),
     points: round.points(),
     cost: round.cost(),

@@ -24,11 +24,11 @@ pub view MixUpRow(mix_up: MixUp, cost: Str, percent: Int, children: view()) {
 }
 
 fn story(mix_up: MixUp) -> Text {
-  meant = mix_up.meant.title
+  meant = mix_up.meant.title()
   other = mix_up.read_as else return "“{meant}” made no sense"
   if other == mix_up.meant {
     "“{meant}” was put in doubt"
   } else {
-    "“{meant}” read as “{other.title}”"
+    "“{meant}” read as “{other.title()}”"
   }
 }

@@ -16,7 +16,7 @@ pub view Outcome(round: Round, children: view()) {
       <div class="received">
         <h3>"Received"</h3><Marks pattern={round.received} sent={round.sent}/>
       </div>
-      <p class="note">"You meant “{round.meant.title}”."</p>
+      <p class="note">"You meant “{round.meant.title()}”."</p>
     </div>
     <Readings round={round}/>
     <p class="blame" class.loss={round.cost() > 0}>{blame(round)}</p>

@@ -90,7 +90,7 @@ test "two tabs can't both play one deal" {
 test "a double click on Next deal doesn't send the line that appears under it" {
   set_time_limit(120s)
   var book = Codebook.starter()
-  for description in Description.all { book.add(description) }
+  for description in descriptions.presets { book.add(description) }
   var harbor = dealt_under(book, hearts_deal())
   expect harbor.send(Call { line: book.lines[0] }, calm)
   tab = open_at(harbor)

@@ -41,7 +41,7 @@ pub view Radio(hand: Hand, book: Codebook) {
             class="plain"
             id={if at == @book_call { "first-fit" } else { none }}
             class.called={at == @book_call}
-            aria-label="Send {line.description.title}"
+            aria-label="Send {line.description.title()}"
             aria-describedby={if at == @book_call { "book-call" } else { none }}
             on.click={send(line)}
           >

@@ -14,6 +14,7 @@ small { display: block; color: var(--muted-foreground); font-size: .76rem; font-
 .emblem[data-description$=low] { --tone: #7cc7f0 }
 .emblem:is([data-description^=very], [data-description^=nearly]) { color: var(--background); background: var(--tone) }
 .emblem[data-description^=no_] :global(svg) { fill: none }
+.own { font-size: .7rem; font-weight: 700; line-height: 1; white-space: nowrap }
 
 .points { font-variant-numeric: tabular-nums; font-weight: 600 }
 

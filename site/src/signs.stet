@@ -1,5 +1,6 @@
 // How patterns, descriptions and points are shown, wherever they appear.
 import icons { Icon }
+import unicode
 import ./rules/descriptions { Description }
 import ./rules/patterns { Mark, Pattern }
 import ./rules/trials { max_stars }
@@ -42,8 +43,8 @@ pub view Meaning(description: Description, is_explained: Bool = false) {
   <span class="meaning">
     <Emblem description={description}/>
     <span>
-      <span class="title">{description.title}</span>
-      if is_explained { <small>{description.meaning}</small> }
+      <span class="title">{description.title()}</span>
+      if is_explained { <small>{description.meaning()}</small> }
     </span>
   </span>
 }
@@ -59,9 +60,17 @@ pub view Emblem(description: Description) {
     :mostly_black | :mostly_red => icons.circle
     :balanced => icons.equal
     :anything => icons.asterisk
+    :own(_) => none
   }
 
-  <span class="emblem" data-description={description.name}><Icon name={@icon}/></span>
+  if @icon is some(icon) {
+    <span class="emblem" data-description={description.name}><Icon name={icon}/></span>
+  } else {
+    // There's room for two letters, or one wide character such as an emoji.
+    <span class="emblem own" aria-hidden="true">
+      {unicode.truncate(description.title(), 2, ellipsis: "")}
+    </span>
+  }
 }
 
 pub view Points(points: Int) {

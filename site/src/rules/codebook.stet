@@ -6,16 +6,17 @@ import ./shapes
 
 must not panic
 
-pub const max_lines = Description.all.size
+pub const max_lines = 30
 
 pub data Line { key description: Description, pattern: Pattern }
 
 // Several lines may share a pattern, as the meanings of a two-way bid do.
 pub type Codebook { pub readonly lines: List<Line> }
+  claim @lines.size <= max_lines
   // The last line fits any hand, so there's always something to send.
   claim @lines.size >= 1 and @lines[@lines.size - 1].description == :anything
   // No description has two patterns.
-  // allow(slow-guard): There are only twenty descriptions, so a repeat is soon found.
+  // allow(slow-guard): There are at most thirty lines.
   claim every later in 0..@lines.size {
     every earlier in 0..later { @lines[earlier].description != @lines[later].description }
   }
@@ -73,9 +74,11 @@ pub fn Codebook.meanings_of(self, pattern: Pattern) -> List<Description> {
   @lines.filter(line => line.pattern == pattern).map(line => line.description)
 }
 
+pub fn Codebook.is_full(self) -> Bool { @lines.size == max_lines }
+
 // A new line goes at the top, where no other can hide it, and gets the shortest free pattern.
 pub fn Codebook.add(edit self, description: Description) {
-  claim if (old @lines).any(line => line.description == description) {
+  claim if old @lines.size == 30 or (old @lines).any(line => line.description == description) {
     @lines == old @lines
   } else {
     @lines[0].description == description
@@ -83,23 +86,17 @@ pub fn Codebook.add(edit self, description: Description) {
       and every line in old @lines { line.pattern != @lines[0].pattern }
   }
 
-  if @has(description) { return }
+  if @is_full() or @has(description) { return }
   proof has_a_free_pattern(self)
   pattern = patterns.all.first_where(pattern => @meanings_of(pattern).is_empty()) else never
   @lines.insert(0, Line { description, pattern })
 }
 
-pub proof fn is_short(book: Codebook) {
-  claim book.lines.size <= max_lines
-
-  pigeonhole_in_range(book.lines, line => Int(line.description), 0, max_lines)
-}
-
-// There are more patterns than descriptions.
+// There are as many patterns as a full code has lines.
 proof fn has_a_free_pattern(book: Codebook) {
+  require not book.is_full()
   claim any pattern in patterns.all { not book.lines.map(line => line.pattern).has(pattern) }
 
-  is_short(book)
   spec taken = book.lines.map(line => line.pattern)
   if every pattern in patterns.all { taken.has(pattern) } {
     pigeonhole(patterns.all, pattern => pattern, taken)

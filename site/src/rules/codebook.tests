@@ -16,7 +16,7 @@ test "the first line that fits is the call, so the order matters" {
 
 test "every description can be added, once, with a pattern of its own" {
   var book = Codebook.starter()
-  for description in Description.all { book.add(description) }
+  for description in descriptions.presets { book.add(description) }
   expect book.lines.size == 20 and Set.of(book.lines.map(line => line.pattern)).size == 20
   expect order(book)[0] == :balanced
 }

@@ -1,10 +1,12 @@
-import ./helpers { hand }
+import json
+import random
+import ./helpers { big_hearts, hand, random_own }
 import ./model { Holding }
 import ./shapes
 
 fn fitting(cards: Str) -> Text {
   tally = Tally.of(hand(cards))
-  Description.all.filter(each_one => tally.fits(each_one)).map(found => found.name).join(" ")
+  presets.filter(each_one => tally.fits(each_one)).map(found => found.name).join(" ")
 }
 
 test "each description starts to fit at the count that it states" {
@@ -21,8 +23,23 @@ test "each description starts to fit at the count that it states" {
 
 test "every shape of hand fits just the descriptions whose words it matches" {
   for example in shapes.all_without([]).map(shape => shape.example) {
-    for description in Description.all {
+    for description in presets {
       expect Tally.of(example).fits(description) == Holding.of(example).fits(description)
     }
+  }
+}
+
+test "so it does with a description of the player's own" (seed: u32) {
+  var rng = random.new(seed)
+  description = random_own(edit rng)
+  for example in shapes.all_without([]).map(shape => shape.example) {
+    expect Tally.of(example).fits(description) == Holding.of(example).fits(description)
+  }
+}
+
+test "a preset is saved as it always was, and either kind reads back" {
+  expect json.encode(Description.balanced) == `"balanced"`
+  for description in presets + [big_hearts] {
+    expect json.try_decode<Description>(json.encode(description)) == description
   }
 }

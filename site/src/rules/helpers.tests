@@ -3,7 +3,7 @@ import random { Rng }
 import ./cards { Card, Deal, Hand, Rank, Suit }
 import ./codebook { Codebook }
 import ./conditions { Condition, Conditions, Count }
-import ./descriptions { Description }
+import ./descriptions { Description, Own }
 import ./patterns { Mark, Pattern }
 import ./rounds { Call, Round }
 import ./seas { Sea, Waves }
@@ -37,6 +37,10 @@ pub fn conditions_of(text: Str) -> Conditions {
   })
 }
 
+pub fn written(name: Str, text: Str) -> Description { :own(Own(name, conditions_of(text))) }
+
+pub const big_hearts = written("Big hearts", "hearts:3-7,high:5-7")
+
 pub const calm: Waves = [99, 99, 99, 99]
 
 // You're long in hearts, and the two hands have seven hearts and three spades between them.
@@ -63,13 +67,15 @@ pub fn dealt_under(book: Codebook, deal: Deal, sea: Sea = :harbor) -> Station {
   dealt
 }
 
-// Reads a codebook such as "long_hearts=.- anything=.".
+// Reads a codebook such as "long_hearts=.- high:4-4=- anything=.". A line of the player's own is
+// named by its conditions.
 pub fn book_of(text: Str) -> Codebook {
   var book = Codebook.starter()
-  for description in Description.all { book.remove(description) }
+  for description in descriptions.presets { book.remove(description) }
   for line in text.words().list().reversed() {
     (name, marks) = line.cut('=')
-    description = Description.from_name(name) else panic("no such description")
+    description =
+      descriptions.presets.first_where(preset => preset.name == name) else written(name, name)
     book.add(description)
     book.assign(description, pattern(marks else panic("no pattern")))
   }
@@ -77,15 +83,23 @@ pub fn book_of(text: Str) -> Codebook {
   book
 }
 
-// Any codebook that the editor allows may come up, from one line to all twenty.
-pub fn random_book(edit rng: Rng) -> Codebook {
-  var book = book_of("")
-  for description in rng.sample(Description.all, rng.between(0, Description.all.size)) {
-    book.add(description)
-  }
+// It may fit no hand, or every hand.
+pub fn random_own(edit rng: Rng) -> Description {
+  entered = rng.sample(Count.all, rng.between(1, 4)).map(count => {
+    least = rng.below(rng.between(1, 8))
+    Condition { count, least, most: rng.between(least, 7) }
+  })
 
-  for description in Description.all {
-    book.assign(description, patterns.all[rng.below(patterns.all.size)])
+  :own(Own("Mine {rng.below(1_000_000)}", entered))
+}
+
+// Any codebook that the editor allows may come up, from one line to thirty.
+pub fn random_book(edit rng: Rng) -> Codebook {
+  var book = book_of(""), choices = copy descriptions.presets
+  for _ in 0..rng.below(40) { choices.push(random_own(edit rng)) }
+  for description in rng.sample(choices, rng.between(0, choices.size)) { book.add(description) }
+  for line in copy book.lines {
+    book.assign(line.description, patterns.all[rng.below(patterns.all.size)])
   }
 
   book

@@ -1,6 +1,6 @@
 // A slow, plain version of the partner and the sea trial, written from the rules as the page states
 // them. It shares only types with the real code, so keep it from calling any of the rules'
-// functions.
+// functions, apart from the one that gives a description's words.
 import ./cards { Card, Group, Rank, Suit }
 import ./codebook { Codebook }
 import ./descriptions { Description }
@@ -61,25 +61,44 @@ fn Holding.count(self, group: Group) -> Int {
 }
 
 // Goes by the words that the player is shown, such as "3 or more spades".
-pub fn Holding.fits(self, description: Description) -> Bool {
-  meaning = description.meaning
-  if meaning == "no line above fits" { return true }
+pub fn Holding.fits(self, description: Description) -> Bool { @fits_words(description.meaning()) }
+
+fn Holding.fits_words(self, meaning: Str) -> Bool {
+  if meaning is "no line above fits" | "any hand" { return true }
   if meaning == "at most 2 of each suit" {
     return Suit.all.all(suit => @count_named(suit.name) <= 2)
   }
 
-  if meaning.strip_prefix("no ") is some(noun) { return @count_named(noun) == 0 }
-  (least, some(noun)) = meaning.cut_text(" or more ") else panic("a new kind of meaning")
-  @count_named(noun) >= (least.to_int() else panic("not a number"))
+  // A preset's commas are in a list of ranks.
+  if meaning.contains(" of ") { return @meets(meaning) }
+  meaning.split_text(", ").list().all(clause => @meets(clause))
 }
+
+fn Holding.meets(self, clause: Str) -> Bool {
+  if clause.strip_prefix("no ") is some(noun) { return @count_named(noun) == 0 }
+  if clause.strip_prefix("exactly ") is some(rest) { return @count_named(rest[2..]) == digit(rest) }
+  if clause.strip_prefix("at most ") is some(rest) { return @count_named(rest[2..]) <= digit(rest) }
+  if clause[1..].strip_prefix(" to ") is some(rest) {
+    return digit(clause) <= @count_named(rest[2..]) <= digit(rest)
+  }
+
+  noun = clause[1..].strip_prefix(" or more ") else panic("a new kind of meaning")
+  @count_named(noun) >= digit(clause)
+}
+
+fn digit(text: Str) -> Int { text[..1].to_int() else panic("not a number") }
 
 fn Holding.count_named(self, noun: Str) -> Int {
   match noun {
-    "of J, Q, K, A" => @count(:high)
-    "of 7, 8, 9, 10" => @count(:low)
-    "black cards" => @count(:spades) + @count(:clubs)
-    "red cards" => @count(:hearts) + @count(:diamonds)
-    else => @count(Group.from_name(noun) else panic("no such suit"))
+    "spade" | "spades" => @count(:spades)
+    "heart" | "hearts" => @count(:hearts)
+    "club" | "clubs" => @count(:clubs)
+    "diamond" | "diamonds" => @count(:diamonds)
+    "high card" | "high cards" | "of J, Q, K, A" => @count(:high)
+    "low card" | "low cards" | "of 7, 8, 9, 10" => @count(:low)
+    "black card" | "black cards" => @count(:spades) + @count(:clubs)
+    "red card" | "red cards" => @count(:hearts) + @count(:diamonds)
+    else => panic("no such count")
   }
 }
 
@@ -117,8 +136,9 @@ pub fn chance(sea: Sea, sent: Pattern, received: Pattern) -> Int {
 pub type Model { book: Codebook, calls: List<Int> }
 
 pub fn Model.new(book: Codebook) -> Model {
+  meanings = book.lines.map(line => line.description.meaning())
   calls = holdings.map(
-    yours => book.lines.find_where(line => yours.fits(line.description)) else panic("no line fits")
+    yours => meanings.find_where(meaning => yours.fits_words(meaning)) else panic("no line fits")
   )
   Model { book, calls }
 }

@@ -124,7 +124,6 @@ pub fn Outlook.new(hand: Hand, book: Codebook) -> Outlook {
     spreads[book.call_for(tally)].add(tally, shape.hands)
   }
 
-  proof codebook.is_short(book)
   Outlook { prospects: spreads.map(spread => spread.prospect_beside(hand)) }
 }
 

@@ -77,7 +77,7 @@ test "it agrees with that model on lopsided hands, with one line or all twenty" 
   own = hand(each("Ah Kh Qh Jh 10h 9h 8h", "As Ks Qs Js Ad Kd Qd", "10c 9c 8c 7c 9d 8d 7d"))
   var book = book_of("anything=.")
   expect_as_modeled(own, book)
-  for description in Description.all { book.add(description) }
+  for description in descriptions.presets { book.add(description) }
   expect_as_modeled(own, book)
 }
 
