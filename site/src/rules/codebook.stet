@@ -1,6 +1,7 @@
 // The player's bidding system. A hand's call is the first line that fits it.
 import json { Json }
 import ./descriptions { Description, Tally }
+import ./extents { fit_same_hands, fits_some_hand }
 import ./patterns { Pattern }
 import ./shapes
 
@@ -15,10 +16,14 @@ pub type Codebook { pub readonly lines: List<Line> }
   claim @lines.size <= max_lines
   // The last line fits any hand, so there's always something to send.
   claim @lines.size >= 1 and @lines[@lines.size - 1].description == :anything
-  // No description has two patterns.
+  // Every line fits some hand, and no two fit exactly the same hands.
   // allow(slow-guard): There are at most thirty lines.
+  claim every line in @lines { fits_some_hand(line.description) }
+  // allow(slow-guard): As above.
   claim every later in 0..@lines.size {
-    every earlier in 0..later { @lines[earlier].description != @lines[later].description }
+    every earlier in 0..later {
+      not fit_same_hands(@lines[earlier].description, @lines[later].description)
+    }
   }
 
 pub Line is Json
@@ -70,6 +75,16 @@ pub fn Codebook.has(self, description: Description) -> Bool {
   @position_of(description) is not none
 }
 
+// What this book has for exactly the hands that fit `description`.
+pub fn Codebook.twin_of(self, description: Description) -> Description? {
+  claim match result {
+    some(twin) => @has(twin) and fit_same_hands(twin, description)
+    none => every line in @lines { not fit_same_hands(line.description, description) }
+  }
+
+  @lines.first_where(line => fit_same_hands(line.description, description))?.description
+}
+
 pub fn Codebook.meanings_of(self, pattern: Pattern) -> List<Description> {
   @lines.filter(line => line.pattern == pattern).map(line => line.description)
 }
@@ -78,7 +93,9 @@ pub fn Codebook.is_full(self) -> Bool { @lines.size == max_lines }
 
 // A new line goes at the top, where no other can hide it, and gets the shortest free pattern.
 pub fn Codebook.add(edit self, description: Description) {
-  claim if old @lines.size == 30 or (old @lines).any(line => line.description == description) {
+  claim if old @lines.size == 30
+      or not fits_some_hand(description)
+      or (old @lines).any(line => fit_same_hands(line.description, description)) {
     @lines == old @lines
   } else {
     @lines[0].description == description
@@ -86,7 +103,7 @@ pub fn Codebook.add(edit self, description: Description) {
       and every line in old @lines { line.pattern != @lines[0].pattern }
   }
 
-  if @is_full() or @has(description) { return }
+  if @is_full() or not fits_some_hand(description) or @twin_of(description) is not none { return }
   proof has_a_free_pattern(self)
   pattern = patterns.all.first_where(pattern => @meanings_of(pattern).is_empty()) else never
   @lines.insert(0, Line { description, pattern })
@@ -120,6 +137,26 @@ pub fn Codebook.assign(edit self, description: Description, pattern: Pattern) {
 
   at = @position_of(description) else return
   @lines[at].pattern = pattern
+}
+
+// Does nothing if that would break a rule of the book.
+pub fn Codebook.rewrite(edit self, original: Description, description: Description) {
+  spec is_allowed = original != :anything
+    and fits_some_hand(description)
+    and every line in old @lines {
+      line.description == original or not fit_same_hands(line.description, description)
+    }
+
+  // The line keeps its place and its pattern.
+  claim @lines == (old @lines).map(line => if is_allowed and line.description == original {
+    Line { description, pattern: line.pattern }
+  } else {
+    line
+  })
+
+  at = @position_of(original) else return
+  if original == :anything or not fits_some_hand(description) { return }
+  if (@twin_of(description) else original) == original { @lines[at].description = description }
 }
 
 pub fn Codebook.move_above(edit self, description: Description, other: Description) {

@@ -83,6 +83,18 @@ pub fn book_of(text: Str) -> Codebook {
   book
 }
 
+// The starter, with lines added until it has thirty. "Big hearts" is on top.
+pub fn full_book() -> Codebook {
+  var book = Codebook.starter()
+  for at in 0..22 {
+    (spades, high) = (at / 6, at % 6 + 1)
+    book.add(written("Line {at}", "spades:{spades}-{spades},high:{high}-{high}"))
+  }
+
+  book.add(big_hearts)
+  book
+}
+
 // It may fit no hand, or every hand.
 pub fn random_own(edit rng: Rng) -> Description {
   entered = rng.sample(Count.all, rng.between(1, 4)).map(count => {
