@@ -53,6 +53,19 @@ pub fn five_hearts_deal() -> Deal {
   Deal { yours: hand("Qs Ah Kh 9h 8h 7c 10d"), partners: hand("As 8s Qh 10h Kc Jd 9d") }
 }
 
+// You fit "Big hearts", and the two hands have seven hearts and eight high cards between them.
+pub fn big_hearts_deal() -> Deal {
+  Deal { yours: hand("As Ah Kh Jh 8h Qc 7d"), partners: hand("Ks 9s Qh 10h 7h 8c Jd") }
+}
+
+// The starter, with this on top as dash dash dash.
+pub fn starter_with(description: Description) -> Codebook {
+  var book = Codebook.starter()
+  book.add(description)
+  book.assign(description, pattern("---"))
+  book
+}
+
 // Sends "long in hearts" from the starter codebook, in the harbor.
 pub fn hearts_round(waves: Waves, is_doubled: Bool = false) -> Round {
   book = Codebook.starter()

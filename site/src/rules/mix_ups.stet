@@ -1,6 +1,7 @@
 // Which mix-ups in a log cost the most.
-import ./codebook { Codebook, Line }
+import ./codebook { Codebook }
 import ./descriptions { Description }
+import ./extents { Extent, fit_same_hands }
 import ./patterns { Pattern }
 import ./rounds { Round, max_cost }
 
@@ -12,6 +13,38 @@ const ranking_places = 6
 pub data MixUp { meant: Description, sent: Pattern, read_as: Description? }
 
 pub data Damage { key mix_up: MixUp, times: Int, cost: Int }
+
+// What the mix-ups of one row have in common, whatever their lines were called.
+data Kind { meant: Extent, sent: Pattern, read_as: Extent? }
+
+spec fn MixUp.kind(self) -> Kind {
+  Kind {
+    meant: Extent.of(@meant),
+    sent: @sent,
+    read_as: if @read_as is some(guess) { Extent.of(guess) } else { none },
+  }
+}
+
+spec fn kind_in(round: Round) -> Kind? { mix_up_in(round)?.kind() }
+
+// A long log has few descriptions, so each one's extent is worked out only once.
+type KnownExtents { found: Map<Description, Extent> = Map() }
+  claim every description, extent in @found { extent == Extent.of(description) }
+
+fn KnownExtents.extent_of(edit self, description: Description) -> Extent {
+  claim result == Extent.of(description)
+
+  if not @found.has(description) { @found[description] = Extent.of(description) }
+  @found[description]
+}
+
+fn KnownExtents.kind_of(edit self, mix_up: MixUp) -> Kind {
+  claim result == mix_up.kind()
+
+  meant = @extent_of(mix_up.meant)
+  read_as = if mix_up.read_as is some(guess) { @extent_of(guess) } else { none }
+  Kind { meant, sent: mix_up.sent, read_as }
+}
 
 // A signal is a mix-up, unless it was read correctly and made no difference to the score.
 pub fn mix_up_in(round: Round) -> MixUp? {
@@ -30,25 +63,29 @@ pub fn costliest(log: [Round]) -> List<Damage> {
 
   // Each row adds up just the rounds that had its mix-up.
   claim every row in result {
-    row.times == log.count(round => mix_up_in(round) == row.mix_up)
+    row.times == log.count(round => kind_in(round) == row.mix_up.kind())
       and row.cost
-        == log.sum(round => if mix_up_in(round) == row.mix_up { round.cost() } else { 0 })
+        == log.sum(round => if kind_in(round) == row.mix_up.kind() { round.cost() } else { 0 })
   }
 
   // Each mix-up in the log has a row, and only one.
   claim every round in log {
-    mix_up_in(round) is none or result.any(row => row.mix_up == mix_up_in(round))
+    mix_up_in(round) is none or result.any(row => row.mix_up.kind() == kind_in(round))
   }
 
-  claim result.all_distinct(row => row.mix_up)
+  claim result.all_distinct(row => row.mix_up.kind())
+
+  // A row has the names of its latest round.
+  claim every row in result { row.mix_up == latest_of(row.mix_up.kind(), log) }
 
   // No point between the log's two totals is left out, or counted twice.
   claim result.sum(row => row.cost)
     == log.sum(round => round.understood_points()) - log.sum(round => round.points())
 
-  var rows = Map<MixUp, Damage>()
+  var rows = Map<Kind, Damage>(), known = KnownExtents {}
   for at, round in log {
-    invariant every kind, found in rows { found.mix_up == kind }
+    invariant every kind, found in rows { found.mix_up.kind() == kind }
+    invariant every kind, found in rows { found.mix_up == latest_of(kind, log[..at]) }
     invariant every _, found in rows {
       0 <= found.times <= at and found.cost.abs() <= at * max_cost
     }
@@ -56,14 +93,15 @@ pub fn costliest(log: [Round]) -> List<Damage> {
     // A round that isn't a mix-up cost nothing, so skipping it loses no points.
     invariant rows.values().sum(found => found.cost)
       == log[..at].sum(past => past.understood_points()) - log[..at].sum(past => past.points())
-    invariant every kind: MixUp {
-      (rows.get(kind)?.times else 0) == log[..at].count(past => mix_up_in(past) == kind)
+    invariant every kind: Kind {
+      (rows.get(kind)?.times else 0) == log[..at].count(past => kind_in(past) == kind)
         and (rows.get(kind)?.cost else 0)
-          == log[..at].sum(past => if mix_up_in(past) == kind { past.cost() } else { 0 })
+          == log[..at].sum(past => if kind_in(past) == kind { past.cost() } else { 0 })
     }
 
     mix_up = mix_up_in(round) else continue
-    edit row = rows.get_or_insert(mix_up, Damage { mix_up, times: 0, cost: 0 })
+    edit row = rows.get_or_insert(known.kind_of(mix_up), Damage { mix_up, times: 0, cost: 0 })
+    row.mix_up = mix_up
     row.times += 1
     row.cost += round.cost()
   }
@@ -71,18 +109,38 @@ pub fn costliest(log: [Round]) -> List<Damage> {
   rows.values().sorted_by(row => -row.cost)
 }
 
-pub fn MixUp.is_revised_in(self, book: Codebook) -> Bool {
-  claim result == every line in book.lines { line.description != @meant or line.pattern != @sent }
+spec fn latest_of(kind: Kind, log: [Round]) -> MixUp? {
+  round = try log.last()
+  if kind_in(round) == kind { mix_up_in(round) } else { latest_of(kind, log[..log.size - 1]) }
+}
 
-  not book.lines.has(Line { description: @meant, pattern: @sent })
+pub fn MixUp.is_revised_in(self, book: Codebook) -> Bool {
+  claim result == every line in book.lines {
+    not fit_same_hands(line.description, @meant) or line.pattern != @sent
+  }
+
+  not book.lines.any(line => line.pattern == @sent and fit_same_hands(line.description, @meant))
+}
+
+// Each of the row's descriptions is named as `book` has it, if the book has one for those hands.
+fn Damage.named_by(self, book: Codebook) -> Damage {
+  meant = book.twin_of(@mix_up.meant) else @mix_up.meant
+  read_as = @mix_up.read_as.map(guess => book.twin_of(guess) else guess)
+  Damage { ..self, mix_up: MixUp { meant, sent: @mix_up.sent, read_as } }
 }
 
 // The mix-ups that the log lists. `book` is the newest code.
 pub fn ranking(log: [Round], book: Codebook) -> List<Damage> {
+  claim result == leading_losses(log, book).map(row => row.named_by(book))
+
+  leading_losses(log, book).map(row => row.named_by(book))
+}
+
+fn leading_losses(log: [Round], book: Codebook) -> List<Damage> {
   spec rows = costliest(log)
   claim result.size == min(rows.count(row => row.cost > 0), 6)
   claim every row in result { rows.has(row) and row.cost > 0 }
-  claim result.all_distinct(row => row.mix_up)
+  claim result.all_distinct(row => row.mix_up.kind())
   claim every at in 1..result.size { not outranks(result[at], result[at - 1], book) }
 
   // No loss is crowded out by one that matters less.

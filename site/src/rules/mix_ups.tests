@@ -1,5 +1,7 @@
 import ./codebook { Codebook }
-import ./helpers { calm, five_hearts_deal, hearts_round, pattern }
+import ./helpers {
+  big_hearts, big_hearts_deal, calm, five_hearts_deal, hearts_round, pattern, starter_with, written,
+}
 import ./rounds { Call }
 
 test "mix-ups are added up by kind, costliest first" {
@@ -21,4 +23,40 @@ test "a signal that's read correctly, and costs nothing, isn't a mix-up" {
   book = Codebook.starter()
   round = rounds.play(five_hearts_deal(), book, :harbor, Call { line: book.lines[3] }, calm)
   expect costliest([round]).is_empty()
+}
+
+// The line is sent as dash dash dash, and read as "Mostly high", which costs 30.
+fn misread(description: Description) -> Round {
+  book = starter_with(description)
+  rounds.play(big_hearts_deal(), book, :harbor, Call { line: book.lines[0] }, [0, 99, 99, 99])
+}
+
+const tempest = written("Tempest", "hearts:3-7,low:0-2")
+
+test "a reworded line keeps its row, which is named by the newest code, or else its latest round" {
+  log = [misread(big_hearts), misread(tempest)]
+  squall = written("Squall", "hearts:3-7,high:5-7,red:3-7")
+  (book, name, is_revised) = each(
+    (starter_with(big_hearts), "Big hearts", false),
+    (starter_with(squall), "Squall", false),
+    (starter_with(written("Big hearts", "hearts:5-7")), "Tempest", true),
+    (Codebook.starter(), "Tempest", true),
+  )
+  [row] = ranking(log, book) else panic("there's one row")
+  expect row.mix_up.meant.title() == name and (row.times, row.cost) == (2, 60)
+  expect row.mix_up.is_revised_in(book) == is_revised
+}
+
+test "a line that keeps its name but fits other hands gets a row of its own" {
+  narrower = written("Big hearts", "hearts:3-7,high:5-6")
+  rows = ranking([misread(big_hearts), misread(narrower)], starter_with(narrower))
+  expect rows.map(row => (row.mix_up.meant, row.times)) == [(narrower, 1), (big_hearts, 1)]
+}
+
+test "the guess is named by the newest code too, even if it was one of the twenty" {
+  var book = starter_with(big_hearts)
+  book.remove(:mostly_high)
+  book.add(written("Crowns", "low:0-2"))
+  [row] = ranking([misread(big_hearts)], book) else panic("there's one row")
+  expect row.mix_up.read_as?.title() == "Crowns" and not row.mix_up.is_revised_in(book)
 }
