@@ -15,6 +15,7 @@ import ./saving
 import ./sea_picker { SeaPicker }
 import ./sound { SoundSwitch }
 import ./trial_report { RatingReminder, TrialReport }
+import ./writer { Writer }
 
 // A log is only cleared after a yes, and no move gets around that by starting a new game.
 claim before Station.clear_log(_, _) { dialog.confirm returned true }
@@ -57,6 +58,7 @@ view Page() {
         :log => <Logbook log={game.station.log} key={game.sea}/>
       }
     </tabs.Panel>
+    <Writer/>
     <dialog.ConfirmDialog/>
   </main>
 }

@@ -6,8 +6,10 @@
 .line { display: grid; flex: 1; grid-template-columns: 1fr auto auto 1.8rem; gap: 0 .6rem; align-items: center }
 .caution { grid-column: 1 / -1; color: var(--lamp); font-size: .78rem }
 .unused { display: grid; grid-template-columns: repeat(auto-fill, minmax(12.5rem, 1fr)); gap: 5px }
-.unused button { display: flex; justify-content: start; padding: .35rem .5rem; border: 1px dashed #3b566f; border-radius: 9px; cursor: pointer }
-.unused button:hover { background: var(--accent) }
+.unused button { display: grid; gap: .2rem; align-content: center; justify-content: start; text-align: start; padding: .35rem .5rem; border: 1px dashed #3b566f; border-radius: 9px; cursor: pointer }
+.unused button:enabled:hover { background: var(--accent) }
+.unused button:disabled { opacity: 1; cursor: not-allowed }
+.unused button:disabled > :global(.meaning) { opacity: .5 }
 
 @media (max-width: 38rem) {
   .line { grid-template-columns: auto 1fr 1.8rem; row-gap: .3rem }

@@ -7,8 +7,8 @@ import ./pattern_keys { PatternKeys }
 import ./rules/codebook { Codebook, Line }
 import ./rules/descriptions { Description }
 import ./rules/seas { Sea }
-import ./rules/shapes
-import ./signs { Meaning }
+import ./signs { Meaning, share_of_hands }
+import ./writer
 
 pub view Editor() {
   live lines = game.book.lines
@@ -77,9 +77,7 @@ view LineRow(line: Line, hands: Int) {
 
   <div class="line">
     <Meaning description={@description} is_explained={true}/>
-    <span class="usage note">
-      "{(100.0 * F64(hands) / F64(shapes.possible_hands)).to_fixed(1)}% of hands"
-    </span>
+    <span class="usage note">{share_of_hands(hands)}</span>
     <PatternKeys
       label={@description.title()}
       pattern={line.pattern}
@@ -106,15 +104,31 @@ view LineRow(line: Line, hands: Int) {
 view Unused() {
   live unused = descriptions.presets.filter(description => not game.book.has(description))
 
-  if not @unused.is_empty() { <h3>"Add a line at the top"</h3> }
+  <header>
+    <h3>"Add a line at the top"</h3>
+    <button disabled={game.book.is_full()} on.click={writer.start_new()}>
+      <Icon name={icons.pencil}/>"Write your own"
+    </button>
+  </header>
+  if game.book.is_full() {
+    <p class="caution" role="status">{writer.reason(:code_full)}</p>
+  }
   <div class="unused" tabindex="-1">
     for description in @unused key description {
+      twin = game.book.twin_of(description)
       <button
         class="plain"
         aria-label="Add {description.title()}"
+        aria-describedby={if twin is none { none } else { "twin-of-{description.name}" }}
+        disabled={game.book.is_full() or twin is not none}
         on.click={game.revise(book => book.add(description))}
       >
         <Meaning description={description} is_explained={true}/>
+        if twin is some(mine) {
+          <span class="caution" id="twin-of-{description.name}">
+            {writer.reason(:same_hands(mine))}
+          </span>
+        }
       </button>
     }
   </div>

@@ -3,6 +3,7 @@ import random { Rng }
 import extra/undo
 import ./rules/cards { Deal }
 import ./rules/codebook { Codebook }
+import ./rules/drafts { Draft }
 import ./rules/rounds { Call }
 import ./rules/seas { Sea }
 import ./saving
@@ -97,4 +98,25 @@ fn keep(step: fn(edit Revisions)) {
   (seen, revised) = (@station.seen(), draft.book)
   if revised == seen.book { return }
   if saving.change(it => it.revise(seen, revised)) { @revisions[seen.sea] = draft }
+}
+
+// Other edits are dropped if another tab has changed the code, but a draft is checked against the
+// new one, even if this tab hasn't heard of it. Returns false if it's refused.
+pub fn save_draft(draft: Draft) -> Bool {
+  (before, refusal, after) = saving.change(it => {
+    newest = copy it.station(draft.sea).book
+    (newest, draft.save_in(edit it), it.station(draft.sea).book)
+  })
+
+  if refusal is not none { return false }
+  if after == before { return true }
+  var steps = if @revisions.get(draft.sea) is some(kept) and kept.book == before {
+    kept.history
+  } else {
+    undo.History<Codebook>.new()
+  }
+
+  steps.record(before)
+  @revisions[draft.sea] = Revisions { book: after, history: steps }
+  true
 }

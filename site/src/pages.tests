@@ -1,7 +1,7 @@
 // Ways for page tests to start from a known game, and to read what was saved.
 import json { Json }
-import test_tabs { BrowserTab, open_tab }
-import ./rules/helpers { hearts_deal }
+import test_tabs { BrowserTab, css, open_tab, wait }
+import ./rules/helpers { conditions_of, hearts_deal }
 import ./rules/save { Save }
 import ./rules/seas { Sea }
 import ./rules/station { Station }
@@ -36,3 +36,26 @@ pub fn saved_game(tab: BrowserTab) -> Save {
 }
 
 pub fn saved_harbor(tab: BrowserTab) -> Station { saved_game(tab).stations[0] }
+
+// Fills in the open form, with conditions such as "hearts:3-7,high:5-7" in place of those it has.
+pub fn fill_draft(tab: BrowserTab, name: Str, text: Str) {
+  tab.type("Name", name)
+  while tab.count(css(".condition")) > 1 {
+    tab.press_in(css(".condition:last-of-type > button"), "enter")
+  }
+
+  for at, condition in conditions_of(text) {
+    if at > 0 { tab.press_in("Add a condition", "enter") }
+    noun = condition.count.plural
+    tab.type("Count {at + 1}", noun)
+    tab.type("Least {noun}", "0")
+    tab.type("Most {noun}", "{condition.most}")
+    tab.type("Least {noun}", "{condition.least}")
+  }
+}
+
+pub fn write_line(tab: BrowserTab, name: Str, text: Str) {
+  tab.click("Write your own")
+  fill_draft(tab, name, text)
+  tab.click("Save")
+}

@@ -3,6 +3,7 @@ import icons { Icon }
 import unicode
 import ./rules/descriptions { Description }
 import ./rules/patterns { Mark, Pattern }
+import ./rules/shapes
 import ./rules/trials { max_stars }
 
 const mark_pitch = 24
@@ -80,6 +81,14 @@ pub view Points(points: Int) {
 pub fn signed(points: Int) -> Text {
   if points > 0 { "+{points}" } else if points < 0 { "−{-points}" } else { "0" }
 }
+
+pub fn share_of_hands(hands: Int) -> Text {
+  percent = (100.0 * F64(hands) / F64(shapes.possible_hands)).to_fixed(1)
+  if hands > 0 and percent == "0.0" { "<0.1% of hands" } else { "{percent}% of hands" }
+}
+
+expect [0, 1, 1_682, 1_683].map(share_of_hands)
+  == ["0.0% of hands", "<0.1% of hands", "<0.1% of hands", "0.1% of hands"]
 
 pub view Bar(percent: Int) {
   <span class="bar" aria-hidden="true"><span style.width="{percent}%"></span></span>

@@ -20,6 +20,23 @@ pub fn fit_same_hands(one: Description, other: Description) -> Bool {
   one == other or tallies.all(tally => tally.fits(one) == tally.fits(other))
 }
 
+// How many of all possible hands fit a description, and one of the commonest shape that does.
+pub data Census { hands: Int, example: Hand? }
+
+pub fn Census.of(description: Description) -> Census {
+  claim if result.example is some(hand) {
+    Tally.of(hand).fits(description)
+  } else {
+    result.hands == 0
+  }
+
+  fitting = shapes.all_without([]).filter(shape => Tally.of(shape.example).fits(description))
+  Census {
+    hands: fitting.sum(shape => shape.hands),
+    example: fitting.max_by(shape => shape.hands)?.example,
+  }
+}
+
 // The least and the most of each count, among the hands that fit a description. It can be a key,
 // since two descriptions have the same extent just when the same hands fit them.
 pub type Extent { ranges: List<(Int?, Int?)> }

@@ -40,3 +40,14 @@ test "both questions get the plain model's answers" (seed: u32) {
   expect fit_same_hands(one, other)
     == model.holdings.all(held => held.fits(one) == held.fits(other))
 }
+
+test "as many hands fit as the plain model finds, and the example is one of them" (seed: u32) {
+  var rng = random.new(seed)
+  description = random_own(edit rng)
+  census = Census.of(description)
+  expect census.hands == model.all_hands().filter(it => it.0.fits(description)).sum(it => it.1)
+  expect (census.example is none) == (census.hands == 0)
+  if census.example is some(hand) {
+    expect Set.of(hand).size == 7 and model.Holding.of(hand).fits(description)
+  }
+}

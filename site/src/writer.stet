@@ -1,0 +1,154 @@
+// The form in which a player writes a description.
+import icons { Icon }
+import widgets/dialog
+import widgets/range_slider { Range, Slider }
+import ./game
+import ./hands { OpenHand }
+import ./rules/cards { hand_size }
+import ./rules/codebook { max_lines }
+import ./rules/conditions { Condition, Count, max_conditions }
+import ./rules/descriptions { Description }
+import ./rules/drafts { Draft, Refusal, max_name_length }
+import ./rules/extents { Census }
+import ./rules/shapes { possible_hands }
+import ./signs { share_of_hands }
+
+// The draft as it was opened. It isn't kept in the editor, which goes when another tab changes sea.
+var opened: Draft? = none
+
+// A condition, in the form that its controls can edit.
+data Row { count: Count, range: Range = Range { low: 0, high: hand_size } }
+
+pub fn start_new() {
+  blank = Condition { count: :spades, least: 0, most: hand_size }
+  @opened = Draft { sea: game.sea, name: "", conditions: [blank] }
+}
+
+pub view Writer() {
+  start = @opened else return
+
+  // A stray click outside this kind of dialog doesn't throw the draft away.
+  <dialog.AlertDialog aria-labelledby="writer-title" on.close={@opened = none}>
+    <Form start={start}/>
+  </dialog.AlertDialog>
+}
+
+view Form(start: Draft) {
+  var name = start.name
+  var rows = start.conditions.map(it => Row {
+    count: it.count,
+    range: Range { low: it.least, high: it.most },
+  })
+
+  var was_refused = false
+
+  live draft = Draft {
+    ..start,
+    name: @name,
+    conditions: @rows.map(row => Condition {
+      count: row.count,
+      least: row.range.low,
+      most: row.range.high,
+    }),
+  }
+
+  live refusal = @draft.refusal_in(game.books[Int(start.sea)])
+
+  fn save() {
+    if game.save_draft(@draft) { @opened = none } else { @was_refused = true }
+  }
+
+  <form class="writer" on.submit={save()}>
+    <h2 id="writer-title">"Your own line for {start.sea.title}"</h2>
+    <label>"Name" <input autofocus autocomplete="off" value={edit @name}/></label>
+    <ConditionRows rows={edit @rows}/>
+    <Preview description={@draft.description()}/>
+    <footer>
+      if @was_refused and @refusal is some(refusal) {
+        <p class="alert danger" role="alert">{reason(refusal)}</p>
+      }
+      <button type="button" on.click={@opened = none}>"Cancel"</button>
+      <button class="primary">"Save"</button>
+    </footer>
+  </form>
+}
+
+view ConditionRows(edit rows: List<Row>) {
+  live unused = Count.all.filter(count => not @rows.any(row => row.count == count))
+
+  fn add() {
+    @rows.push(Row { count: @unused[0] })
+    Window.focus("count-{@rows.size}")
+  }
+
+  <div class="conditions" role="group" aria-label="Conditions" tabindex="-1">
+    <p class="note">"A hand fits if it meets every condition. A range of 0 to 7 is dropped."</p>
+    for at, row in @rows key at {
+      <div class="condition">
+        <select id="count-{at + 1}" aria-label="Count {at + 1}" value={edit @rows[at].count}>
+          for count in Count.all {
+            <option value={count.name} disabled={count != row.count and not @unused.has(count)}>
+              {count.plural}
+            </option>
+          }
+        </select>
+        <Slider
+          aria-label="How many {row.count.plural}"
+          low_label="Least {row.count.plural}"
+          high_label="Most {row.count.plural}"
+          max={hand_size}
+          value={edit @rows[at].range}
+        />
+        <span class="range">"{row.range.low} to {row.range.high}"</span>
+        <button
+          type="button"
+          class="ghost icon small"
+          aria-label="Remove the condition on {row.count.plural}"
+          disabled={@rows.size == 1}
+          on.click={_ = @rows.remove(at)}
+        >
+          <Icon name={icons.x}/>
+        </button>
+      </div>
+    }
+    if @rows.size < max_conditions {
+      <button type="button" class="small" on.click={add()}>
+        <Icon name={icons.plus}/>"Add a condition"
+      </button>
+    }
+  </div>
+}
+
+view Preview(description: Description) {
+  live census = Census.of(description)
+
+  <div class="preview">
+    <div role="status">
+      <p class="words">{description.meaning()}</p>
+      <p class="note census">
+        "{share_of_hands(@census.hands)} ({@census.hands.with_commas()} of {possible_hands.with_commas()})"
+      </p>
+    </div>
+    <div class="example">
+      if @census.example is some(hand) {
+        <OpenHand label="A hand that fits" hand={hand}/>
+      } else {
+        <p class="note">"There’s no such hand."</p>
+      }
+    </div>
+  </div>
+}
+
+pub fn reason(refusal: Refusal) -> Text {
+  match refusal {
+    :line_changed =>
+      "This line has changed in another tab since you opened it, so your draft can’t replace it."
+    :code_full => "This code is full, at {max_lines} lines. Remove one to add another."
+    :no_name => "Give it a name."
+    :long_name => "A name can have at most {max_name_length} characters."
+    :name_taken(:own(other)) => "Another line of this code is named “{other.name}”."
+    :name_taken(preset) => "One of the game’s descriptions is named “{preset.title()}”."
+    :no_hand => "No hand fits these conditions."
+    :same_hands(twin) => "Exactly the same hands fit “{twin.title()}”."
+  }
+}
