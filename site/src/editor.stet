@@ -8,7 +8,7 @@ import ./rules/codebook { Codebook, Line }
 import ./rules/descriptions { Description }
 import ./rules/seas { Sea }
 import ./signs { Meaning, share_of_hands }
-import ./writer
+import ./writer { EditButton }
 
 pub view Editor() {
   live lines = game.book.lines
@@ -76,7 +76,10 @@ view LineRow(line: Line, hands: Int) {
   live sharers = game.book.meanings_of(line.pattern).filter(other => other != @description)
 
   <div class="line">
-    <Meaning description={@description} is_explained={true}/>
+    <div class="described">
+      <Meaning description={@description} is_explained={true}/>
+      if @description is :own(own) { <EditButton own={own}/> }
+    </div>
     <span class="usage note">{share_of_hands(hands)}</span>
     <PatternKeys
       label={@description.title()}

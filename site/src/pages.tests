@@ -1,7 +1,8 @@
 // Ways for page tests to start from a known game, and to read what was saved.
 import json { Json }
 import test_tabs { BrowserTab, css, open_tab, wait }
-import ./rules/helpers { conditions_of, hearts_deal }
+import ./rules/codebook { Codebook }
+import ./rules/helpers { big_hearts_deal, conditions_of, dealt_under, hearts_deal }
 import ./rules/save { Save }
 import ./rules/seas { Sea }
 import ./rules/station { Station }
@@ -28,6 +29,12 @@ pub fn open_at(station: Station) -> BrowserTab {
   tab = open_tab("/")
   store_station(tab, station)
   tab.reload()
+  tab
+}
+
+pub fn open_codebook(book: Codebook) -> BrowserTab {
+  tab = open_at(dealt_under(book, big_hearts_deal()))
+  tab.click("Codebook")
   tab
 }
 

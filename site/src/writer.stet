@@ -7,7 +7,7 @@ import ./hands { OpenHand }
 import ./rules/cards { hand_size }
 import ./rules/codebook { max_lines }
 import ./rules/conditions { Condition, Count, max_conditions }
-import ./rules/descriptions { Description }
+import ./rules/descriptions { Description, Own }
 import ./rules/drafts { Draft, Refusal, max_name_length }
 import ./rules/extents { Census }
 import ./rules/shapes { possible_hands }
@@ -22,6 +22,24 @@ data Row { count: Count, range: Range = Range { low: 0, high: hand_size } }
 pub fn start_new() {
   blank = Condition { count: :spades, least: 0, most: hand_size }
   @opened = Draft { sea: game.sea, name: "", conditions: [blank] }
+}
+
+pub view EditButton(own: Own) {
+  at = game.book.position_of(:own(own)) else return
+
+  <button
+    class="ghost icon small"
+    id="edit-line-{at}"
+    aria-label="Edit {own.name}"
+    on.click={@opened = Draft {
+      sea: game.sea,
+      original: own,
+      name: own.name,
+      conditions: own.conditions,
+    }}
+  >
+    <Icon name={icons.pencil}/>
+  </button>
 }
 
 pub view Writer() {
@@ -55,15 +73,27 @@ view Form(start: Draft) {
   live refusal = @draft.refusal_in(game.books[Int(start.sea)])
 
   fn save() {
-    if game.save_draft(@draft) { @opened = none } else { @was_refused = true }
+    if not game.save_draft(@draft) {
+      @was_refused = true
+      return Window.scroll_into_view("writer-footer")
+    }
+
+    // The button that opened the form may be gone, or disabled, so the focus goes to the line.
+    if game.book.position_of(@draft.description()) is some(at) { Window.focus("edit-line-{at}") }
+    @opened = none
   }
 
   <form class="writer" on.submit={save()}>
     <h2 id="writer-title">"Your own line for {start.sea.title}"</h2>
+    if game.sea != start.sea {
+      <p class="note" role="status">
+        "Another tab has moved to {game.sea.title}. This line will still be saved in {start.sea.title}."
+      </p>
+    }
     <label>"Name" <input autofocus autocomplete="off" value={edit @name}/></label>
     <ConditionRows rows={edit @rows}/>
     <Preview description={@draft.description()}/>
-    <footer>
+    <footer id="writer-footer">
       if @was_refused and @refusal is some(refusal) {
         <p class="alert danger" role="alert">{reason(refusal)}</p>
       }

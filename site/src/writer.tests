@@ -1,23 +1,15 @@
-import test_tabs { BrowserTab, css, role, wait }
-import ./pages { fill_draft, open_at, saved_game, saved_harbor, write_line }
+import test_tabs { BrowserTab, css, wait }
+import ./pages { fill_draft, open_codebook, saved_harbor, write_line }
 import ./rules/codebook { Codebook, Line }
-import ./rules/helpers {
-  big_hearts, big_hearts_deal, dealt_under, full_book, pattern, starter_with,
-}
+import ./rules/helpers { big_hearts, full_book, pattern, starter_with }
 
 with test_tabs
-
-fn open_editor(book: Codebook) -> BrowserTab {
-  tab = open_at(dealt_under(book, big_hearts_deal()))
-  tab.click("Codebook")
-  tab
-}
 
 fn preview(tab: BrowserTab) -> List<Text> { tab.texts(css(".preview [role=status] p")) }
 
 test "a line is previewed, and once it's saved, it's on top like any other" {
   set_time_limit(120s)
-  tab = open_editor(Codebook.starter())
+  tab = open_codebook(Codebook.starter())
   wait(1s)
   tab.click("Write your own")
   fill_draft(tab, "Big hearts", "hearts:3-7,high:5-7")
@@ -45,7 +37,7 @@ test "a line is previewed, and once it's saved, it's on top like any other" {
 }
 
 test "the meaning is in the order of the counts, and a rare line's share isn't shown as zero" {
-  tab = open_editor(Codebook.starter())
+  tab = open_codebook(Codebook.starter())
   tab.click("Write your own")
   fill_draft(tab, "Rare", "high:4-4,clubs:0-1,hearts:2-3,spades:0-0")
   expect preview(tab) == [
@@ -72,7 +64,7 @@ test "a refusal gives its reason, and leaves the code, Undo and the draft as the
     ("   ", "clubs:2-3", "Give it a name."),
     ("abcdefghijklmnopqrstuvwxy", "clubs:2-3", "A name can have at most 24 characters."),
   )
-  tab = open_editor(starter_with(big_hearts))
+  tab = open_codebook(starter_with(big_hearts))
   for step in ["Add Mostly red", "Undo", "Write your own"] { tab.click(step) }
   fill_draft(tab, name, text)
   shown = (tab.texts(css(".range")), preview(tab))
@@ -85,7 +77,7 @@ test "a refusal gives its reason, and leaves the code, Undo and the draft as the
 }
 
 test "one of the twenty can't be added beside a line that fits just its hands" {
-  tab = open_editor(Codebook.starter())
+  tab = open_codebook(Codebook.starter())
   write_line(tab, "Flat", "spades:1-2,hearts:1-2,clubs:1-2,diamonds:1-2")
   expect tab.is_disabled("Add Balanced")
   expect tab.texts(css(".unused .caution")) == ["Exactly the same hands fit “Flat”."]
@@ -98,7 +90,7 @@ test "a full code says so and takes no more, but is played and tried, and passes
   set_time_limit(120s)
   var book = full_book()
   book.remove(big_hearts)
-  tab = open_editor(book)
+  tab = open_codebook(book)
   full = "This code is full, at 30 lines. Remove one to add another."
   expect not tab.is_visible(full)
   write_line(tab, "Big hearts", "hearts:3-7,high:5-7")
