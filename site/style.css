@@ -42,6 +42,10 @@ h3 { font-size: .75rem; letter-spacing: .08em; text-transform: uppercase; color:
 .panel > header { display: flex; flex-wrap: wrap; gap: .5rem; align-items: center; justify-content: space-between }
 .ranking { display: grid; gap: .7rem; margin: 0; padding: 0; list-style: none }
 .note { color: var(--muted-foreground); font-size: .85rem }
+
+/* A name that the player wrote keeps its spaces, and may be one long word. */
+.title, .story, .caution, .tape, .alert { overflow-wrap: anywhere; white-space: pre-wrap }
+
 .gain { color: var(--gain) }
 .loss { color: var(--flipped) }
 

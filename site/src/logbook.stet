@@ -4,6 +4,7 @@ import extra/data_table { column }
 import widgets/dialog
 import ./game
 import ./mix_up_row { MixUpRow }
+import ./rules/descriptions { Description }
 import ./rules/mix_ups
 import ./rules/rounds { Round }
 import ./rules/station { score }
@@ -96,6 +97,8 @@ view Signals(log: [Round]) {
       view cell(entry, field) {
         round = log.get(entry.number - 1) else return
         match field {
+          "meant" => <AsPlayed description={round.meant}/>
+          "read_as" if round.read_as() is some(guess) => <AsPlayed description={guess}/>
           "sent" => <Marks pattern={round.sent}/>
           "received" => <Marks pattern={round.received} sent={round.sent}/>
           "points" => <Points points={entry.points}/>
@@ -106,6 +109,14 @@ view Signals(log: [Round]) {
     </data_table.Table>
     <data_table.Footer table={@table}/>
   </section>
+}
+
+// A line of the player's own may mean something else by now, so this says what it meant then.
+view AsPlayed(description: Description) {
+  <span class="as-played">
+    <span class="title">{description.title()}</span>
+    if description is :own(_) { <small>{description.meaning()}</small> }
+  </span>
 }
 
 fn entry_for(round: Round, number: Int) -> Entry {
