@@ -8,7 +8,7 @@ import ./signs { Points, Stars }
 const listed_mix_ups = 3
 
 // The gauge has two units to a point, and runs a little past the best rating that's known.
-const gauge_width = 320
+const gauge_width = 360
 
 table hint(sea: Sea) -> Str {
   :harbor   => "Opposites make the dearest mix-ups. Give high and low different lengths, and they can never be confused."
@@ -64,17 +64,20 @@ view Gauge(sea: Sea, rating: Int) {
   live targets = trials.star_targets(sea)
 
   <svg
-    viewBox="0 0 {gauge_width} 32"
+    viewBox="0 0 {gauge_width} 50"
     role="img"
     aria-label="Stars at {@targets.map(target => "{target}").join(", ")} points"
   >
     <rect class="track" y="13" width={gauge_width} height="7" rx="3.5"/>
     <rect class="level" y="13" width={min(2 * rating, gauge_width)} height="7" rx="3.5"/>
-    for target in @targets {
+    for at, target in @targets key target {
+      // Targets can be close together, so every other one is written lower.
+      drop = 14 * (at % 2)
       <g class="target" class.reached={rating >= target} transform="translate({2 * target} 0)">
-        <text y="9">"★"</text>
+        <text y="10">"★"</text>
         <path d="M0 13v7"/>
-        <text y="30">"{target}"</text>
+        <path class="leader" d="M0 21v{drop + 2}"/>
+        <text class="figure" y={34 + drop}>"{target}"</text>
       </g>
     }
   </svg>

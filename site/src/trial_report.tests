@@ -1,5 +1,6 @@
 import test_tabs { css, wait }
-import ./pages { hearts_station, open_at }
+import ./pages { hearts_station, open_at, open_codebook }
+import ./rules/helpers { book_of }
 
 with test_tabs
 
@@ -51,4 +52,37 @@ test "in The Breakers, the trial puts the starter's greatest loss down to doubt"
   // These are the plain model's figures.
   expect tab.texts(css(".rating")) == ["69"]
   expect tab.texts(css(".mix-up .cost")) == ["8.4", "7.2", "6.2"]
+}
+
+test "on a phone, the gauge runs past all four targets, and none is written over another" {
+  set_time_limit(120s)
+  tab = open_at(hearts_station())
+  tab.resize(360, 740)
+  tab.click("Codebook")
+  for sea in Sea.all {
+    tab.click(sea.title)
+    wait(1s)
+    expect tab.texts(css(".figure")) == trials.star_targets(sea).map(target => "{target}")
+    boxes = List.filled_by(4, at => tab.bounding_box(css(".target:nth-of-type({at + 1}) .figure")))
+    track = tab.bounding_box(css(".track"))
+    expect boxes[3].x + boxes[3].width < track.x + track.width
+    for at, box in boxes {
+      expect box.height >= 10.0
+      expect boxes[..at].all(
+        left => left.x + left.width < box.x or (left.y - box.y).abs() >= box.height
+      )
+    }
+  }
+}
+
+test "a code with lines of its own earns the fourth star" {
+  set_time_limit(120s)
+  tab = open_codebook(book_of("""
+    nearly_all_low=-... clubs:0-1,high:4-4=. nearly_all_high=-.- clubs:2-7,high:5-7=.-.
+    mostly_high=--. high:4-4=- diamonds:2-7,low:5-7=.--- mostly_low=--.- spades:0-1=-. anything=.-
+    """))
+  wait(1s)
+  expect tab.texts(css(".rating")) == ["145"] and tab.count(css(".reached")) == 4
+  expect tab.attribute(css(".trial .stars"), "aria-label") == "4 of 4 stars"
+  expect tab.count(css(".seas .earned")) == 4
 }

@@ -15,15 +15,16 @@ must only panic explicitly
 const sample_size = 200
 pub const sample: List<Hand> = evenly_spaced_hands()
 
-pub const max_stars = 3
+pub const max_stars = 4
 
-// The rating that each star takes. The last is about 95% of the best code in trials.tests.
+// The rating that each star takes. The third is about 95% of the best code in trials.tests that has
+// only presets. The codes there that earn the fourth have lines of their own.
 pub table star_targets(sea: Sea) -> List<Int> {
-  :harbor   => [100, 120, 132]
-  :breakers => [100, 118, 130]
-  :fog      => [95, 118, 133]
-  :rollers  => [115, 135, 148]
-  :gale     => [90, 106, 114]
+  :harbor   => [100, 120, 132, 142]
+  :breakers => [100, 118, 130, 140]
+  :fog      => [95, 118, 133, 142]
+  :rollers  => [115, 135, 148, 159]
+  :gale     => [90, 106, 114, 133]
 }
 
 pub fn stars(sea: Sea, rating: Int) -> Int { star_targets(sea).count(target => rating >= target) }

@@ -43,10 +43,10 @@ test "a code with one pattern of each length has no mix-ups, and rates the same 
   expect finished(:gale, book).rating() == finished(:harbor, book).rating()
 }
 
-test "three stars can be earned in every sea, and take about 95% of the best code's rating" {
+test "presets can earn three stars in every sea, which take about 95% of their best code's rating" {
   sea = Sea.all[each(0..5)]
   trial = finished(sea, book_of(good_code(sea)))
-  expect stars(sea, trial.rating()) == max_stars
+  expect stars(sea, trial.rating()) == 3
   expect (F64(star_targets(sea)[2]) - 0.95 * trial.sums.points).abs() < 1.0
 }
 
@@ -108,4 +108,46 @@ test "in every sea, the starter's rating and mix-ups add up to what it would sco
   expect (exact.understood_points - 143.1).abs() < 0.05
   expect (modeled(trial).understood_points - 143.76).abs() < 0.01
   expect (trial.sums.points + trial.costs().sum(row => row.1) - 143.76).abs() < 0.01
+}
+
+test "a code of four lines rates 130 in every sea, with no mix-ups" {
+  sea = Sea.all[each(0..5)]
+  trial = finished(sea, book_of("mostly_high=. mostly_low=.. high:4-4=... anything=...."))
+  expect trial.rating() == 130 and trial.costliest().is_empty()
+  expect stars(sea, 130) == [2, 3, 2, 1, 3][Int(sea)]
+}
+
+test "four stars can be earned in every sea" {
+  sea = Sea.all[each(0..5)]
+  rating = finished(sea, book_of(four_star_code(sea))).rating()
+  expect rating == [145, 143, 144, 162, 135][Int(sea)] and stars(sea, rating) == max_stars
+  expect star_targets(sea)[3..] == [[142, 140, 142, 159, 133][Int(sea)]]
+}
+
+fn four_star_code(sea: Sea) -> Str {
+  match sea {
+    :harbor => """
+      nearly_all_low=-... clubs:0-1,high:4-4=. nearly_all_high=-.- clubs:2-7,high:5-7=.-.
+      mostly_high=--. high:4-4=- diamonds:2-7,low:5-7=.--- mostly_low=--.- spades:0-1=-.
+      anything=.-
+      """
+    :breakers => """
+      high:5-7,black:4-7=-. very_long_diamonds=-.-. mostly_high=.- hearts:2-7,high:4-4=.-.
+      high:4-4=..- nearly_all_low=.-.. mostly_low=- spades:0-1=.--- anything=...-
+      """
+    :fog => """
+      high:5-5=.-. nearly_all_high=-.- nearly_all_low=--.. hearts:2-7,low:5-7=..--
+      spades:0-2,high:4-4=. mostly_low=.... high:4-4=- hearts:2-7,clubs:1-7=-- anything=..
+      """
+    :rollers => """
+      very_long_diamonds=..- nearly_all_high=--- nearly_all_low=.. very_long_clubs=.--
+      mostly_low=-. mostly_high=- hearts:3-7,high:4-4=.-.- spades:3-7,high:4-4=..-.
+      clubs:3-7,high:4-4=...- long_hearts=.-.. long_spades=--.. long_clubs=---- long_diamonds=.-.
+      low:4-4=-... anything=-..-
+      """
+    :gale => """
+      nearly_all_low=-.. high:5-7,black:4-7=. mostly_low=.-- mostly_high=- clubs:0-1,high:4-4=-.--
+      high:4-4=.-.. spades:0-1=-. anything=.-
+      """
+  }
 }
