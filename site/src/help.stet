@@ -1,6 +1,8 @@
 // The rules, for the player.
 import widgets/dialog
 import ./rules/cards { Group }
+import ./rules/codebook { max_lines }
+import ./rules/conditions { max_conditions }
 import ./rules/station { deals_per_voyage, doubles_per_voyage }
 import ./rules/wagers
 import ./signs { Points }
@@ -43,8 +45,14 @@ view Steps() {
     </li>
     <li>
       <b>"Revise your code. "</b>
-      "The log shows which mix-ups cost most. Each sea has its own codebook, which can earn three stars. "
+      "The log shows which mix-ups cost most. Each sea has its own codebook, which can earn four stars. "
       "A hand is played by the code that it was dealt under, so changes start with the next deal."
+    </li>
+    <li>
+      <b>"Write your own. "</b>
+      "In Codebook, name a description and give it up to {max_conditions} conditions, such as 3 to 7 hearts. "
+      "A hand fits if it meets them all. Some hand has to fit, and no two lines may fit exactly the same hands. "
+      "A code holds {max_lines} lines. The pencil edits one of yours, and the log keeps what it meant when it was sent."
     </li>
   </ol>
 }

@@ -10,3 +10,11 @@ test "the rules list the prizes" with test_tabs {
   tab.click("Aye aye")
   expect tab.count(css(".prizes")) == 0
 }
+
+test "the rules explain writing a description, and the four stars" with test_tabs {
+  tab = open_tab("/")
+  tab.click("How to play")
+  for words in ["Write your own", "up to 4 conditions", "holds 30 lines", "four stars"] {
+    expect tab.has_text(css(".rules"), words)
+  }
+}
