@@ -30,19 +30,29 @@ pub Line is Json
 pub Codebook is Json
 
 // This leaves room to improve on purpose: one flip turns "mostly high" into "mostly low".
-pub fn Codebook.starter() -> Codebook {
-  Codebook {
-    lines: [
-      Line { description: :mostly_high, pattern: [:dot, :dot, :dash] },
-      Line { description: :mostly_low, pattern: [:dot, :dot, :dot] },
-      Line { description: :long_spades, pattern: [:dot, :dot] },
-      Line { description: :long_hearts, pattern: [:dot, :dash] },
-      Line { description: :long_clubs, pattern: [:dash, :dot] },
-      Line { description: :long_diamonds, pattern: [:dash, :dash] },
-      Line { description: :anything, pattern: [:dash, :dot, :dot] },
-    ],
-  }
+const starter_lines: SoundLines = [
+  Line { description: :mostly_high, pattern: [:dot, :dot, :dash] },
+  Line { description: :mostly_low, pattern: [:dot, :dot, :dot] },
+  Line { description: :long_spades, pattern: [:dot, :dot] },
+  Line { description: :long_hearts, pattern: [:dot, :dash] },
+  Line { description: :long_clubs, pattern: [:dash, :dot] },
+  Line { description: :long_diamonds, pattern: [:dash, :dash] },
+  Line { description: :anything, pattern: [:dash, :dot, :dot] },
+]
+
+// A proof can't go through every hand, so the build tests this of the starter.
+type SoundLines = List<Line> where fit_different_hands(it)
+
+fn fit_different_hands(lines: [Line]) -> Bool {
+  lines.all(
+    line => fits_some_hand(line.description)
+      and lines.all(
+        other => other == line or not fit_same_hands(other.description, line.description)
+      )
+  )
 }
+
+pub fn Codebook.starter() -> Codebook { Codebook { lines: starter_lines } }
 
 // Returns the position of the line that the book calls for with this hand.
 pub fn Codebook.call_for(self, hand: Tally) -> Int {
@@ -105,7 +115,8 @@ pub fn Codebook.add(edit self, description: Description) {
 
   if @is_full() or not fits_some_hand(description) or @twin_of(description) is not none { return }
   proof has_a_free_pattern(self)
-  pattern = patterns.all.first_where(pattern => @meanings_of(pattern).is_empty()) else never
+  taken = @lines.map(line => line.pattern)
+  pattern = patterns.all.first_where(pattern => not taken.has(pattern)) else never
   @lines.insert(0, Line { description, pattern })
 }
 

@@ -18,6 +18,7 @@ pub data Damage { key mix_up: MixUp, times: Int, cost: Int }
 data Kind { meant: Extent, sent: Pattern, read_as: Extent? }
 
 spec fn MixUp.kind(self) -> Kind {
+  opaque
   Kind {
     meant: Extent.of(@meant),
     sent: @sent,
@@ -90,6 +91,10 @@ pub fn costliest(log: [Round]) -> List<Damage> {
       0 <= found.times <= at and found.cost.abs() <= at * max_cost
     }
 
+    invariant every past in log[..at] {
+      if kind_in(past) is some(kind) { rows.has(kind) }
+    }
+
     // A round that isn't a mix-up cost nothing, so skipping it loses no points.
     invariant rows.values().sum(found => found.cost)
       == log[..at].sum(past => past.understood_points()) - log[..at].sum(past => past.points())
@@ -106,6 +111,8 @@ pub fn costliest(log: [Round]) -> List<Damage> {
     row.cost += round.cost()
   }
 
+  prove log[..log.size] == log
+  prove rows.values().all_distinct(row => row.mix_up.kind())
   rows.values().sorted_by(row => -row.cost)
 }
 
@@ -151,6 +158,7 @@ fn leading_losses(log: [Round], book: Codebook) -> List<Damage> {
   }
 
   var losses = costliest(log).filter(row => row.cost > 0)
+  prove losses.all_distinct(row => row.mix_up.kind())
   losses.sort_by(row => (row.mix_up.is_revised_in(book), -row.cost))
   prove every row in rows { row.cost <= 0 or losses.has(row) }
   prove every later in 0..losses.size {
