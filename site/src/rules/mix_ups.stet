@@ -138,9 +138,27 @@ fn Damage.named_by(self, book: Codebook) -> Damage {
 
 // The mix-ups that the log lists. `book` is the newest code.
 pub fn ranking(log: [Round], book: Codebook) -> List<Damage> {
-  claim result == leading_losses(log, book).map(row => row.named_by(book))
+  spec losses = leading_losses(log, book)
+  claim result.size == losses.size
+  claim every at, row in result {
+    loss = losses[at]
+    (row.times, row.cost, row.mix_up.sent) == (loss.times, loss.cost, loss.mix_up.sent)
+      and is_newest_name(row.mix_up.meant, loss.mix_up.meant, book)
+      and match loss.mix_up.read_as {
+        some(guess) => row.mix_up.read_as is some(shown) and is_newest_name(shown, guess, book)
+        none => row.mix_up.read_as is none
+      }
+  }
 
   leading_losses(log, book).map(row => row.named_by(book))
+}
+
+spec fn is_newest_name(shown: Description, logged: Description, book: Codebook) -> Bool {
+  if book.lines.any(line => fit_same_hands(line.description, logged)) {
+    book.has(shown) and fit_same_hands(shown, logged)
+  } else {
+    shown == logged
+  }
 }
 
 fn leading_losses(log: [Round], book: Codebook) -> List<Damage> {
