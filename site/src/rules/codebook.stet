@@ -95,6 +95,14 @@ pub fn Codebook.twin_of(self, description: Description) -> Description? {
   @lines.first_where(line => fit_same_hands(line.description, description))?.description
 }
 
+// Whether two books differ only in their lines' names and wording.
+pub spec fn Codebook.is_rewording_of(self, other: Codebook) -> Bool {
+  @lines.size == other.lines.size and every at, line in @lines {
+    line.pattern == other.lines[at].pattern
+      and fit_same_hands(line.description, other.lines[at].description)
+  }
+}
+
 pub fn Codebook.meanings_of(self, pattern: Pattern) -> List<Description> {
   @lines.filter(line => line.pattern == pattern).map(line => line.description)
 }

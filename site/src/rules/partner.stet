@@ -4,12 +4,14 @@ import json { Json }
 import ./cards { Group, Hand, hand_size }
 import ./codebook { Codebook, max_lines }
 import ./descriptions { Description, Tally }
+import ./extents
 import ./patterns { Pattern }
 import ./seas { Sea }
 import ./shapes { HandCount, Shape, possible_hands }
 import ./wagers { Bet, Wager, max_payout }
 
 part expectation
+part wording
 
 must not panic
 
@@ -100,6 +102,10 @@ pub type Outlook { pub readonly prospects: List<Prospect> } where prospects.size
 pub fn Outlook.new(hand: Hand, book: Codebook) -> Outlook {
   claim result.prospects.size == book.lines.size
   claim every at, prospect in result.prospects {
+    prospect.hands == hands_sending(book, at, shapes.all_without(hand))
+  }
+
+  claim every at, prospect in result.prospects {
     prospect.pattern == book.lines[at].pattern and every index, bet in wagers.bets {
       prospect.points[index] == points_sending(book, at, shapes.all_without(hand), bet, hand)
     }
@@ -119,6 +125,8 @@ pub fn Outlook.new(hand: Hand, book: Codebook) -> Outlook {
         spread.worth(bet, hand, hand_size + 1) == points_sending(book, at, yours[..done], bet, hand)
       }
     }
+
+    invariant every at, spread in spreads { spread.hands == hands_sending(book, at, yours[..done]) }
 
     tally = Tally.of(shape.example)
     spreads[book.call_for(tally)].add(tally, shape.hands)

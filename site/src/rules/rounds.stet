@@ -78,6 +78,43 @@ pub proof fn partner_cannot_peek(
   }
 }
 
+// Rename and reword any lines, and send the same one through the same waves. The wager, the
+// percentages and the cost are all as they were.
+pub proof fn round_ignores_wording(
+  deal: Deal,
+  books: (Codebook, Codebook),
+  sea: Sea,
+  line: Size,
+  is_doubled: Bool,
+  waves: Waves,
+) {
+  require books.0.is_rewording_of(books.1) and line < books.0.lines.size
+  claim if play(
+    deal,
+    books.0,
+    sea,
+    Call { line: books.0.lines[line], is_doubled },
+    waves,
+  ) returns one {
+    if play(
+      deal,
+      books.1,
+      sea,
+      Call { line: books.1.lines[line], is_doubled },
+      waves,
+    ) returns other {
+      one.decision.wager == other.decision.wager
+        and one.decision.readings.map(it => it.percent)
+          == other.decision.readings.map(it => it.percent)
+        and one.cost() == other.cost()
+    }
+  }
+
+  spec received = sea.garble(books.0.lines[line].pattern, waves)
+  partner.decision_ignores_wording(deal.partners, books.0, books.1, sea, received)
+  partner.told_wager_ignores_wording(deal.partners, books.0, books.1, line)
+}
+
 pub fn Round.stake(self) -> Int {
   if @is_doubled { 2 } else { 1 }
 }

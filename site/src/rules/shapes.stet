@@ -26,6 +26,7 @@ const ways_to_choose: List<List<Int>> = [[1], [1, 1], [1, 2, 1], [1, 3, 3, 1], [
 // Lists each shape of hand that has none of the `excluded` cards.
 pub fn all_without(excluded: [Card]) -> List<Shape> {
   claim result.sum(shape => shape.hands) <= possible_hands
+  claim every shape in result { shape.example.all_distinct(card => card) }
 
   piles: List<Pile> = full_piles.map(pile => pile.filter(card => not excluded.has(card)))
   var found = List<Shape>(), hand = List<Card>()
@@ -39,8 +40,11 @@ pub fn all_without(excluded: [Card]) -> List<Shape> {
 fn complete(edit found: List<Shape>, edit hand: List<Card>, piles: [Pile], ways: Int) {
   require piles.size <= 8
   proved require hand.size <= hand_size and 0 <= ways <= 4.power(hand.size)
+  proved require are_last_piles(piles) and is_drawn_from(hand, 8 - piles.size)
+  proved require every shape in found { shape.example.all_distinct(card => card) }
   decreases piles.size
   claim hand == old hand
+  claim every shape in found { shape.example.all_distinct(card => card) }
 
   // The new shapes stand for as many hands as there are ways to draw the missing cards.
   claim found.sum(shape => shape.hands)
@@ -51,6 +55,8 @@ fn complete(edit found: List<Shape>, edit hand: List<Card>, piles: [Pile], ways:
   held = hand.size
   for taken in 0..min(pile.size, hand_size - held) + 1 {
     invariant hand.size == held + max(taken - 1, 0) and hand[..held] == old hand
+    invariant hand[held..] == pile[..max(taken - 1, 0)] and is_drawn_from(hand, 9 - piles.size)
+    invariant every shape in found { shape.example.all_distinct(card => card) }
     invariant found.sum(shape => shape.hands)
       == (old found).sum(shape => shape.hands)
         + ways * draws(pile.size, cards_in(piles[1..]), hand_size - held, taken)
@@ -61,6 +67,21 @@ fn complete(edit found: List<Shape>, edit hand: List<Card>, piles: [Pile], ways:
 
   proof draws_add_up(pile.size, cards_in(piles[1..]), hand_size - held)
   hand.truncate(held)
+}
+
+// A card's position in `full_piles`.
+spec fn pile_of(card: Card) -> Int { 2 * Int(card.suit) + Int(not card.rank.is_high) }
+
+// Whether these are what's left of the last few of `full_piles`.
+spec fn are_last_piles(piles: [Pile]) -> Bool {
+  every at, pile in piles {
+    pile.all_distinct(card => card) and every card in pile { pile_of(card) == 8 - piles.size + at }
+  }
+}
+
+// Whether these are different cards, from the first few piles.
+spec fn is_drawn_from(hand: [Card], piles: Int) -> Bool {
+  hand.all_distinct(card => card) and every card in hand { pile_of(card) < piles }
 }
 
 spec fn cards_in(piles: [Pile]) -> Int { piles.sum(pile => pile.size) }

@@ -127,3 +127,18 @@ fn Trial.costs(self) -> List<(MixUp, F64)> {
 pub fn Trial.costliest(self) -> List<(MixUp, F64)> {
   @costs().filter(row => row.1 >= 0.1).sorted_by(row => -row.1)
 }
+
+// Every trial starts with the same sums, and each hand keeps two such trials' sums equal. So no
+// name or wording changes a rating, or what a trial's mix-ups cost.
+pub proof fn trial_ignores_wording(one: Trial, other: Trial, partners: Hand) {
+  require one.book.is_rewording_of(other.book) and one.sea == other.sea
+  require identical(one.sums, other.sums)
+  claim identical(with_hand(one, partners).sums, with_hand(other, partners).sums)
+
+  partner.outlook_ignores_wording(partners, one.book, other.book)
+}
+
+fn with_hand(take trial: Trial, partners: Hand) -> Trial {
+  trial.add(partners)
+  trial
+}

@@ -151,3 +151,14 @@ fn four_star_code(sea: Sea) -> Str {
       """
   }
 }
+
+test "the starter in other words has the same rating and costs" {
+  sea = Sea.all[each(0..5)]
+  reworded = finished(sea, book_of("""
+    low:0-2=..- high:0-2=... spades:3-7,black:3-7=.. hearts:3-7=.- clubs:3-7,red:0-4=-.
+    diamonds:3-7=-- anything=-..
+    """))
+  starter = finished(sea, Codebook.starter())
+  expect reworded.rating() == starter.rating()
+  expect reworded.costliest().map(row => row.1) == starter.costliest().map(row => row.1)
+}
