@@ -112,3 +112,15 @@ test "a full code says so and takes no more, but is played and tried, and passes
   write_line(tab, "Last", "clubs:2-3")
   expect saved_harbor(tab).book.lines[0].pattern == pattern(".-")
 }
+
+test "no count can be chosen twice, and any condition but the last one left can be removed" {
+  tab = open_codebook(Codebook.starter())
+  tab.click("Write your own")
+  expect tab.is_disabled("Remove the condition on spades")
+  fill_draft(tab, "Mine", "red:1-3,clubs:2-2,low:0-4")
+  expect tab.texts(css("#count-2 [disabled]")) == ["low cards", "red cards"]
+  tab.click("Remove the condition on red cards")
+  expect [tab.value("Count 1"), tab.value("Least clubs"), tab.value("Most low cards")]
+    == ["clubs", "2", "4"]
+  expect preview(tab)[0] == "exactly 2 clubs, at most 4 low cards"
+}
