@@ -95,6 +95,7 @@ proof fn fits_between(tally: Tally, description: Description, fitting: [Tally]) 
   require every count: Count { is_between(tally, count, fitting) }
   claim tally.fits(description)
 
+  // A preset may set a limit on any of the eight counts.
   prove is_between(tally, :spades, fitting) and is_between(tally, :hearts, fitting)
   prove is_between(tally, :clubs, fitting) and is_between(tally, :diamonds, fitting)
   prove is_between(tally, :high, fitting) and is_between(tally, :low, fitting)

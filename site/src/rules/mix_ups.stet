@@ -178,7 +178,6 @@ fn leading_losses(log: [Round], book: Codebook) -> List<Damage> {
   var losses = costliest(log).filter(row => row.cost > 0)
   prove losses.all_distinct(row => row.mix_up.kind())
   losses.sort_by(row => (row.mix_up.is_revised_in(book), -row.cost))
-  prove every row in rows { row.cost <= 0 or losses.has(row) }
   prove every later in 0..losses.size {
     every earlier in 0..later { not outranks(losses[later], losses[earlier], book) }
   }

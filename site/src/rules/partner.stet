@@ -129,6 +129,9 @@ pub fn Outlook.new(hand: Hand, book: Codebook) -> Outlook {
     invariant every at, spread in spreads { spread.hands == hands_sending(book, at, yours[..done]) }
 
     tally = Tally.of(shape.example)
+
+    // This ties the code to the sums above, which keeps their proof short.
+    prove book.call_for(tally) == first_fit(book, shape)
     spreads[book.call_for(tally)].add(tally, shape.hands)
   }
 

@@ -86,6 +86,8 @@ proof fn is_listed(hand: Hand) {
   claim tallies.has(Tally.of(hand))
 
   spec tally = Tally.of(hand)
+
+  // The limits that `has_if_possible` goes by hold of both high cards and low ones.
   prove every suit: Suit {
     in_pile(hand, suit, true) <= 4 and in_pile(hand, suit, false) <= 4
   } by {

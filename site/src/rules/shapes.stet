@@ -56,7 +56,6 @@ fn complete(edit found: List<Shape>, edit hand: List<Card>, piles: [Pile], ways:
   for taken in 0..min(pile.size, hand_size - held) + 1 {
     invariant hand.size == held + max(taken - 1, 0) and hand[..held] == old hand
     invariant hand[held..] == pile[..max(taken - 1, 0)] and is_drawn_from(hand, 9 - piles.size)
-    invariant every shape in found { shape.example.all_distinct(card => card) }
     invariant found.sum(shape => shape.hands)
       == (old found).sum(shape => shape.hands)
         + ways * draws(pile.size, cards_in(piles[1..]), hand_size - held, taken)

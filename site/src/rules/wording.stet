@@ -26,6 +26,7 @@ pub proof fn outlook_ignores_wording(hand: Hand, one: Codebook, other: Codebook)
     first_fit_ignores_wording(shape, one, other)
   }
 
+  // A line's hands and its points are both sums over the shapes whose first fit it is.
   prove every at, prospect in Outlook(hand, one).prospects {
     prospect == Outlook(hand, other).prospects[at]
   } by {
