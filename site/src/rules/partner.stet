@@ -277,6 +277,13 @@ pub fn Belief.guesses(self) -> List<Guess> {
 fn Belief.readings(self, book: Codebook) -> List<Reading> {
   proved require every weight in @weights { weight.0 < book.lines.size }
 
+  // Naming the guesses keeps their order and their percentages.
+  claim result.size == @guesses().size
+  claim every at, guess in @guesses() {
+    result[at].description == book.lines[guess.line].description
+      and result[at].percent == guess.percent
+  }
+
   @guesses().map(guess => {
     Reading { description: book.lines[guess.line].description, percent: guess.percent }
   })
