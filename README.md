@@ -54,10 +54,10 @@ These were decided here:
 - While a sea's log is empty, that notice offers "Deal again with the new code", which deals fresh cards to both boats. Otherwise a hand that's been seen has to be played, unless you clear the log.
 - A sea trial is an estimate, from a fixed sample of 200 partner's hands, so a star can turn on the sample. For the starter and the three-star codes in the tests, it's 1 to 2.1 points above the exact average. Other codes have been from 0.8 below to 3.1 above.
 - Codes and logs are in one save. So logs that fill the storage stop codes from being saved too, and one unreadable round makes the whole game unreadable.
-- A round takes about 900 bytes, so a browser has room for a few thousand. After that the page says that it couldn't save, and play goes on. Clearing a log makes room.
+- A round takes about 900 bytes, or about 1,600 if its line and guesses are long ones of your own, so a browser has room for a few thousand. After that the page says that it couldn't save, and play goes on. Clearing a log makes room.
 - The game is saved from the first hand on, and outlasts a crash of the browser. One that an earlier version saved is moved as the page opens, and that version then no longer finds it. If there's no room to copy it, it's played where it is, and a crash can take its last minute.
-- A tab that's still running an earlier version plays by its rules. When it saves, waiting hands take the newest code, and every round is labeled as an earlier version's, though no cost changes.
-- Tabs share one game, and the choice of sea. A tab that's behind drops a signal if another has played or replaced the hand, an edit if another has changed the code, and "Deal again" in either case. It then catches up.
+- A tab that's still running an earlier version plays by its rules. When it saves, waiting hands take the newest code, and every round is labeled as an earlier version's, though no cost changes. It can't read a game that has a line of your own. It says so, and a move there, without a reload, saves a new game in its place.
+- Tabs share one game, and the choice of sea. A tab that's behind drops a signal if another has played or replaced the hand, an edit if another has changed the code, and "Deal again" in either case. It then catches up. A draft isn't dropped, but checked against the new code.
 - Each sea has its own Undo, which lasts until you reload, or another tab changes that sea's code.
 - "Replace with…" doesn't ask first. Undo brings the old code back, but not after a reload.
 
@@ -71,6 +71,14 @@ The rules are in site/src/rules/, which has no vars or views. The proofs take th
 - A message arrives at the length that it was sent, and a mark flips just when its roll is under the sea's chance for it (seas.stet).
 - Any line of the code that a hand was dealt under can be sent, and a deal takes only one. That adds one round to the log, with exactly the cards, what you meant, sent and doubled, what arrived, the partner's decision on it, and its wager if told your line. Nothing but clearing changes the earlier rounds (station.stet).
 
+**Your own descriptions**
+
+- Every line of a code fits some hand of seven different cards, and for any two lines, there's such a hand that fits only one. A code has at most thirty lines (codebook.stet, real_hands.stet).
+- Take two codes whose lines, in order, have the same patterns and fit the same hands. Sending the same line on the same deal and waves gets the same wager, percentages and cost (rounds.stet, wording.stet). Each hand of a sea trial adds just the same to both codes' points and costs (trials.stet). That the page runs a trial over the whole sample is only tested.
+- Saving a draft changes no logged round, no waiting hand's code and no other sea (drafts.stet). Nor does any other revision (save.stet).
+- A draft is saved just when its name and hands are allowed in its sea's newest code, and there's room, or the description that it edits is still there. A refusal changes nothing. A new line goes on top with an unused pattern, and an edit replaces only that description, and keeps every place and pattern (drafts.stet). Trimming, counting and comparing names are only tested, and so are which reason is given, and Undo.
+- Dropping and ordering conditions doesn't change which hands fit (conditions.stet). That a description fits the hands that its words say, and the share that's shown, are only tested.
+
 **The partner**
 
 - The noise that it believes in is the noise that the radio makes. For any sea and two patterns, its likelihood is exactly how many of the 100,000,000 rolls of the waves turn one into the other (odds.stet). That the page rolls them fairly is only tested.
@@ -81,8 +89,8 @@ The rules are in site/src/rules/, which has no vars or views. The proofs take th
 
 - No card is dealt twice. A bet is settled on all fourteen cards, and pays its prize or loses 20. A double doubles that, and no voyage gets a fourth. A finished voyage's score is what its ten wagers won and lost (cards.stet, wagers.stet, rounds.stet, station.stet).
 - A new round's cost is what the best wager for your line would have scored, less what was scored. That's the bet with the best average over the hands whose first fit is that line, or a pass if none would gain. This goes by the same list of shapes (rounds.stet, partner.stet).
-- Each mix-up in a log has one row, which adds up its own rounds. For any log, the rows, listed or not, add up to its points if understood less the points that it scored (mix_ups.stet).
-- The ranking has six different rows with a net loss, or all that there are. Lines that are still in the code come first, then revised ones, each costliest first, and no row is left out for one that ranks lower (mix_ups.stet). That the page passes the newest code is only tested.
+- Each mix-up in a log has one row, which adds up its own rounds. Mix-ups share a row just when they have the same pattern, and the same hands fit their lines, and their first guesses (extents.stet). For any log, the rows, listed or not, add up to its points if understood less the points that it scored (mix_ups.stet).
+- The ranking has six different rows with a net loss, or all that there are. Lines that are still in the code come first, then revised ones, each costliest first, and no row is left out for one that ranks lower. Each name is the newest code's for those hands, or else that of the row's latest round (mix_ups.stet). That the page passes the newest code is only tested.
 - A codebook has a line for every hand and no description twice, and a hand's call is the first line that fits. Adding, removing or changing a line leaves the others alone, a new line gets an unused pattern, and moving one loses none (codebook.stet). Where a moved line lands is only tested.
 - No revision changes which signals you can send for a waiting hand, or anything in the round that one logs (save.stet). That the radio shows that code's lines and first fit, and that it outlasts a reload, is only tested.
 - A waiting hand keeps its cards and its code until you play it, clear the log or deal again. Dealing again needs an empty log and a changed code, and every new hand gets the newest code. Only revising changes that code, so clearing a log keeps it (station.stet, save.stet).
@@ -92,7 +100,7 @@ The rules are in site/src/rules/, which has no vars or views. The proofs take th
 
 **No panics**
 
-- For any codebook and log, nothing panics in editing the book, dealing, sending, the partner's decision, scoring, ranking mix-ups or adding up a sea trial. The partner always reaches a decision.
+- For any codebook and log, nothing panics in editing the book, checking or saving a draft, dealing, sending, the partner's decision, scoring, ranking mix-ups or adding up a sea trial. The partner always reaches a decision.
 - That leaves out rounding a trial's rating, the page's views and handlers, and running out of memory.
 
 ## What's checked at run time
@@ -101,23 +109,23 @@ A saved game is checked as it's read: the sizes of hands and patterns, that each
 
 ## What's only tested
 
-site/src/rules/model.tests is a slow, plain version of the partner and the sea trial, which calls none of the rules' functions.
+site/src/rules/model.tests is a slow, plain version of the partner and the sea trial, which calls none of the rules' functions, apart from the one that gives a description's words.
 
 - The list of shapes is right beside each of the 3,144 shapes of partner's hand. For one hand and signal, the partner's sums also match dealing out all 480,700 hands.
-- Every shape of hand fits just the descriptions whose words it matches. Which cards are in each group, and the prizes, are tested by examples.
+- Every shape of hand fits just the descriptions whose words it matches, among the twenty and random ones of your own. Random codebooks have both kinds. Which cards are in each group, and the prizes, are tested by examples.
 - The partner's sums and guesses match the model for all thirty signals in every sea, on random hands and codebooks and on some extreme ones.
-- Sea trials' ratings and costs match the model, on random codebooks and the starter. In every sea, the starter's add up to 143.8, where the exact figure is 143.1. The model also works out the tests' reference figures and the exact averages. Three stars can be earned in every sea, by codes that are kept in trials.tests. The search that found them isn't kept, so there may be better ones.
+- Sea trials' ratings and costs match the model, on random codebooks and the starter. In every sea, the starter's add up to 143.8, where the exact figure is 143.1. The model also works out the tests' reference figures and the exact averages. In every sea, the twenty can earn three stars, and lines of your own can earn four, by codes that are kept in trials.tests. There may be better ones.
 - The forecasts state the chances that the radio uses. Over 150 signals in each sea, the page itself flips each mark that often, to within four standard deviations, which would miss a small bias.
 - The page's deals don't repeat, and any card may go to either hand.
 - Undo and Redo match a plain list of each sea's versions, through changes of sea and another tab's saves.
 - The game is saved where Stet restores it after a crash, and old saves are carried over. One that an earlier version wrote, site/src/earlier_game.json, opens with its hands, code and costs. Killing a browser has only been tried by hand.
-- What the page shows, including odd codebooks, reloads, two tabs, double clicks, full storage and a phone's width. If two tabs save within a few milliseconds, one change may be lost.
+- What the page shows, including odd codebooks, reloads, two tabs, double clicks, writing a line by keyboard, full storage and a phone's width. If two tabs save within a few milliseconds, one change may be lost.
 
 The animation has only been looked at. The sound is tested not to break a deal, but nobody has listened to it.
 
 ## Stet's parts
 
-The page uses the starter's look, extra/data_table, extra/sortable, extra/undo, icons, and the dialog, tabs and menus widgets. These were left out:
+The page uses the starter's look, extra/data_table, extra/sortable, extra/undo, icons, and the dialog, tabs, menus and range_slider widgets. These were left out:
 
 - **combobox:** the unused descriptions are few enough to show at once, and a new player wouldn't know what to type.
 - **toasts:** the editor has its own Undo button, and results stay on the table.
