@@ -24,11 +24,14 @@ The brief sets three:
 2. Static never changes a message's length.
 3. The log keeps both the sent and the received pattern exactly.
 
-Three more must hold of descriptions:
+Six more must hold of descriptions:
 
 4. Every line of a code fits some hand, and no two fit exactly the same hands.
 5. No name or wording changes a wager, a percentage, a cost or a rating. Only which hands fit does.
 6. Nothing that you do to a description changes a waiting hand's code or a logged round.
+7. A copy for another suit fits as many hands as its original.
+8. Copying leaves every existing line's name, conditions and pattern as they were, and in the same order.
+9. One Undo takes back the whole copying.
 
 Your own descriptions work like this:
 
@@ -40,6 +43,14 @@ Your own descriptions work like this:
 - An edit is refused if another tab has removed its line, or changed the name or conditions. If that tab only moved the line or changed its pattern, the edit is saved, and keeps those changes.
 - A round keeps the names and meanings that it was played with. The ranking knows a description by which hands fit it, and a row takes each name from the newest code, or else from the row's latest round.
 - A share of hands that rounds to zero, but isn't, reads "<0.1%".
+- One with a condition on exactly one suit has its name's first character and that suit's symbol as its emblem. Any other has the start of its name.
+
+Such a line also offers "Copy for other suits":
+
+- That adds a copy for each other suit, just below the original, in the order spades, hearts, clubs, diamonds. Each in turn gets the pattern that a new line would. It's one revision, and the copies are then ordinary lines.
+- A copy has the same conditions, on its own suit. For a suit of the other color, black and red trade places too.
+- In the name, "hearts" becomes "spades" and "Hearts" becomes "Spades", wherever they appear, even inside a longer word. A name with neither form, such as "Tempest" or "HEARTS", gains a space and the suit's symbol.
+- Nothing is added if the code lacks room for all three, or a name would be too long or is taken. Nor is it if a copy would fit exactly the same hands as another line, which rule 4 forbids. The page names each copy that's at fault, and says why.
 
 These were decided here:
 
@@ -50,6 +61,7 @@ These were decided here:
 - A round that an earlier version saved keeps its cost, which counts only what the flips took. "If understood" goes by that cost, and the log says when it has such rounds.
 - The log lists up to six mix-ups that have a net loss. Those of lines in the newest code come first, and then those marked "since revised", each costliest first. A line counts as revised unless the newest code has one with the same hands and pattern.
 - Each hand is played by the code that it was dealt under: the lines that you may send, the first fit, your partner's reading and the cost. A hand that an earlier version saved counts as dealt under the saved code.
+- Whenever the list of signals appears, it's scrolled to show the first fit. That moves neither the page nor the focus, though dealing still puts the focus on the first fit.
 - A revision is saved at once. The editor, the sea trial and the stars go by the newest code, and so does the next hand. While an unplayed hand's code differs from the newest, Play and Codebook both say so.
 - While a sea's log is empty, that notice offers "Deal again with the new code", which deals fresh cards to both boats. Otherwise a hand that's been seen has to be played, unless you clear the log.
 - A sea trial is an estimate, from a fixed sample of 200 partner's hands, so a star can turn on the sample. For the starter and the three-star codes in the tests, it's 1 to 2.1 points above the exact average. Other codes have been from 0.8 below to 3.1 above.
