@@ -1,4 +1,7 @@
 import test_tabs { css, open_tab }
+import ./pages { open_codebook }
+import ./rules/codebook { Codebook }
+import ./rules/helpers { written }
 
 test "the chart shows where a pattern drifts in this sea, and what it's then taken to mean"
     with test_tabs {
@@ -13,4 +16,24 @@ test "the chart shows where a pattern drifts in this sea, and what it's then tak
   tab.click("Remove Long in spades")
   expect tab.texts(css("{two_marks} .holders .sr-only"))
     == ["Long in hearts", "Long in diamonds", "Long in clubs"]
+}
+
+test "a line with a condition on exactly one suit has that suit in its emblem" with test_tabs {
+  var book = Codebook.starter()
+  for (name, text) in [
+    ("Big hearts", "hearts:3-7,high:5-7"),
+    ("Big spades", "spades:3-7,clubs:0-7,high:5-7"),
+    ("e\u{301}cueil", "clubs:0-0,black:2-7"),
+    ("🌊 Swell", "diamonds:2-2"),
+    ("Four", "high:4-4"),
+    ("Mixed", "hearts:3-7,clubs:0-1"),
+    ("Ruby", "red:6-7"),
+  ] {
+    book.add(written(name, text))
+  }
+
+  tab = open_codebook(book)
+  emblems: List<Text> = ["B♥", "B♠", "e\u{301}♣", "🌊♦", "Fo", "Mi", "Ru"]
+  expect tab.texts(css(".chart .own")) == emblems
+  expect tab.texts(css(".line .own")) == emblems.reversed()
 }

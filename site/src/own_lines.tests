@@ -78,7 +78,7 @@ test "a name that looks like markup is shown as it was typed, on every screen" {
   name = `<b>2♠</b> & "co"`
   tab = open_codebook(starter_with(big_hearts))
   rewrite(tab, "Big hearts", name, "hearts:3-7,high:5-7")
-  expect tab.texts(css(".line .title"))[0] == name and tab.texts(css(".line .own")) == ["<b"]
+  expect tab.texts(css(".line .title"))[0] == name and tab.texts(css(".line .own")) == ["<♥"]
   expect tab.texts(css(".holders .sr-only")).has(name)
   store_station(tab, dealt_under(saved_harbor(tab).book, big_hearts_deal()))
   tab.click("Play")

@@ -15,6 +15,8 @@ small { display: block; color: var(--muted-foreground); font-size: .76rem; font-
 .emblem:is([data-description^=very], [data-description^=nearly]) { color: var(--background); background: var(--tone) }
 .emblem[data-description^=no_] :global(svg) { fill: none }
 .own { font-size: .7rem; font-weight: 700; line-height: 1; white-space: nowrap }
+.suit { font-size: .85rem; font-variant-emoji: text }
+.suit:is(.hearts, .diamonds) { color: #ff8f8f }
 
 .points { font-variant-numeric: tabular-nums; font-weight: 600 }
 

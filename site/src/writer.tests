@@ -23,7 +23,7 @@ test "a line is previewed, and once it's saved, it's on top like any other" {
   expect saved_harbor(tab).book.lines[0] == Line { description: big_hearts, pattern: pattern(".") }
   expect tab.texts(css(".usage"))[..2] == ["4.3% of hands", "15.4% of hands"]
   expect tab.texts(css(".rating")) == ["93"] and tab.texts(css(".trial .points")) == ["+6"]
-  expect tab.texts(css(".line .own")) == ["Bi"]
+  expect tab.texts(css(".line .own")) == ["B♥"]
   tab.click("Undo")
   expect saved_harbor(tab).book == Codebook.starter() and tab.is_disabled("Undo")
   tab.click("Redo")

@@ -39,6 +39,15 @@ pub Group is Json
 
 pub const deck: List<Card> = Suit.all.flat_map(suit => Rank.all.map(rank => Card { suit, rank }))
 
+pub fn Suit.symbol(self) -> Str {
+  match self {
+    :spades => "♠"
+    :hearts => "♥"
+    :clubs => "♣"
+    :diamonds => "♦"
+  }
+}
+
 pub fn Card.title(self) -> Text { "{@rank.name} of {@suit.name}" }
 
 pub fn Group.has(self, card: Card) -> Bool {

@@ -1,6 +1,6 @@
 // The parts that a player writes a description from.
 import json { Json }
-import ./cards { hand_size }
+import ./cards { Suit, hand_size }
 import ./descriptions { CardCount, Tally }
 
 must not panic
@@ -34,6 +34,13 @@ fn repeats_a_count(listed: [Condition]) -> Bool {
   }
 
   false
+}
+
+pub table count_of(suit: Suit) -> Count {
+  :spades   => :spades
+  :hearts   => :hearts
+  :clubs    => :clubs
+  :diamonds => :diamonds
 }
 
 pub fn Count.held_in(self, hand: Tally) -> Int {

@@ -1,7 +1,7 @@
 // What a signal can say about a hand.
 import json { Json }
-import ./cards { Group, Hand, hand_size }
-import ./conditions { Conditions }
+import ./cards { Group, Hand, Suit, hand_size }
+import ./conditions { Conditions, count_of }
 
 must not panic
 
@@ -44,6 +44,13 @@ pub const presets: List<Description> = [
 
 pub fn Own.new(name: Str, entered: Conditions) -> Own {
   Own { name, conditions: conditions.tidied(entered) }
+}
+
+// The suit that it has a condition on, if there's exactly one.
+pub fn Own.only_suit(self) -> Suit? {
+  [suit] = Suit.all.filter(suit => @conditions.any(it => it.count == count_of(suit)))
+    else return none
+  suit
 }
 
 fn Own.meaning(self) -> Text {
