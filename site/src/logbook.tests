@@ -179,3 +179,11 @@ test "revised lines get what's left of the six places" {
     == List.filled_by(6, at => at >= current.size)
   expect current.size < 6
 }
+
+test "a remark stands clear of the marks" {
+  set_time_limit(120s)
+  tab = open_at(weathered_station())
+  tab.click("Log")
+  marks = tab.bounding_box(css(".mix-up:last-child .marks"))
+  expect tab.bounding_box(css(".mix-up:last-child .remark")).x > marks.x + marks.width + 10.0
+}

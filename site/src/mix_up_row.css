@@ -4,3 +4,4 @@ li { --bar-color: var(--flipped); display: grid; grid-template-columns: auto 1fr
 .story { line-height: 1.25 }
 .cost { font-variant-numeric: tabular-nums; white-space: nowrap }
 .share { grid-column: 1 / -1 }
+.remark { margin-inline-start: .6rem }
