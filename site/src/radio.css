@@ -6,3 +6,9 @@ li button:hover { background: var(--accent) }
 li button.called { border-color: var(--lamp) }
 .pattern { display: flex }
 footer { margin-top: auto; text-align: center }
+
+/* The list snaps to the first fit as it appears, and is then let go. Unlike scrolling the line into
+   view, that moves neither the page nor the place where Tab starts. */
+ul { animation: snap .1s }
+.called { scroll-snap-align: center }
+@keyframes snap { from, to { scroll-snap-type: y mandatory } }
