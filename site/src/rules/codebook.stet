@@ -121,11 +121,18 @@ pub fn Codebook.add(edit self, description: Description) {
       and every line in old @lines { line.pattern != @lines[0].pattern }
   }
 
+  @insert(0, description)
+}
+
+// Adds a line above the one at this position, unless that would break a rule of the book.
+pub fn Codebook.insert(edit self, at: Int, description: Description) {
+  require 0 <= at < @lines.size
+
   if @is_full() or not fits_some_hand(description) or @twin_of(description) is not none { return }
   proof has_a_free_pattern(self)
   taken = @lines.map(line => line.pattern)
   pattern = patterns.all.first_where(pattern => not taken.has(pattern)) else never
-  @lines.insert(0, Line { description, pattern })
+  @lines.insert(at, Line { description, pattern })
 }
 
 // There are as many patterns as a full code has lines.

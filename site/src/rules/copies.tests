@@ -1,7 +1,6 @@
 import random
-import ./descriptions { Description }
 import ./extents { Census }
-import ./helpers { conditions_of, random_own }
+import ./helpers { big_hearts, conditions_of, full_book, pattern, random_book, random_own }
 import ./model
 
 fn own(name: Str, text: Str) -> Own { Own(name, conditions_of(text)) }
@@ -49,11 +48,99 @@ fn hands_in_model(description: Description) -> Int {
 
 test "a copy fits as many hands as its original" (seed: u32) {
   var rng = random.new(seed)
+  original = random_original(edit rng)
+  expect copies_of(original).map(made => Census.of(:own(made)).hands)
+    == List.filled(3, hands_in_model(:own(original)))
+}
+
+fn random_original(edit rng: random.Rng) -> Own {
   loop {
-    :own(original) = random_own(edit rng) else panic("it's the player's own")
-    if original.only_suit() is none { continue }
-    expect copies_of(original).map(made => Census.of(:own(made)).hands)
-      == List.filled(3, hands_in_model(:own(original)))
-    return
+    if random_own(edit rng) is :own(drawn) and drawn.only_suit() is not none { return drawn }
   }
+}
+
+fn starter_under(added: [Own]) -> Codebook {
+  var book = Codebook.starter()
+  for mine in added { book.add(:own(mine)) }
+  book
+}
+
+const big = own("Big hearts", "hearts:3-7,high:5-7")
+
+test "the copies go just below the original, with the shortest free patterns" {
+  var book = starter_under([big])
+  book.move_above(big_hearts, :anything)
+  add_copies(edit book, big)
+  expect book.lines[6..].map(line => line.description.title())
+    == ["Big hearts", "Big spades", "Big clubs", "Big diamonds", "Anything else"]
+  expect book.lines[7..10].map(line => line.pattern) == ["-", ".--", ".-."].map(pattern)
+}
+
+test "every copy that's at fault is named, and then none is added" {
+  clubs = own("big CLUBS", "clubs:5-7")
+  twin = own("Gems", "diamonds:3-7,low:0-2")
+  (original, others, expected): (Own, List<Own>, List<Obstacle>) = each(
+    (big, [clubs], [:refused("Big clubs", :name_taken(:own(clubs)))]),
+    (
+      own("Long and shapely hearts", "hearts:3-7,high:5-7"),
+      [],
+      [:refused("Long and shapely diamonds", :long_name)],
+    ),
+    (
+      big,
+      [clubs, twin],
+      [
+        :refused("Big clubs", :name_taken(:own(clubs))),
+        :refused("Big diamonds", :same_hands(:own(twin))),
+      ],
+    ),
+  )
+  var book = starter_under(others + [original])
+  expect obstacles(book, original) == expected
+  add_copies(edit book, original)
+  expect book == starter_under(others + [original])
+}
+
+test "a symbol and its space count towards a name's 24 characters" {
+  for (size, refused) in [(22, 0), (23, 3)] {
+    original = own("🌊".repeat(size), "clubs:5-7")
+    expect obstacles(starter_under([original]), original).size == refused
+  }
+}
+
+// Seven high cards never include five hearts, or five of any suit.
+test "a line isn't copied if its suit makes no difference to which hands fit" {
+  original = own("Royal", "hearts:0-4,high:7-7")
+  expect obstacles(starter_under([original]), original)
+    == ["♠", "♣", "♦"].map(suit => Obstacle.refused("Royal {suit}", :same_hands(:own(original))))
+}
+
+test "a code of 28 lines has no room, and one of 27 is filled" {
+  var book = full_book()
+  for removed in [Description.mostly_high, :mostly_low] { book.remove(removed) }
+  expect obstacles(book, big) == [:no_room]
+  add_copies(edit book, big)
+  expect book.lines.size == 28
+  book.remove(:long_clubs)
+  add_copies(edit book, big)
+  expect book.is_full() and Set.of(book.lines.map(line => line.pattern)).size == 30
+}
+
+test "copying is the same as adding each copy and moving it into place" (seed: u32) {
+  var rng = random.new(seed)
+  original = random_original(edit rng)
+  var book = random_book(edit rng)
+  book.add(:own(original))
+  if not book.has(:own(original)) { return }
+  book.move_above(:own(original), book.lines[rng.below(book.lines.size)].description)
+  below = book.lines[(book.position_of(:own(original)) else panic("it's there")) + 1].description
+  var by_hand = copy book
+  for made in copies_of(original) {
+    by_hand.add(:own(made))
+    by_hand.move_above(:own(made), below)
+  }
+
+  expected = if by_hand.lines.size == book.lines.size + 3 { by_hand } else { copy book }
+  add_copies(edit book, original)
+  expect book == expected
 }

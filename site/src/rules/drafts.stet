@@ -39,22 +39,25 @@ pub fn Draft.refusal_in(self, book: Codebook) -> Refusal? {
 
   if @original is some(original) and not book.has(:own(original)) { return :line_changed }
   if @original is none and book.is_full() { return :code_full }
-  name = unicode.trim(@name)
+  others = book.lines.map(line => line.description).filter(other => not @replaces(other))
+  refusal_beside(@description(), others)
+}
+
+// Why a description's name or hands keep it out of a code that has these others.
+pub fn refusal_beside(description: Description, others: [Description]) -> Refusal? {
+  name = description.title()
   if name.is_empty() { return :no_name }
   if unicode.grapheme_count(name) > max_name_length { return :long_name }
   if presets.first_where(preset => is_named(preset, name)) is some(preset) {
     return :name_taken(preset)
   }
 
-  others = book.lines.filter(line => not @replaces(line.description))
-  if others.first_where(line => is_named(line.description, name)) is some(namesake) {
-    return :name_taken(namesake.description)
+  if others.first_where(other => is_named(other, name)) is some(namesake) {
+    return :name_taken(namesake)
   }
 
-  description = @description()
   if not fits_some_hand(description) { return :no_hand }
-  twin = try others.first_where(line => fit_same_hands(line.description, description))
-  :same_hands(twin.description)
+  :same_hands(try others.first_where(other => fit_same_hands(other, description)))
 }
 
 fn is_named(description: Description, name: Str) -> Bool {
