@@ -2,6 +2,7 @@
 import icons { Icon }
 import extra/sortable { Sortable }
 import widgets/menus
+import ./copier { Copier }
 import ./game
 import ./pattern_keys { PatternKeys }
 import ./rules/codebook { Codebook, Line }
@@ -101,6 +102,7 @@ view LineRow(line: Line, hands: Int) {
     if not @sharers.is_empty() {
       <p class="caution">"Same pattern as: {@sharers.map(other => other.title()).join(", ")}"</p>
     }
+    if @description is :own(own) and own.only_suit() is not none { <Copier original={own}/> }
   </div>
 }
 

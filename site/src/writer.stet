@@ -42,6 +42,11 @@ pub view EditButton(own: Own) {
   </button>
 }
 
+// Puts the focus on the pencil of one of the player's own lines.
+pub fn focus_line(description: Description) {
+  if game.book.position_of(description) is some(at) { Window.focus("edit-line-{at}") }
+}
+
 pub view Writer() {
   start = @opened else return
 
@@ -79,7 +84,7 @@ view Form(start: Draft) {
     }
 
     // The button that opened the form may be gone, or disabled, so the focus goes to the line.
-    if game.book.position_of(@draft.description()) is some(at) { Window.focus("edit-line-{at}") }
+    focus_line(@draft.description())
     @opened = none
   }
 

@@ -59,11 +59,7 @@ fn random_original(edit rng: random.Rng) -> Own {
   }
 }
 
-fn starter_under(added: [Own]) -> Codebook {
-  var book = Codebook.starter()
-  for mine in added { book.add(:own(mine)) }
-  book
-}
+fn starter_under(added: [Own]) -> Codebook { helpers.starter_under(added.map(mine => :own(mine))) }
 
 const big = own("Big hearts", "hearts:3-7,high:5-7")
 

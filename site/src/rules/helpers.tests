@@ -96,6 +96,13 @@ pub fn book_of(text: Str) -> Codebook {
   book
 }
 
+// The starter, with these added in turn.
+pub fn starter_under(added: [Description]) -> Codebook {
+  var book = Codebook.starter()
+  for description in added { book.add(description) }
+  book
+}
+
 // The starter, with lines added until it has thirty. "Big hearts" is on top.
 pub fn full_book() -> Codebook {
   var book = Codebook.starter()

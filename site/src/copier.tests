@@ -1,0 +1,164 @@
+import test_tabs { BrowserTab, css, wait }
+import ./pages { open_codebook, saved_harbor, store_station, write_line }
+import ./rules/codebook { Codebook }
+import ./rules/descriptions { Description }
+import ./rules/extents { Census }
+import ./rules/helpers {
+  big_hearts, big_hearts_deal, dealt_under, full_book, pattern, starter_under, written,
+}
+
+with test_tabs
+
+const copy_big_hearts = "Copy for other suits: Big hearts"
+
+fn titles(tab: BrowserTab) -> List<Text> { tab.texts(css(".line .title")) }
+fn refusals(tab: BrowserTab) -> List<Text> { tab.texts(css(".copier .alert")) }
+
+test "the copies go below the original, as one revision that outlasts a reload" {
+  set_time_limit(120s)
+  tab = open_codebook(Codebook.starter())
+  write_line(tab, "Big hearts", "hearts:3-7,high:5-7")
+  wait(1s)
+  expect tab.texts(css(".usage"))[1] == "15.4% of hands" and tab.texts(css(".rating")) == ["93"]
+  tab.click(copy_big_hearts)
+  wait(1s)
+  copied = saved_harbor(tab).book
+  expect titles(tab)[..5]
+    == ["Big hearts", "Big spades", "Big clubs", "Big diamonds", "Mostly high"]
+  expect copied.lines[..4].map(line => line.pattern) == [".", "-", ".--", ".-."].map(pattern)
+  expect tab.texts(css(".usage"))[..5]
+    == ["4.3", "4.0", "3.7", "3.4", "4.3"].map(percent => "{percent}% of hands")
+  expect tab.texts(css(".line .own")) == ["B♥", "B♠", "B♣", "B♦"]
+  expect tab.texts(css(".line small"))[1] == "3 or more spades, 5 or more high cards"
+  expect tab.texts(css(".rating")) == ["95"] and refusals(tab).is_empty()
+  tab.click("Undo")
+  expect saved_harbor(tab).book == starter_under([big_hearts])
+  tab.click("Redo")
+  tab.reload()
+  tab.click("Codebook")
+  expect saved_harbor(tab).book == copied and titles(tab)[3] == "Big diamonds"
+}
+
+test "a line is copied where it stands, and editing one copy leaves the others alone" {
+  set_time_limit(120s)
+  tempest = written("Tempest", "clubs:4-7,black:6-7")
+  var book = starter_under([tempest])
+  book.move_above(tempest, :long_spades)
+  tab = open_codebook(book)
+  tab.click("Copy for other suits: Tempest")
+  expect titles(tab)[1..7]
+    == ["Mostly low", "Tempest", "Tempest ♠", "Tempest ♥", "Tempest ♦", "Long in spades"]
+  expect tab.texts(css(".line small"))[3..6] == [
+    "4 or more spades, 6 or more black cards",
+    "4 or more hearts, 6 or more red cards",
+    "4 or more diamonds, 6 or more red cards",
+  ]
+  var lines = copy saved_harbor(tab).book.lines
+  expect lines[2..6].map(line => Census.of(line.description).hands) == List.filled(4, 44_696)
+  tab.click("Edit Tempest ♥")
+  tab.type("Least hearts", "5")
+  tab.click("Save")
+  lines[4].description = written("Tempest ♥", "hearts:5-7,red:6-7")
+  expect saved_harbor(tab).book.lines == lines
+}
+
+test "copying is only offered for a line of your own with a condition on exactly one suit" {
+  set_time_limit(120s)
+  tab = open_codebook(
+    starter_under(
+      descriptions.presets + [
+        written("Four", "high:4-4"),
+        written("Mixed", "hearts:3-7,clubs:0-1"),
+        written("Diamonds, none", "diamonds:0-0,high:4-4"),
+      ]
+    )
+  )
+  expect titles(tab).size == 23 and tab.texts(css(".copier")) == ["Copy for other suits"]
+  tab.click("Copy for other suits: Diamonds, none")
+  expect titles(tab)[1..4] == ["Spades, none", "Hearts, none", "Clubs, none"]
+  expect tab.texts(css(".line .own")) == ["D♦", "S♠", "H♥", "C♣", "Mi", "Fo"]
+}
+
+test "a refusal says why, and leaves the code and Undo as they were" {
+  set_time_limit(120s)
+  (added, said): (List<Description>, Text) = each(
+    ([written("big CLUBS", "clubs:5-7"), big_hearts], "The name “Big clubs” is taken."),
+    (
+      [written("Long and shapely hearts", "hearts:3-7,high:5-7")],
+      "“Long and shapely diamonds” has 25 characters, and a name can have at most 24.",
+    ),
+    (
+      [:no_spades, :no_diamonds, written("No hearts", "hearts:0-0")],
+      "“No spades” would fit exactly the same hands as “Void in spades”. “No diamonds” would fit exactly the same hands as “Void in diamonds”.",
+    ),
+  )
+  book = starter_under(added)
+  tab = open_codebook(book)
+  for step in ["Add Balanced", "Undo"] { tab.click(step) }
+  tab.click("Copy for other suits: {book.lines[0].description.title()}")
+  expect refusals(tab) == ["Nothing was copied. {said}"]
+  expect saved_harbor(tab).book == book and tab.is_disabled("Undo") and tab.is_enabled("Redo")
+}
+
+test "a code of 28 lines has no room, until a line is removed" {
+  set_time_limit(120s)
+  var book = full_book()
+  for removed in [Description.mostly_high, :mostly_low] { book.remove(removed) }
+  tab = open_codebook(book)
+  tab.click(copy_big_hearts)
+  expect refusals(tab)
+    == ["Nothing was copied. There’s no room for three more lines, since a code holds 30."]
+  expect saved_harbor(tab).book == book and tab.is_disabled("Undo")
+  for step in ["Remove Long in clubs", "Undo", "Redo", "Undo"] {
+    tab.click(step)
+    expect refusals(tab).is_empty()
+  }
+
+  for step in ["Redo", copy_big_hearts] { tab.click(step) }
+  expect titles(tab).size == 30 and refusals(tab).is_empty()
+  expect tab.is_visible("This code is full, at 30 lines. Remove one to add another.")
+}
+
+test "copying doesn't erase a code that this tab hasn't heard of" {
+  tab = open_codebook(starter_under([big_hearts]))
+  theirs = starter_under([big_hearts, :balanced])
+  store_station(tab, dealt_under(theirs, big_hearts_deal()), is_heard: false)
+  tab.click(copy_big_hearts)
+  expect saved_harbor(tab).book == theirs and titles(tab)[..2] == ["Balanced", "Big hearts"]
+}
+
+test "the keys alone can copy a line, and the focus goes to the first copy" {
+  set_time_limit(120s)
+  tab = open_codebook(starter_under([big_hearts]))
+  tab.focus("Remove Big hearts")
+  for key in ["tab", each("enter", "space")] { tab.press(key) }
+  expect titles(tab).size == 11 and tab.is_focused("Edit Big spades")
+}
+
+test "a double click copies once, and isn't refused" {
+  set_time_limit(120s)
+  tab = open_codebook(starter_under([big_hearts]))
+  tab.double_click(copy_big_hearts)
+  expect titles(tab).size == 11 and refusals(tab).is_empty()
+}
+
+test "a tap copies a line on a phone, where a refusal comes into view" {
+  set_time_limit(120s)
+  wide = written("W".repeat(22), "hearts:3-7,high:5-7")
+  var book = starter_under([wide])
+  book.move_above(wide, :anything)
+  tab = test_tabs.open_blank_tab()
+  tab.add_touch_screen()
+  tab.resize(360, 640)
+  tab.visit("/")
+  store_station(tab, dealt_under(book, big_hearts_deal()))
+  tab.tap("Codebook")
+  for _ in 0..2 {
+    tab.tap("Copy for other suits: {wide.title()}")
+    wait(1s)
+    expect titles(tab).size == 11 and not tab.overflows_horizontally(css("html"))
+  }
+
+  shown = tab.bounding_box(css(".copier .alert"))
+  expect shown.y > 0.0 and shown.y + shown.height <= tab.bounding_box(css(".pinned")).y
+}
