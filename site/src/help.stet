@@ -54,6 +54,11 @@ view Steps() {
       "A hand fits if it meets them all. Some hand has to fit, and no two lines may fit exactly the same hands. "
       "A code holds {max_lines} lines. The pencil edits one of yours, and the log keeps what it meant when it was sent."
     </li>
+    <li>
+      <b>"Copy for other suits. "</b>
+      "A line of yours with a condition on exactly one suit can be copied for the other three, so “Big hearts” gives “Big spades” and so on. "
+      "For a suit of the other color, black and red trade places. One Undo takes all three back."
+    </li>
   </ol>
 }
 

@@ -11,10 +11,16 @@ test "the rules list the prizes" with test_tabs {
   expect tab.count(css(".prizes")) == 0
 }
 
-test "the rules explain writing a description, and the four stars" with test_tabs {
+test "the rules explain writing and copying a description, and the four stars" with test_tabs {
   tab = open_tab("/")
   tab.click("How to play")
-  for words in ["Write your own", "up to 4 conditions", "holds 30 lines", "four stars"] {
+  for words in [
+    "Write your own",
+    "up to 4 conditions",
+    "holds 30 lines",
+    "Copy for other suits",
+    "four stars",
+  ] {
     expect tab.has_text(css(".rules"), words)
   }
 }
