@@ -1,7 +1,10 @@
 // How a line of the player's own is played and logged.
 import test_tabs { BrowserTab, css, wait }
-import ./pages { fill_draft, open_codebook, saved_harbor, store_station }
-import ./rules/helpers { big_hearts, big_hearts_deal, dealt_under, starter_with, written }
+import ./pages { fill_draft, open_at, open_codebook, saved_harbor, store_station }
+import ./rules/cards { Deal }
+import ./rules/helpers {
+  big_hearts, big_hearts_deal, dealt_under, hand, starter_under, starter_with, written,
+}
 import ./rules/rounds { Call }
 
 with test_tabs
@@ -71,6 +74,36 @@ test "the ranking follows a line by its hands, and each signal keeps its own nam
   expect tab.texts(css("tbody td:nth-child(2) .title")) == ["Tempest", "Big hearts"]
   expect tab.texts(css("tbody small"))
     == ["3 or more hearts, at most 2 low cards", "3 or more hearts, 5 or more high cards"]
+}
+
+test "copies are played from the next deal on, and the ranking follows their new names" {
+  set_time_limit(120s)
+  deal = Deal { yours: hand("As Ks Js 8s Ah Qc 7d"), partners: hand("Qs 10s 7s Kh 9h 8c Jd") }
+  tab = open_at(dealt_under(starter_under([big_hearts]), deal))
+  for step in ["Codebook", "Copy for other suits: Big hearts", "Play"] { tab.click(step) }
+  expect tab.is_visible("Your changes to the code start with the next deal.")
+  expect tab.texts(css(".radio .title"))[..2] == ["Big hearts", "Mostly high"]
+  expect tab.count(css(".radio li")) == 8 and tab.texts(css(".called .title")) == ["Mostly high"]
+
+  var harbor = saved_harbor(tab)
+  harbor.deal_again(deal)
+  store_station(tab, harbor)
+  expect tab.texts(css(".called .title")) == ["Big spades"]
+  expect harbor.send(Call { line: harbor.dealt_book().lines[1] }, [0, 99, 99, 99])
+  store_station(tab, harbor)
+  expect tab.texts(css(".tape .marks")) == ["dash", "dot"]
+  expect tab.texts(css(".readings .title")) == ["Big hearts", "Big spades"]
+  expect tab.texts(css(".readings .number")) == ["89%", "11%"]
+  expect tab.is_visible("Partner wagers 5+ hearts") and tab.texts(css(".outcome .score")) == ["−20"]
+  expect tab.texts(css(".blame")) == [
+    "The mix-up cost you 60. If you’d been understood, your partner would have wagered 6+ spades, for +40.",
+  ]
+
+  rewrite(tab, "Big spades", "Squall", "spades:3-7,high:5-7")
+  rewrite(tab, "Big hearts", "Swell", "hearts:3-7,high:5-7")
+  expect ranked(tab) == ["“Squall” read as “Swell”", "1 time", "60 lost"]
+  expect tab.texts(css(".mix-up .own")) == ["S♠", "S♥"]
+  expect tab.texts(css("tbody .title")) == ["Big spades", "Big hearts"]
 }
 
 test "a name that looks like markup is shown as it was typed, on every screen" {
