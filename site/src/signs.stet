@@ -68,7 +68,9 @@ pub view Emblem(description: Description) {
     <span class="emblem" data-description={description.name}><Icon name={icon}/></span>
   } else if description is :own(own) and own.only_suit() is some(suit) {
     <span class="emblem own" aria-hidden="true">
-      <span>{unicode.first_graphemes(own.name, 1)}<span class="suit {suit.name}">{suit.symbol()}</span></span>
+      <span>
+        {unicode.first_graphemes(own.name, 1)}<span class="suit {suit.name}">{suit.symbol()}</span>
+      </span>
     </span>
   } else {
     // There's room for two letters, or one wide character such as an emoji.

@@ -127,6 +127,16 @@ pub fn Codebook.add(edit self, description: Description) {
 // Adds a line above the one at this position, unless that would break a rule of the book.
 pub fn Codebook.insert(edit self, at: Int, description: Description) {
   require 0 <= at < @lines.size
+  claim if old @lines.size == 30
+      or not fits_some_hand(description)
+      or (old @lines).any(line => fit_same_hands(line.description, description)) {
+    @lines == old @lines
+  } else {
+    @lines[at].description == description
+      and @lines[..at] == (old @lines)[..at]
+      and @lines[at + 1..] == (old @lines)[at..]
+      and every line in old @lines { line.pattern != @lines[at].pattern }
+  }
 
   if @is_full() or not fits_some_hand(description) or @twin_of(description) is not none { return }
   proof has_a_free_pattern(self)

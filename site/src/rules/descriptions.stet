@@ -48,8 +48,14 @@ pub fn Own.new(name: Str, entered: Conditions) -> Own {
 
 // The suit that it has a condition on, if there's exactly one.
 pub fn Own.only_suit(self) -> Suit? {
-  [suit] = Suit.all.filter(suit => @conditions.any(it => it.count == count_of(suit)))
-    else return none
+  claim every suit: Suit {
+    (result == suit) == every other: Suit {
+      @conditions.any(it => it.count == count_of(other)) == (other == suit)
+    }
+  }
+
+  [suit] =
+    Suit.all.filter(suit => @conditions.any(it => it.count == count_of(suit))) else return none
   suit
 }
 

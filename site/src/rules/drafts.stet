@@ -45,6 +45,11 @@ pub fn Draft.refusal_in(self, book: Codebook) -> Refusal? {
 
 // Why a description's name or hands keep it out of a code that has these others.
 pub fn refusal_beside(description: Description, others: [Description]) -> Refusal? {
+  claim (result is none) == is_allowed_beside(description, others)
+  claim if result is some(:same_hands(twin)) {
+    others.has(twin) and fit_same_hands(twin, description)
+  }
+
   name = description.title()
   if name.is_empty() { return :no_name }
   if unicode.grapheme_count(name) > max_name_length { return :long_name }
@@ -62,6 +67,17 @@ pub fn refusal_beside(description: Description, others: [Description]) -> Refusa
 
 fn is_named(description: Description, name: Str) -> Bool {
   unicode.name_key(description.title()) == unicode.name_key(name)
+}
+
+pub spec fn is_allowed_beside(description: Description, others: [Description]) -> Bool {
+  name = description.title()
+  not name.is_empty()
+    and unicode.grapheme_count(name) <= 24
+    and (every preset in presets { not is_named(preset, name) })
+    and fits_some_hand(description)
+    and every other in others {
+      not (is_named(other, name) or fit_same_hands(other, description))
+    }
 }
 
 spec fn Draft.is_allowed_in(self, book: Codebook) -> Bool {
