@@ -16,8 +16,9 @@ pub type Obstacle = no_room | refused(name: Text, refusal: Refusal)
 pub fn add_copies(edit book: Codebook, original: Own) {
   spec before = (old book).lines
   spec copies = copies_of(original)
+
+  // The lines that were there stay as they were, in the same order, on each side of the copies.
   claim if (old book).position_of(:own(original)) is some(at) and can_copy(old book, original) {
-    // The lines that were there are as they were, and in the same order.
     book.lines[..at + 1] == before[..at + 1]
       and book.lines[at + 1 + copies.size..] == before[at + 1..]
       and every added, made in copies {
@@ -31,13 +32,13 @@ pub fn add_copies(edit book: Codebook, original: Own) {
   at = book.position_of(:own(original)) else return
   if not obstacles(book, original).is_empty() { return }
   for added, made in copies_of(original) {
-    invariant book.lines.size == before.size + added
     invariant book.lines[..at + 1] == before[..at + 1]
     invariant book.lines[at + 1 + added..] == before[at + 1..]
     invariant every done in 0..added { book.lines[at + 1 + done].description == :own(copies[done]) }
     invariant every done in 0..added { has_own_pattern(book, at + 1 + done) }
     invariant every line in book.lines { beside(old book, copies[..added]).has(line.description) }
 
+    // `obstacles` has checked this copy against every line that's there by now, so it goes in.
     prove is_allowed_beside(:own(made), beside(old book, copies[..added]))
     book.insert(at + 1 + added, :own(made))
   }
@@ -53,6 +54,7 @@ spec fn can_copy(book: Codebook, original: Own) -> Bool {
     and every at, made in copies { is_allowed_beside(:own(made), beside(book, copies[..at])) }
 }
 
+// What a copy has to differ from.
 spec fn beside(book: Codebook, earlier: [Own]) -> [Description] {
   book.lines.map(line => line.description) + earlier.map(made => Description.own(made))
 }
@@ -66,10 +68,6 @@ pub fn obstacles(book: Codebook, original: Own) -> List<Obstacle> {
   if book.lines.size + copies.size > max_lines { found.push(:no_room) }
   for at, made in copies {
     invariant others == beside(book, copies[..at])
-    invariant found.is_empty()
-      == (book.lines.size + copies.size <= 30 and every done in 0..at {
-        is_allowed_beside(:own(copies[done]), beside(book, copies[..done]))
-      })
 
     if refusal_beside(:own(made), others) is some(refusal) {
       found.push(:refused(made.name, refusal))

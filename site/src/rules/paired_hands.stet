@@ -13,6 +13,8 @@ pub proof fn copy_fits_as_many_hands(original: Own, from: Suit, at: Int, hand: H
   claim Tally.of(paired).fits(:own(copies_of(original)[at])) == Tally.of(hand).fits(:own(original))
 
   prove copies_of(original)[at] == copy_for(original, from, to)
+
+  // Each of the copy's conditions counts as many cards as the one that it came from.
   counts_follow(hand, from, to)
   prove every it in original.conditions {
     counterpart(it.count, from, to).held_in(Tally.of(paired)) == it.count.held_in(Tally.of(hand))
@@ -38,16 +40,10 @@ proof fn counts_follow(hand: Hand, from: Suit, to: Suit) {
 proof fn suit_follows(hand: Hand, from: Suit, to: Suit, suit: Suit) {
   require from != to
   claim held_of(traded(hand, from, to), traded_suit(suit, from, to)) == held_of(hand, suit)
-
-  count_same(
-    hand,
-    card => traded_suit(card.suit, from, to) == traded_suit(suit, from, to),
-    card => card.suit == suit,
-  )
 }
 
 proof fn tally_counts_suit(hand: Hand, suit: Suit) {
-  claim count_of(suit).held_in(Tally.of(hand)) == held_of(hand, suit) by { cases suit }
+  claim count_of(suit).held_in(Tally.of(hand)) == held_of(hand, suit)
 }
 
 spec fn held_of(hand: [Card], suit: Suit) -> Int { hand.count(card => card.suit == suit) }
