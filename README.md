@@ -12,7 +12,7 @@ It's written in Stet, whose pages are experimental, and has only been tried in C
 
 - **Play.** Look at your seven cards, and send one line of your codebook. A voyage is ten deals, and you may double three. "How to play" lists the prizes.
 - **Log.** See every signal as it was sent and received, and which mix-ups have cost the most.
-- **Codebook.** Choose among twenty descriptions or write your own, put them in order, and give each a pattern of one to four marks. A sea trial rates each change and awards up to four stars. Changes start with the next deal.
+- **Codebook.** Choose among twenty descriptions, or write your own and copy them for the other suits. Put them in order, and give each a pattern of one to four marks. A sea trial rates each change and awards up to four stars. Changes start with the next deal.
 
 There are five seas, each with its own noise, codebook and log. All of it is kept in your browser.
 
@@ -43,14 +43,14 @@ Your own descriptions work like this:
 - An edit is refused if another tab has removed its line, or changed the name or conditions. If that tab only moved the line or changed its pattern, the edit is saved, and keeps those changes.
 - A round keeps the names and meanings that it was played with. The ranking knows a description by which hands fit it, and a row takes each name from the newest code, or else from the row's latest round.
 - A share of hands that rounds to zero, but isn't, reads "<0.1%".
-- One with a condition on exactly one suit has its name's first character and that suit's symbol as its emblem. Any other has the start of its name.
+- One with a condition on exactly one suit has its name's first character and that suit's symbol as its emblem. Any other has its name's first two letters, or one wide character such as an emoji.
 
 Such a line also offers "Copy for other suits":
 
 - That adds a copy for each other suit, just below the original, in the order spades, hearts, clubs, diamonds. Each in turn gets the pattern that a new line would. It's one revision, and the copies are then ordinary lines.
 - A copy has the same conditions, on its own suit. For a suit of the other color, black and red trade places too.
 - In the name, "hearts" becomes "spades" and "Hearts" becomes "Spades", wherever they appear, even inside a longer word. A name with neither form, such as "Tempest" or "HEARTS", gains a space and the suit's symbol.
-- Nothing is added if the code lacks room for all three, or a name would be too long or is taken. Nor is it if a copy would fit exactly the same hands as another line, which rule 4 forbids. The page names each copy that's at fault, and says why.
+- Nothing is added if the code lacks room for all three, or a name would be too long or is taken. Nor is it if a copy would fit exactly the same hands as another line, which rule 4 forbids. The page names each copy that's at fault, and says why, until the way is clear or you leave Codebook. After a copying, the focus goes to the first copy.
 
 These were decided here:
 
@@ -91,6 +91,13 @@ The rules are in site/src/rules/, which has no vars or views. The proofs take th
 - A draft is saved just when its name and hands are allowed in its sea's newest code, and there's room, or the description that it edits is still there. A refusal changes nothing. A new line goes on top with an unused pattern, and an edit replaces only that description, and keeps every place and pattern (drafts.stet). Trimming, counting and comparing names are only tested, and so are which reason is given, and Undo.
 - Dropping and ordering conditions doesn't change which hands fit (conditions.stet). That a description fits the hands that its words say, and the share that's shown, are only tested.
 
+**Copying for the other suits**
+
+- A copy fits as many hands as its original. Trading suits pairs off all the hands of seven different cards, and the copy fits one of a pair just when the original fits the other (paired_hands.stet).
+- A line with a condition on exactly one suit is copied just when there's room for three more, and each copy's name and hands are allowed beside the code's lines and the earlier copies. Otherwise the code doesn't change (copies.stet).
+- The three copies go just below the original, each with a pattern that no other line has. Every other line keeps its name, conditions, pattern and order (copies.stet).
+- The copies' names, their order, that their patterns are the shortest free ones, and which reasons are given are only tested. So is that the page saves them as one revision, which one Undo takes back.
+
 **The partner**
 
 - The noise that it believes in is the noise that the radio makes. For any sea and two patterns, its likelihood is exactly how many of the 100,000,000 rolls of the waves turn one into the other (odds.stet). That the page rolls them fairly is only tested.
@@ -112,7 +119,7 @@ The rules are in site/src/rules/, which has no vars or views. The proofs take th
 
 **No panics**
 
-- For any codebook and log, nothing panics in editing the book, checking or saving a draft, dealing, sending, the partner's decision, scoring, ranking mix-ups or adding up a sea trial. The partner always reaches a decision.
+- For any codebook and log, nothing panics in editing the book, checking or saving a draft, copying a line, dealing, sending, the partner's decision, scoring, ranking mix-ups or adding up a sea trial. The partner always reaches a decision.
 - That leaves out rounding a trial's rating, the page's views and handlers, and running out of memory.
 
 ## What's checked at run time
@@ -131,7 +138,7 @@ site/src/rules/model.tests is a slow, plain version of the partner and the sea t
 - The page's deals don't repeat, and any card may go to either hand.
 - Undo and Redo match a plain list of each sea's versions, through changes of sea and another tab's saves.
 - The game is saved where Stet restores it after a crash, and old saves are carried over. One that an earlier version wrote, site/src/earlier_game.json, opens with its hands, code and costs. Killing a browser has only been tried by hand.
-- What the page shows, including odd codebooks, reloads, two tabs, double clicks, writing a line by keyboard, full storage and a phone's width. If two tabs save within a few milliseconds, one change may be lost.
+- What the page shows, including odd codebooks, reloads, two tabs, double clicks, writing or copying a line by keyboard, emblems, where the list of signals opens, full storage and a phone's width. If two tabs save within a few milliseconds, one change may be lost.
 
 The animation has only been looked at. The sound is tested not to break a deal, but nobody has listened to it.
 
