@@ -75,47 +75,56 @@ These were decided here:
 
 ## What's proved
 
-The rules are in site/src/rules/, which has no vars or views. The proofs take the claims of Stet's own libraries as given.
+The rules are in site/src/rules/, which has no vars or views. The proofs take the claims of Stet's own libraries as given. Many of them rely on these four things, which are only tested:
+
+- **The page.** The proofs are about the rules. They don't show that the page hands them the sea, cards, code and draft that are on the screen, or that it shows their answers.
+- **Saving and Undo.** The proofs are about a game in memory, and not what a reload brings back. Full storage, an unreadable save, or two tabs that save at the same instant can still lose rounds and lines.
+- **Counting hands.** The partner's averages go by a list of the shapes that your hand could have, with a count of hands for each. A shape is how many high and low cards it has in each suit. That list isn't proved right.
+- **Names and words.** Trimming, counting and comparing names aren't proved, and nor is the reason that a refusal gives, or that a description fits the hands that its words say.
 
 **The brief's rules**
 
-- Two rounds with the same partner's cards, codebook, sea and received marks get the same wager, whatever you held, meant, sent or doubled. So the line that you sent never reaches the real wager (rounds.stet).
-- A message arrives at the length that it was sent, and a mark flips just when its roll is under the sea's chance for it (seas.stet).
-- Any line of the code that a hand was dealt under can be sent, and a deal takes only one. That adds one round to the log, with exactly the cards, what you meant, sent and doubled, what arrived, the partner's decision on it, and its wager if told your line. Nothing but clearing changes the earlier rounds (station.stet).
+- Your partner's wager depends only on its cards, the codebook, the sea and the marks that arrive. Given those, it's the same whatever you held, meant, sent or doubled (rounds.stet).
+- A message arrives at the length that it was sent. Each mark gets a roll, and flips just when that's under the sea's chance for it (seas.stet).
+- You can send any line of the code that your hand was dealt under, once for each deal. That logs one round, with exactly the cards, what you meant, sent and doubled, what arrived, what your partner made of it, and what it would have wagered if told your line. Only clearing the log changes earlier rounds (station.stet).
 
-**Your own descriptions**
+**Codebooks, and your own descriptions**
 
-- Every line of a code fits some hand of seven different cards, and for any two lines, there's such a hand that fits only one. A code has at most thirty lines (codebook.stet, real_hands.stet).
-- Take two codes whose lines, in order, have the same patterns and fit the same hands. Sending the same line on the same deal and waves gets the same wager, percentages and cost (rounds.stet, wording.stet). Each hand of a sea trial adds just the same to both codes' points and costs (trials.stet). That the page runs a trial over the whole sample is only tested.
-- Saving a draft changes no logged round, no waiting hand's code and no other sea (drafts.stet). Nor does any other revision (save.stet).
-- A draft is saved just when its name and hands are allowed in its sea's newest code, and there's room, or the description that it edits is still there. A refusal changes nothing. A new line goes on top with an unused pattern, and an edit replaces only that description, and keeps every place and pattern (drafts.stet). Trimming, counting and comparing names are only tested, and so are which reason is given, and Undo.
-- Dropping and ordering conditions doesn't change which hands fit (conditions.stet). That a description fits the hands that its words say, and the share that's shown, are only tested.
+- A code has at most thirty lines. Every line fits some hand, and no two fit exactly the same hands (codebook.stet, real_hands.stet).
+- Every hand fits some line, and its first fit is the highest such line. The share of hands that a line shows is only tested (codebook.stet).
+- Adding, removing or changing a line leaves the others alone, and a new line gets an unused pattern. Moving a line loses none, but where it lands is only tested (codebook.stet).
+- Renaming or rewording lines changes no wager, percentage or cost, so long as each still fits the same hands (rounds.stet, wording.stet). Nor does it change what any hand adds to a sea trial. That a trial goes through its whole sample is only tested (trials.stet).
+- Tidying a description, which sorts its conditions and drops any of 0 to 7, doesn't change which hands fit (conditions.stet).
+- A draft is saved just when its sea's newest code allows its name and hands, and has a place for it. A new line needs room, and an edit needs the description that was opened to be there still. A refusal changes nothing (drafts.stet).
+- A saved draft goes on top if it's new. An edit replaces only its own description, and every line keeps its place and pattern (drafts.stet).
+- No change to a code, by a draft or otherwise, changes a logged round, a waiting hand's code or another sea. So it can't change which signals you may send for that hand, or what comes of them (drafts.stet, save.stet).
 
 **Copying for the other suits**
 
-- A copy fits as many hands as its original. Trading suits pairs off all the hands of seven different cards, and the copy fits one of a pair just when the original fits the other (paired_hands.stet).
-- A line with a condition on exactly one suit is copied just when there's room for three more, and each copy's name and hands are allowed beside the code's lines and the earlier copies. Otherwise the code doesn't change (copies.stet).
+- A copy fits as many hands as its original. The proof pairs off their hands by trading suits (paired_hands.stet).
+- A line of yours with a condition on exactly one suit is copied just when there's room for three more, and each copy's name and hands are allowed beside the code's lines and the other copies. Otherwise the code doesn't change (copies.stet).
 - The three copies go just below the original, each with a pattern that no other line has. Every other line keeps its name, conditions, pattern and order (copies.stet).
-- The copies' names, their order, that their patterns are the shortest free ones, and which reasons are given are only tested. So is that the page saves them as one revision, which one Undo takes back.
+- The copies' names and order are only tested. So is that they get the shortest free patterns, and that one Undo takes them all back.
 
 **The partner**
 
-- The noise that it believes in is the noise that the radio makes. For any sea and two patterns, its likelihood is exactly how many of the 100,000,000 rolls of the waves turn one into the other (odds.stet). That the page rolls them fairly is only tested.
-- It takes the bet with the best average over the hands that you could hold, and passes just when none would gain (partner.stet, expectation.stet). The proof goes by a list of the shapes of hand, with a count for each. That list is only tested.
-- Each of its guesses is a line of your book with the length that arrived, and by its own weights the first is the likeliest. The weights and percentages are only tested.
+- It knows the true noise. In every sea, the chance that it gives to one pattern arriving as another is exactly the radio's, if the rolls are fair. That they're fair is only tested (odds.stet).
+- It takes the bet with the best average, and passes just when none would gain. The average is over the hands that you could hold, each weighed by the chance that its first fit would arrive as those marks (partner.stet, expectation.stet).
+- Each of its guesses is a line of your code with the length that arrived, and the first is the one that it thinks likeliest. That it's right about that, and the percentages, are only tested (partner.stet).
 
-**The game**
+**Deals and scores**
 
 - No card is dealt twice. A bet is settled on all fourteen cards, and pays its prize or loses 20. A double doubles that, and no voyage gets a fourth. A finished voyage's score is what its ten wagers won and lost (cards.stet, wagers.stet, rounds.stet, station.stet).
-- A new round's cost is what the best wager for your line would have scored, less what was scored. That's the bet with the best average over the hands whose first fit is that line, or a pass if none would gain. This goes by the same list of shapes (rounds.stet, partner.stet).
-- Each mix-up in a log has one row, which adds up its own rounds. Mix-ups share a row just when they have the same pattern, and the same hands fit their lines, and their first guesses (extents.stet). For any log, the rows, listed or not, add up to its points if understood less the points that it scored (mix_ups.stet).
-- The ranking has six different rows with a net loss, or all that there are. Lines that are still in the code come first, then revised ones, each costliest first, and no row is left out for one that ranks lower. Each name is the newest code's for those hands, or else that of the row's latest round (mix_ups.stet). That the page passes the newest code is only tested.
-- A codebook has a line for every hand and no description twice, and a hand's call is the first line that fits. Adding, removing or changing a line leaves the others alone, a new line gets an unused pattern, and moving one loses none (codebook.stet). Where a moved line lands is only tested.
-- No revision changes which signals you can send for a waiting hand, or anything in the round that one logs (save.stet). That the radio shows that code's lines and first fit, and that it outlasts a reload, is only tested.
-- A waiting hand keeps its cards and its code until you play it, clear the log or deal again. Dealing again needs an empty log and a changed code, and every new hand gets the newest code. Only revising changes that code, so clearing a log keeps it (station.stet, save.stet).
-- A signal is only played on the cards and code that it was chosen for, and an edit only replaces the code that it was made to (save.stet). That the page passes the ones that it shows is only tested.
-- Each station is filed under its own sea, a signal sent in a sea gets that sea's noise, and a move in one sea leaves the others alone (save.stet). That the page passes the sea whose forecast it shows is only tested.
-- The page only calls for a log to be cleared after a yes, and only makes a new game as it opens (app.stet). This rests on Stet's experimental model of a page. That it never saves that game, or an older one, over yours is only tested.
+- A waiting hand keeps its cards and its code until you play it, clear the log or deal again. Dealing again needs an empty log and a changed code. Every new hand gets the newest code, and clearing a log keeps that code (station.stet, save.stet).
+- A signal is only played on the cards and code that it was chosen for. A change to a code only replaces the version that it was made to, except that a draft is checked against the newest (save.stet).
+- A signal gets the noise of the sea that it's sent in, and a move in one sea leaves the others alone (save.stet).
+
+**The log**
+
+- A new round's cost is what your partner would have scored if told your line, less what it did score. Once told, it takes the bet with the best average over the hands whose first fit is that line, or passes if none would gain (rounds.stet, partner.stet).
+- Mix-ups are added up in one row just when they have the same sent pattern, line and first guess. Lines count as the same if the same hands fit them. All the rows together, listed or not, come to "If understood" less "Points" (mix_ups.stet, extents.stet).
+- The log ranks six different rows with a net loss, or all that there are. Lines that are still in the code come first, then revised ones, each costliest first. No row is left out for one that ranks lower. A row takes each name from the newest code, or else from its latest round (mix_ups.stet). A sea trial's own list of mix-ups is only tested.
+- The page only clears a log after you say yes, and no move makes a new game. This rests on Stet's experimental model of a page (app.stet). It doesn't protect a save that can't be read, which a new game does replace, as the next section says. That a readable game is never replaced by a new or an older one is only tested.
 
 **No panics**
 
