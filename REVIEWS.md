@@ -25,3 +25,41 @@ README.md names each of these gaps. Each was seen, and could hurt a player. The 
 6. **Two tabs that save at the same instant lose an edit.** With two windows timed to add a line in the same millisecond, one line was lost in ten tries of ten. The windows then agreed. A person could hardly do this by hand.
 
 One gap was milder than README.md says. A tab that was left open on the build of 88d8bd1, while a newer one saved a line of your own, didn't save a new game in its place. It said that it couldn't save, and the game was unharmed.
+
+## 2027-01-08, at c619ec0
+
+**One bug was found. It loses work, but takes full storage and a second tab.** This review looked where the one above didn't. The built page was again tried only in Chromium.
+
+### The bug: after a failed save and another tab's move, a tab can't save even when there's room
+
+**Input.** Start from a save that nearly fills the storage. Mine had about 6,070 rounds in Harbor Chop, made by repeating 64 that were really played.
+
+1. In tab A, play until it says "Your changes couldn't be saved on this device", and dismiss that.
+2. Open tab B, choose Fog Bank, and leave the page.
+3. In A, clear Harbor Chop's log. Write "Five spades", with 5 to 7 spades, and play a deal.
+4. Reload A, and choose Harbor Chop.
+
+**The right answer.** The log has one round, and the code has "Five spades". README.md says that "Clearing a log makes room", and that a tab that's behind catches up. Without step 2, that's just what happens.
+
+**What it did.** Step 3 looked normal, with no warning, but none of it was saved. After the reload, "Five spades" and the new round were gone, and the 6,071 cleared rounds were back.
+
+It's the same if B is the one that clears the log, and then plays two deals. The storage is then almost empty, but A still shows the old log, and saves nothing until it's reloaded. If the warning wasn't dismissed, it stays up. A never overwrote B's work. This goes beyond gap 2 above, where the storage is still full.
+
+### What else was tried, and worked
+
+- The log's table of 64 rounds, sorted both ways by each of its six sortable columns, on every page. The marks, points and costs matched the save.
+- All 900 entries of the drift chart in each sea, against the forecast's chances.
+- 250 random steps in the form: adding and removing conditions, choosing counts, and moving sliders by key and by mouse. Names typed through an input method, or with a NUL, half an emoji or 5,000 accents.
+- 1,433 random clicks, keys and reloads in two windows, with no error. After each, the patterns on both screens matched the save, and no logged round had changed, except by clearing.
+- Enter held down on seven controls, quick runs of clicks, and 120 quick taps on marks, half of them on a slowed CPU. A signal that lands while a dialog is open.
+- Going Back to a cached page, waking a frozen tab, and another tab's change of sea during a drag or the question about clearing.
+- Killing the browser twice running, and reopening three tabs at once. A clock that's 400 days off, either way. With storage blocked, the page warns, and plays on.
+- Six small or short windows, down to 320 by 256. Scrolling and dragging by touch, and the list of signals with reduced motion.
+
+### For the owner to decide
+
+These are besides the six above. Each was seen, and the worst is first.
+
+1. **A tab from before the save was moved loses its work, with no warning.** Play a deal on the build of 90917e0, leave it open, and open today's build in another tab. The old tab turns into a new game. Add "Balanced" there, and it looks saved, but today's build never shows it. The first game is safe. README.md names the move, but not this loss. It only matters if so old a build is still in use.
+2. **The ranking can have two rows that read the same.** Play the ticket's case 5, change "Big hearts" to 4 to 7 high cards, and have the same mix-up again. There are then two rows of "“Big spades” read as “Big hearts”", each with a dash, "1 time" and "60 lost". Neither says "since revised", which goes only by the line that was sent. That follows README.md, but should a revised guess be marked too?
+3. **In a light high-contrast theme, the marks are faint.** With forced colors, dots and dashes stay pale yellow on white, and the handles for dragging all but vanish. Should they take the theme's colors?
