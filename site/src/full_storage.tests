@@ -1,6 +1,11 @@
 // What a tab does with the changes that it couldn't save.
+import random
 import test_tabs { BrowserTab, css, open_tab, wait }
-import ./pages { hearts_station, open_at, saved_harbor, write_line }
+import ./pages {
+  hearts_station, open_at, saved_game, saved_harbor, storage_key, store_station, write_line,
+}
+import ./rules/helpers { big_hearts, dealt_under, hearts_deal, starter_under }
+import ./rules/seas { Sea }
 
 with test_tabs
 
@@ -102,4 +107,128 @@ test "a tab that couldn't save takes the rounds that another has played, and add
   write_five_spades(tab)
   tab.reload()
   expect saved_harbor(tab).log == theirs and lines_shown(tab)[0] == "Five spades"
+}
+
+// What tells two versions of a game apart, in the two seas that these tests visit.
+data Sketch {
+  sea: Sea = :harbor,
+  lines: List<Int> = [7, 7],
+  rounds: List<Int> = [0, 0],
+  clearings: Int = 0,
+}
+
+// What one tab is holding unsaved, and whether it has had to give any of that up.
+data Holder { unsaved: Sketch? = none, has_lost: Bool = false }
+
+fn make_random_move(tab: BrowserTab, edit game: Sketch, edit rng: random.Rng) {
+  here = Int(game.sea)
+  match rng.below(4) {
+    0 if game.lines[here] < 20 => {
+      for step in ["Codebook", css(".unused button:first-child")] { tab.click(step) }
+      game.lines[here] += 1
+    }
+    1 if game.rounds[here] < 9 => {
+      tab.click("Play")
+      play_deal(tab)
+      game.rounds[here] += 1
+    }
+    2 if game.rounds[here] > 0 => {
+      clear_log(tab)
+      game.rounds[here] = 0
+      game.clearings += 1
+    }
+    else => {
+      game.sea = Sea.all[1 - here]
+      tab.click(game.sea.title)
+    }
+  }
+}
+
+test "however two tabs' moves and full storage mix, each shows the saved game or warns that it doesn't" {
+  set_time_limit(240s)
+  tabs = [open_at(hearts_station()), open_tab("/")]
+  var rng = random.new(each(0..3)), is_full = false
+  var saved = Sketch {}, holders = List.filled(2, Holder {})
+  for _ in 0..20 {
+    if rng.below(2) == 0 { is_full = not is_full }
+    tabs[0].set_storage_full(is_full)
+    mover = rng.below(2)
+    var game = holders[mover].unsaved else saved
+    make_random_move(tabs[mover], edit game, edit rng)
+    wait(100ms)
+    if not is_full and game != saved {
+      saved = game
+      edit other = holders[1 - mover]
+      other = Holder { has_lost: other.has_lost or other.unsaved is not none }
+    }
+
+    holders[mover].unsaved = if game == saved { none } else { game }
+    stored = saved_game(tabs[0])
+    expect stored.sea == saved.sea
+    expect stored.stations[..2].map(it => it.book.lines.size) == saved.lines
+    expect stored.stations[..2].map(it => it.log.size) == saved.rounds
+    for at, tab in tabs {
+      shown = holders[at].unsaved else saved
+      expect tab.attribute(shown.sea.title, "aria-pressed") == "true"
+      expect lines_shown(tab).size == shown.lines[Int(shown.sea)]
+      expect rounds_shown(tab) == shown.rounds[Int(shown.sea)]
+      expect is_warned(tab) == (shown != saved) and tells_of_loss(tab) == holders[at].has_lost
+      if holders[at].has_lost and rng.below(2) == 0 {
+        tab.click("OK")
+        holders[at].has_lost = false
+      }
+    }
+  }
+}
+
+test "no move overwrites a save that a tab with unsaved changes hasn't heard of" {
+  set_time_limit(120s)
+  tab = open_with_unsaved_round()
+  clicks: List<Text> = each(
+    ["Send Anything else"],
+    ["Fog Bank"],
+    ["Codebook", "Add Balanced"],
+    ["Codebook", "Remove Long in hearts"],
+  )
+  theirs = dealt_under(starter_under([big_hearts]), hearts_deal())
+  store_station(tab, theirs, is_heard: false)
+  for click in clicks { tab.click(click) }
+  expect saved_harbor(tab) == theirs and tells_of_loss(tab) and not is_warned(tab)
+  for click in ["Harbor Chop", "Codebook", "Add Mostly red"] { tab.click(click) }
+  expect saved_harbor(tab).book == starter_under([big_hearts, :mostly_red])
+}
+
+test "unsaved changes don't replace a save that can't be read, and the warning stays" {
+  tab = open_with_unsaved_round()
+  tab.store(:unsent, storage_key, "junk", is_heard: each(true, false))
+  tab.click("Fog Bank")
+  expect tab.stored(:unsent, storage_key) == "junk" and is_warned(tab) and not tells_of_loss(tab)
+}
+
+test "if room is made by erasing the save, the next move saves all that the tab has" {
+  tab = open_with_unsaved_round()
+  tab.store(:unsent, storage_key, none, is_heard: each(true, false))
+  tab.click("Fog Bank")
+  expect saved_harbor(tab).log.size == 2 and not is_warned(tab) and not tells_of_loss(tab)
+}
+
+test "the warning is in view however far the page is scrolled, and covers no control" {
+  set_time_limit(120s)
+  tab = open_with_unsaved_round()
+  (width, height) = each((320, 480), (1280, 600))
+  tab.resize(width, height)
+  tab.click("Codebook")
+  tab.scroll_by(css(".editor h2"), 0.0, -5000.0)
+  wait(1s)
+  warning = tab.bounding_box(css(".save-warnings"))
+  expect warning.y == 0.0 and not tab.overflows_horizontally(css("html"))
+  expect tab.bounding_boxes(css("button")).all(control => control.y >= warning.height)
+
+  // Going backwards by the keys brings each control in from above, where the warning is.
+  tab.focus("Add Balanced")
+  for _ in 0..25 {
+    tab.press("shift+tab")
+    expect tab.bounding_box(css(".save-warnings")) == warning
+    expect tab.bounding_box(css(":focus")).y >= warning.height
+  }
 }
