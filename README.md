@@ -33,6 +33,17 @@ Six more must hold of descriptions:
 8. Copying leaves every existing line's name, conditions and pattern as they were, and in the same order.
 9. One Undo takes back the whole copying.
 
+One must hold of your work:
+
+10. The page never shows an unsaved change without a warning that it isn't saved.
+
+When a move can't be saved:
+
+- Play goes on, and every screen warns of it, and says that clearing a log makes room. The warning has a strip of its own at the top of the window, which the page scrolls clear of. It can't be dismissed, and goes when a save works.
+- Once there's room, the next move is saved, along with all that the tab was holding.
+- If another tab saves first, this one takes that game, and says that its own unsaved changes were lost, until you press "OK". It then saves as usual.
+- The warning reads the same when room isn't the trouble: if the browser blocks storage, or a tab with unsaved changes finds a save that it can't read. That save is left alone, and the tab needs a reload.
+
 Your own descriptions work like this:
 
 - One has a name and one to four conditions, and fits the hands that meet them all. A condition gives the least and most of one count: spades, hearts, clubs, diamonds, high, low, black or red cards. No count appears twice, 0 to 7 is dropped, and the meaning is written in that order.
@@ -66,7 +77,7 @@ These were decided here:
 - While a sea's log is empty, that notice offers "Deal again with the new code", which deals fresh cards to both boats. Otherwise a hand that's been seen has to be played, unless you clear the log.
 - A sea trial is an estimate, from a fixed sample of 200 partner's hands, so a star can turn on the sample. For the starter and the three-star codes in the tests, it's 1 to 2.1 points above the exact average. Other codes have been from 0.8 below to 3.1 above.
 - Codes and logs are in one save. So logs that fill the storage stop codes from being saved too, and one unreadable round makes the whole game unreadable.
-- A round takes about 900 bytes, or about 1,600 if its line and guesses are long ones of your own, so a browser has room for a few thousand. After that the page says that it couldn't save, and play goes on. Clearing a log makes room.
+- A round takes about 900 bytes, or about 1,600 if its line and guesses are long ones of your own, so a browser has room for a few thousand.
 - The game is saved from the first hand on, and outlasts a crash of the browser. One that an earlier version saved is moved as the page opens, and that version then no longer finds it. If there's no room to copy it, it's played where it is, and a crash can take its last minute.
 - A tab that's still running an earlier version plays by its rules. When it saves, waiting hands take the newest code, and every round is labeled as an earlier version's, though no cost changes. It can't read a game that has a line of your own. It says so, and a move there, without a reload, saves a new game in its place.
 - Tabs share one game, and the choice of sea. A tab that's behind drops a signal if another has played or replaced the hand, an edit if another has changed the code, and "Deal again" in either case. It then catches up. A draft isn't dropped, but checked against the new code.
@@ -146,6 +157,7 @@ site/src/rules/model.tests is a slow, plain version of the partner and the sea t
 - The forecasts state the chances that the radio uses. Over 150 signals in each sea, the page itself flips each mark that often, to within four standard deviations, which would miss a small bias.
 - The page's deals don't repeat, and any card may go to either hand.
 - Undo and Redo match a plain list of each sea's versions, through changes of sea and another tab's saves.
+- Through random moves in two tabs, as the storage fills and empties, each tab shows the saved game or warns that it doesn't, and neither overwrites the other.
 - The game is saved where Stet restores it after a crash, and old saves are carried over. One that an earlier version wrote, site/src/earlier_game.json, opens with its hands, code and costs. Killing a browser has only been tried by hand.
 - What the page shows, including odd codebooks, reloads, two tabs, double clicks, writing or copying a line by keyboard, emblems, where the list of signals opens, full storage and a phone's width. If two tabs save within a few milliseconds, one change may be lost.
 
@@ -156,6 +168,6 @@ The animation has only been looked at. The sound is tested not to break a deal, 
 The page uses the starter's look, extra/data_table, extra/sortable, extra/undo, icons, and the dialog, tabs, menus and range_slider widgets. These were left out:
 
 - **combobox:** the unused descriptions are few enough to show at once, and a new player wouldn't know what to type.
-- **toasts:** the editor has its own Undo button, and results stay on the table.
+- **toasts:** the editor has its own Undo button, and results stay on the table. A warning about saving has to stay, and cover no control.
 - **tooltips:** meanings are written out, so that they show on a phone.
 - **shortcuts:** the focus moves to the first fit and then to "Next deal", so Enter plays through a voyage.

@@ -23,6 +23,11 @@
 /* A control that gets the focus is scrolled clear of the notice that's pinned over the editor. */
 :root:has(.pinned .pending) { scroll-padding-bottom: 8rem }
 
+/* The same goes for the warnings at the top of the window, which take two lines each on a phone. */
+:root { --warnings: 0rem; scroll-padding-top: var(--warnings) }
+:root:has(.save-warnings > *) { --warnings: 3.5rem }
+:root:has(.save-warnings > * + *) { --warnings: 7rem }
+
 h1, h2, h3, p { margin: 0 }
 h1, h2 { font-family: var(--font-heading); font-weight: 600; letter-spacing: 0 }
 h2 { font-size: 1.35rem }

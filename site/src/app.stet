@@ -11,6 +11,7 @@ import ./play { Play }
 import ./rules/save { Save }
 import ./rules/seas
 import ./rules/station { Station }
+import ./save_warnings { SaveWarnings }
 import ./saving
 import ./sea_picker { SeaPicker }
 import ./sound { SoundSwitch }
@@ -22,6 +23,7 @@ claim before Station.clear_log(_, _) { dialog.confirm returned true }
 claim never uses Save.new except [saving.first_save]
 
 view Page() {
+  <SaveWarnings/>
   <main class="dark">
     <header>
       <hgroup>
