@@ -1,10 +1,12 @@
 // What a tab does with the changes that it couldn't save.
+import json
 import random
-import test_tabs { BrowserTab, css, open_tab, wait }
+import test_tabs { BrowserTab, css, open_blank_tab, open_tab, wait }
 import ./pages {
   hearts_station, open_at, saved_game, saved_harbor, storage_key, store_station, write_line,
 }
 import ./rules/helpers { big_hearts, dealt_under, hearts_deal, starter_under }
+import ./rules/save { Save }
 import ./rules/seas { Sea }
 
 with test_tabs
@@ -210,6 +212,34 @@ test "if room is made by erasing the save, the next move saves all that the tab 
   tab.store(:unsent, storage_key, none, is_heard: each(true, false))
   tab.click("Fog Bank")
   expect saved_harbor(tab).log.size == 2 and not is_warned(tab) and not tells_of_loss(tab)
+}
+
+test "a tab that had no room to move an earlier version's game follows it when another tab does" {
+  set_time_limit(120s)
+  tab = open_blank_tab()
+  var earlier = Save(1)
+  expect earlier.revise(earlier.station(:harbor).seen(), starter_under([big_hearts]))
+  tab.store(:local, storage_key, json.encode(earlier))
+  tab.set_storage_full(true)
+  tab.visit("/")
+  is_holding = each(false, true)
+  tab.set_storage_full(is_holding)
+  play_deal(tab)
+  tab.set_storage_full(false)
+  if each(true, false) {
+    _ = open_tab("/")
+    wait(100ms)
+  } else {
+    tab.store(:unsent, storage_key, tab.stored(:local, storage_key), is_heard: false)
+    tab.store(:local, storage_key, none, is_heard: false)
+  }
+
+  for step in ["Codebook", "Add Balanced"] { tab.click(step) }
+  expect lines_shown(tab)[..2] == ["Balanced", "Big hearts"]
+  expect tells_of_loss(tab) == is_holding and not is_warned(tab)
+  tab.reload()
+  expect lines_shown(tab)[..2] == ["Balanced", "Big hearts"]
+  expect rounds_shown(tab) == if is_holding { 0 } else { 1 }
 }
 
 test "the warning is in view however far the page is scrolled, and covers no control" {
