@@ -78,7 +78,7 @@ These were decided here:
 - A sea trial is an estimate, from a fixed sample of 200 partner's hands, so a star can turn on the sample. For the starter and the three-star codes in the tests, it's 1 to 2.1 points above the exact average. Other codes have been from 0.8 below to 3.1 above.
 - Codes and logs are in one save. So logs that fill the storage stop codes from being saved too, and one unreadable round makes the whole game unreadable.
 - A round takes about 900 bytes, or about 1,600 if its line and guesses are long ones of your own, so a browser has room for a few thousand.
-- The game is saved from the first hand on, and outlasts a crash of the browser. One that an earlier version saved is moved as the page opens, and that version then no longer finds it. If there's no room to copy it, it's played where it is, and a crash can take its last minute.
+- The game is saved from the first hand on, and outlasts a crash of the browser. One that an earlier version saved is moved as the page opens, and that version then no longer finds it. If there's no room to copy it, it's played where it is, and a crash can take its last minute. If another tab then moves it, this one follows.
 - A tab that's still running an earlier version plays by its rules. When it saves, waiting hands take the newest code, and every round is labeled as an earlier version's, though no cost changes. It can't read a game that has a line of your own. It says so, and a move there, without a reload, saves a new game in its place.
 - Tabs share one game, and the choice of sea. A tab that's behind drops a signal if another has played or replaced the hand, an edit if another has changed the code, and "Deal again" in either case. It then catches up. A draft isn't dropped, but checked against the new code.
 - Each sea has its own Undo, which lasts until you reload, or another tab changes that sea's code.

@@ -9,13 +9,23 @@ const storage_key = "bidding-through-static"
 
 var first_save = Save(game.random_seed())
 var area = move_to_safest_area()
+live is_moved = @area == :unsent
 
+// The game may move while the page is open, and a slot can't, so each area has one.
 live saved = storage.slot(
   storage_key,
   @first_save,
-  area: @area,
+  area: :unsent,
   shows_notice: false,
   on.outside_change: game.catch_up(),
+)
+
+live unmoved = storage.slot(
+  storage_key,
+  @first_save,
+  area: :local,
+  shows_notice: false,
+  on.outside_change: if not @is_moved { game.catch_up() },
 )
 
 live other_tabs = storage.watch(storage_key, on.outside_change: give_way())
@@ -23,9 +33,9 @@ live other_tabs = storage.watch(storage_key, on.outside_change: give_way())
 // While there are unsaved changes, this is the stored text that they were made to.
 var changed_from: Text? = none
 
-pub live current = @saved.value
-pub live is_unreadable = @saved.is_unreadable
-pub live has_unsaved_changes = @saved.has_failed
+pub live current = if @is_moved { @saved.value } else { @unmoved.value }
+pub live is_unreadable = if @is_moved { @saved.is_unreadable } else { @unmoved.is_unreadable }
+pub live has_unsaved_changes = if @is_moved { @saved.has_failed } else { @unmoved.has_failed }
 pub var has_lost_changes = false
 
 // The move is made on the newest game, which this tab may not have shown yet.
@@ -34,26 +44,33 @@ pub fn change<R: Owned>(move: pure fn(edit Save) -> R) -> R {
 
   // If the save has been erased, there's nobody's work to keep, but the slot has to be told so.
   if @changed_from is not none and stored_text() is none { replace_with(@current) }
-  outcome = @saved.change(move)
+  outcome = if @is_moved { @saved.change(move) } else { @unmoved.change(move) }
   note_failure()
   outcome
 }
 
 pub fn accept_loss() { @has_lost_changes = false }
 
-// A slot whose save has failed takes no other tab's game, and won't save over one, until it's set.
-// Setting it to the game that's stored writes nothing, so that needs no room.
+// Takes what another tab has saved, in the two cases where a slot doesn't do that by itself.
 fn give_way() {
-  if not @has_unsaved_changes { return }
-  text = stored_text() else return
-  if text == @changed_from { return }
-  replace_with(json.try_decode<Save>(text) else return)
-  @has_lost_changes = true
+  was_holding = @has_unsaved_changes
+  if not @is_moved and Storage.get(:unsent, storage_key) is not none {
+    (@area, @changed_from) = (:unsent, none)
+    @saved.read_again()
+  } else if was_holding and stored_text() is some(text) and text != @changed_from {
+    // A slot whose save has failed ignores other tabs, and won't save over them, until it's set.
+    // Setting it to the game that's stored writes nothing, so that needs no room.
+    replace_with(json.try_decode<Save>(text) else return)
+  } else {
+    return
+  }
+
+  if was_holding { @has_lost_changes = true }
   game.catch_up()
 }
 
 fn replace_with(whole: Save) {
-  @saved.set(whole)
+  if @is_moved { @saved.set(whole) } else { @unmoved.set(whole) }
   note_failure()
 }
 
@@ -75,5 +92,5 @@ fn move_to_safest_area() -> page.StorageArea {
 
 // A hand that's been seen has to be played, so a new game is saved before its first move.
 task save_new_game {
-  if @saved.found is none and not @saved.is_unreadable { replace_with(@first_save) }
+  if stored_text() is none { replace_with(@first_save) }
 }
