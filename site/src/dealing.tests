@@ -1,0 +1,63 @@
+// What's on the screen after a deal.
+import test_tabs { BrowserTab, css, wait }
+import ./pages { open_at, saved_harbor }
+import ./rules/codebook { Codebook }
+import ./rules/helpers { book_of, calm, dealt_under, full_book, hearts_deal }
+import ./rules/rounds { Call }
+import ./rules/station { Station }
+
+with test_tabs
+
+// Each way to deal on Play, and how many rounds are in the log when it's offered.
+table Way    | button: Str                    | rounds: Int {
+  next       | "Next deal"                    | 1
+  new_voyage | "Start a new voyage"           | 10
+  again      | "Deal again with the new code" | 0
+}
+
+fn open_before_deal(way: Way, book: Codebook, width: Int, height: Int) -> BrowserTab {
+  var harbor = dealt_under(book_of("anything=-"), hearts_deal())
+  for _ in 0..way.rounds {
+    harbor.deal_next(hearts_deal())
+    expect harbor.send(Call { line: harbor.book.lines[0] }, calm)
+  }
+
+  harbor.revise(book)
+  tab = open_at(harbor)
+  tab.resize(width, height)
+  tab
+}
+
+fn is_between(tab: BrowserTab, target: Str, top: F64, bottom: F64) -> Bool {
+  tab.bounding_boxes(target).all(box => top <= box.y and box.y + box.height <= bottom)
+}
+
+fn shows_hand(tab: BrowserTab, height: Int, top: F64 = 0.0) -> Bool {
+  tab.count(css(".yours li")) == 7 and is_between(tab, css(".yours li"), top, F64(height))
+}
+
+fn offers_first_fit(tab: BrowserTab) -> Bool {
+  list = tab.bounding_box(css(".radio ul"))
+  tab.is_focused(css(".called")) and is_between(tab, css(".called"), list.y, list.y + list.height)
+}
+
+test "on a phone, every way of dealing shows the cards and the first fit, which Enter sends" {
+  set_time_limit(120s)
+  (way, (width, height)) = (Way.all[each(0..3)], each((360, 640), (390, 664)))
+  tab = open_before_deal(way, each(Codebook.starter(), full_book()), width, height)
+  tab.click(way.button)
+  wait(1s)
+  expect shows_hand(tab, height) and offers_first_fit(tab)
+  expect is_between(tab, css(".called"), 0.0, F64(height))
+  first_fit = tab.texts(css(".called .title"))
+  tab.press("enter")
+  expect saved_harbor(tab).log[way.rounds..].map(round => round.meant.title()) == first_fit
+}
+
+test "in a large window, Next deal doesn't move the page" {
+  set_time_limit(120s)
+  tab = open_before_deal(:next, each(Codebook.starter(), full_book()), 1280, 800)
+  tab.click("Next deal")
+  wait(1s)
+  expect tab.bounding_box(css("main")).y == 0.0 and shows_hand(tab, 800) and offers_first_fit(tab)
+}
