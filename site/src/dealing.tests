@@ -1,8 +1,9 @@
 // What's on the screen after a deal.
+import random
 import test_tabs { BrowserTab, css, wait }
-import ./pages { open_at, saved_harbor }
+import ./pages { hearts_station, open_at, saved_harbor, store_station }
 import ./rules/codebook { Codebook }
-import ./rules/helpers { book_of, calm, dealt_under, full_book, hearts_deal }
+import ./rules/helpers { book_of, calm, dealt_under, full_book, hearts_deal, random_book }
 import ./rules/rounds { Call }
 import ./rules/station { Station }
 
@@ -15,15 +16,19 @@ table Way    | button: Str                    | rounds: Int {
   again      | "Deal again with the new code" | 0
 }
 
-fn open_before_deal(way: Way, book: Codebook, width: Int, height: Int) -> BrowserTab {
-  var harbor = dealt_under(book_of("anything=-"), hearts_deal())
+fn before_deal(way: Way, book: Codebook) -> Station {
+  var harbor = dealt_under(book_of("long_clubs=- anything=-"), hearts_deal())
   for _ in 0..way.rounds {
     harbor.deal_next(hearts_deal())
     expect harbor.send(Call { line: harbor.book.lines[0] }, calm)
   }
 
   harbor.revise(book)
-  tab = open_at(harbor)
+  harbor
+}
+
+fn open_before_deal(way: Way, book: Codebook, width: Int, height: Int) -> BrowserTab {
+  tab = open_at(before_deal(way, book))
   tab.resize(width, height)
   tab
 }
@@ -60,4 +65,24 @@ test "in a large window, Next deal doesn't move the page" {
   tab.click("Next deal")
   wait(1s)
   expect tab.bounding_box(css("main")).y == 0.0 and shows_hand(tab, 800) and offers_first_fit(tab)
+}
+
+test "in any window, with any code, a deal shows the cards, and the first fit too if there's room" {
+  set_time_limit(240s)
+  tab = open_at(hearts_station())
+  var rng = random.new(each(0..2))
+  for _ in 0..18 {
+    (width, height) = (rng.between(320, rng.between(400, 1400)), rng.between(256, 850))
+    (way, is_full) = (Way.all[rng.below(3)], rng.below(3) == 0)
+    tab.set_storage_full(false)
+    store_station(tab, before_deal(way, random_book(edit rng)))
+    tab.resize(width, height)
+    tab.reload()
+    tab.set_storage_full(is_full)
+    tab.click(way.button)
+    wait(1s)
+    top = if is_full { tab.bounding_box(css(".save-warnings")).height } else { 0.0 }
+    expect shows_hand(tab, height, top: top) and offers_first_fit(tab)
+    if height >= 600 { expect is_between(tab, css(".called"), top, F64(height)) }
+  }
 }
