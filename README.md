@@ -72,7 +72,8 @@ These were decided here:
 - A round that an earlier version saved keeps its cost, which counts only what the flips took. "If understood" goes by that cost, and the log says when it has such rounds.
 - The log lists up to six mix-ups that have a net loss. Those of lines in the newest code come first, and then those marked "since revised", each costliest first. A line counts as revised unless the newest code has one with the same hands and pattern.
 - Each hand is played by the code that it was dealt under: the lines that you may send, the first fit, your partner's reading and the cost. A hand that an earlier version saved counts as dealt under the saved code.
-- Whenever the list of signals appears, it's scrolled to show the first fit. That moves neither the page nor the focus, though dealing still puts the focus on the first fit.
+- Whenever the list of signals appears, it's scrolled to show the first fit. That moves neither the page nor the focus.
+- After a deal on Play, all seven cards are on the screen, and the first fit has the focus and shows in its list. On a phone the list is shortened to fit below the cards. Where the window still can't show both, the cards come first.
 - A revision is saved at once. The editor, the sea trial and the stars go by the newest code, and so does the next hand. While an unplayed hand's code differs from the newest, Play and Codebook both say so.
 - While a sea's log is empty, that notice offers "Deal again with the new code", which deals fresh cards to both boats. Otherwise a hand that's been seen has to be played, unless you clear the log.
 - A sea trial is an estimate, from a fixed sample of 200 partner's hands, so a star can turn on the sample. For the starter and the three-star codes in the tests, it's 1 to 2.1 points above the exact average. Other codes have been from 0.8 below to 3.1 above.
@@ -159,7 +160,7 @@ site/src/rules/model.tests is a slow, plain version of the partner and the sea t
 - Undo and Redo match a plain list of each sea's versions, through changes of sea and another tab's saves.
 - Through random moves in two tabs, as the storage fills and empties, each tab shows the saved game or warns that it doesn't, and neither overwrites the other.
 - The game is saved where Stet restores it after a crash, and old saves are carried over. One that an earlier version wrote, site/src/earlier_game.json, opens with its hands, code and costs. Killing a browser has only been tried by hand.
-- What the page shows, including odd codebooks, reloads, two tabs, double clicks, writing or copying a line by keyboard, emblems, where the list of signals opens, full storage and a phone's width. If two tabs save within a few milliseconds, one change may be lost.
+- What the page shows, including odd codebooks, reloads, two tabs, double clicks, writing or copying a line by keyboard, emblems, where the list of signals opens, what a deal leaves on the screen, full storage and a phone's width. If two tabs save within a few milliseconds, one change may be lost.
 
 The animation has only been looked at. The sound is tested not to break a deal, but nobody has listened to it.
 

@@ -1,5 +1,6 @@
 // The notice that the hand on the table was dealt under an older code.
 import ./game
+import ./play
 
 pub view PendingChanges() {
   if game.station.has_pending_changes() {
@@ -14,5 +15,5 @@ pub view PendingChanges() {
 
 fn deal_again() {
   game.deal_again()
-  if game.screen == :play { Window.focus("first-fit") }
+  if game.screen == :play { play.show_new_hand() }
 }

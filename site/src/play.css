@@ -11,7 +11,9 @@
 
 @media (max-width: 62rem) {
   .play { grid-template-columns: minmax(0, 1fr) }
-  .play > :global(.radio) { max-height: 34rem }
+
+  /* The cards and the score take up to 12.5rem, and the list gets what's left of the window. */
+  .play > :global(.radio) { max-height: clamp(20rem, 100svh - var(--warnings) - 12.5rem, 34rem) }
 }
 
 @media (max-width: 36rem) {

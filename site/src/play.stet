@@ -34,12 +34,19 @@ pub view Play() {
   </div>
 }
 
+// Follows a deal. The cards are scrolled to last, so they win if the window can't show both.
+pub fn show_new_hand() {
+  Window.focus("first-fit")
+  Window.scroll_into_view("first-fit")
+  Window.scroll_into_view("your-hand")
+}
+
 // The partner's cards stay face down until it has chosen a wager.
 view Hands(deal: Deal, wager: Wager?) {
   live counted: Group? = if wager is some(:bet(bet)) { bet.group } else { none }
 
   <div class="hands">
-    <div class="yours">
+    <div class="yours" id="your-hand">
       <h3>"Your hand"</h3>
       <OpenHand label="Your hand" hand={deal.yours} counted={@counted}/>
     </div>

@@ -1,5 +1,6 @@
 // The score of the voyage that's under way.
 import ./game
+import ./play
 import ./rules/station { deals_per_voyage, score }
 import ./signs { Points, signed }
 
@@ -29,7 +30,7 @@ pub view Onward() {
 
   fn deal_next() {
     game.deal_next()
-    Window.focus("first-fit")
+    play.show_new_hand()
   }
 
   if @is_over {
