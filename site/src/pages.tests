@@ -21,8 +21,8 @@ pub fn store_station(tab: BrowserTab, station: Station, is_heard: Bool = true) {
   tab.store(:unsent, storage_key, json.encode(game), is_heard: is_heard)
 }
 
-pub fn store_game(tab: BrowserTab, game: Save) {
-  tab.store(:unsent, storage_key, json.encode(game))
+pub fn store_game(tab: BrowserTab, game: Save, is_heard: Bool = true) {
+  tab.store(:unsent, storage_key, json.encode(game), is_heard: is_heard)
 }
 
 pub fn open_at(station: Station) -> BrowserTab {

@@ -1,8 +1,11 @@
 // "Replace with…", and when it asks first.
-import test_tabs { BrowserTab, css, open_tab, wait }
+import random
+import test_tabs { BrowserTab, css }
 import ./pages { open_codebook, saved_game, saved_harbor, store_game, write_line }
 import ./rules/codebook { Codebook }
-import ./rules/helpers { big_hearts, starter_under, starter_with }
+import ./rules/descriptions { Description }
+import ./rules/helpers { big_hearts, calm, starter_under, starter_with, written }
+import ./rules/rounds { Call }
 import ./rules/save { Save }
 import ./rules/seas { Sea }
 
@@ -67,4 +70,92 @@ test "a code with no line of your own is replaced with no question" {
   tab = open_codebook(starter_under([:balanced]))
   replace_with(tab, "The starter code")
   expect saved_harbor(tab).book == Codebook.starter() and not is_asking(tab)
+}
+
+// Some share a name, their conditions or just their hands, and none is the same line as another.
+const near_misses: List<Description> = [
+  big_hearts,
+  written("BIG HEARTS", "hearts:3-7,high:5-7"),
+  written("Big hearts", "hearts:3-7,low:0-2"),
+  written("Big hearts", "hearts:4-7"),
+  written("Five spades", "spades:5-7"),
+  written("Ruby", "red:5-7"),
+  written("Level", "high:4-4"),
+  :mostly_red,
+  :balanced,
+]
+
+fn random_code(edit rng: random.Rng) -> Codebook {
+  starter_under(rng.sample(near_misses, rng.below(6)))
+}
+
+fn own_lines(book: Codebook) -> List<(Text, Text)> {
+  book.lines
+    .filter(line => line.description is :own(_))
+    .map(line => (line.description.title(), line.description.meaning()))
+}
+
+test "whatever the two codes, it asks just when lines of your own would go, and they go on a yes" {
+  set_time_limit(240s)
+  tab = open_codebook(Codebook.starter())
+  var rng = random.new(1)
+  for _ in 0..30 {
+    (mine, fog) = (random_code(edit rng), random_code(edit rng))
+    store_game(tab, with_code(with_code(Save(1), :harbor, mine), :fog, fog))
+    is_starter = rng.below(4) == 0
+    wanted = if is_starter { Codebook.starter() } else { fog }
+    going = own_lines(mine).count(line => not own_lines(wanted).has(line))
+    replace_with(tab, if is_starter { "The starter code" } else { fog_code })
+    expect is_asking(tab) == (going > 0)
+    var is_agreed = true
+    if going > 0 {
+      expect warns_of(tab, going) and saved_harbor(tab).book == mine
+      is_agreed = rng.below(2) == 0
+      tab.click(if is_agreed { "Replace" } else { "Cancel" })
+    }
+
+    expect saved_harbor(tab).book == if is_agreed { wanted } else { mine }
+    expect saved_game(tab).station(:fog).book == fog
+  }
+}
+
+type Meanwhile = this_code | that_code | sea | third_code | signal
+
+fn after(change: Meanwhile, take game: Save) -> Save {
+  other = starter_under([big_hearts, written("Five spades", "spades:5-7")])
+  seen = game.station(:harbor).seen()
+  match change {
+    :this_code => return with_code(game, :harbor, other)
+    :that_code => return with_code(game, :fog, other)
+    :third_code => return with_code(game, :gale, other)
+    :sea => game.sea = :gale
+    :signal => expect game.send(seen, Call { line: seen.dealt_book.lines[0] }, calm)
+  }
+
+  game
+}
+
+test "a yes counts just while both codes and the sea are as they were, even in a tab that's behind" {
+  set_time_limit(120s)
+  (change, is_heard) = (Meanwhile.all[each(0..5)], each(true, false))
+  tab = open_codebook(starter_under([big_hearts]))
+  replace_with(tab, fog_code)
+  theirs = after(change, saved_game(tab))
+  store_game(tab, theirs, is_heard: is_heard)
+  is_outdated = change is :this_code | :that_code | :sea
+
+  // The question goes as soon as the tab hears that it's out of date.
+  expect is_asking(tab) == not (is_heard and is_outdated)
+  if is_asking(tab) { tab.click("Replace") }
+  expect saved_game(tab)
+    == if is_outdated { theirs } else { with_code(theirs, :harbor, Codebook.starter()) }
+  expect tab.screen().contains("Nothing was replaced") == (change is :this_code | :that_code)
+}
+
+test "a line that this tab hasn't heard of isn't dropped for want of a question" {
+  tab = open_codebook(starter_under([:balanced]))
+  theirs = after(:this_code, saved_game(tab))
+  store_game(tab, theirs, is_heard: false)
+  replace_with(tab, each("The starter code", fog_code))
+  expect saved_game(tab) == theirs
 }
