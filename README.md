@@ -33,9 +33,10 @@ Six more must hold of descriptions:
 8. Copying leaves every existing line's name, conditions and pattern as they were, and in the same order.
 9. One Undo takes back the whole copying.
 
-One must hold of your work:
+Two must hold of your work:
 
 10. The page never shows an unsaved change without a warning that it isn't saved.
+11. No line that you wrote is dropped by "Replace with…" unless you agreed to it.
 
 When a move can't be saved:
 
@@ -43,6 +44,12 @@ When a move can't be saved:
 - Once there's room, the next move is saved, along with all that the tab was holding.
 - If another tab saves first, this one takes that game, and says that its own unsaved changes were lost, until you press "OK". It then saves as usual.
 - The warning reads the same when room isn't the trouble: if the browser blocks storage, or a tab with unsaved changes finds a save that it can't read. That save is left alone, and the tab needs a reload.
+
+"Replace with…" works like this:
+
+- It asks first just when the new code lacks a line of your own, and says how many would go. A line stays if the new code has one with exactly its name and conditions, on any pattern.
+- Cancelling changes nothing. Replacing is one revision, so Undo brings the old code back, but not after a reload.
+- If another tab changes either code, or the sea, while it's asking, the question goes and nothing is replaced. The editor says so, until you try again or leave Codebook.
 
 Your own descriptions work like this:
 
@@ -83,7 +90,6 @@ These were decided here:
 - A tab that's still running an earlier version plays by its rules. When it saves, waiting hands take the newest code, and every round is labeled as an earlier version's, though no cost changes. It can't read a game that has a line of your own. It says so, and a move there, without a reload, saves a new game in its place.
 - Tabs share one game, and the choice of sea. A tab that's behind drops a signal if another has played or replaced the hand, an edit if another has changed the code, and "Deal again" in either case. It then catches up. A draft isn't dropped, but checked against the new code.
 - Each sea has its own Undo, which lasts until you reload, or another tab changes that sea's code.
-- "Replace with…" doesn't ask first. Undo brings the old code back, but not after a reload.
 
 ## What's proved
 
@@ -109,6 +115,7 @@ The rules are in site/src/rules/, which has no vars or views. The proofs take th
 - Tidying a description, which sorts its conditions and drops any of 0 to 7, doesn't change which hands fit (conditions.stet).
 - A draft is saved just when its sea's newest code allows its name and hands, and has a place for it. A new line needs room, and an edit needs the description that was opened to be there still. A refusal changes nothing (drafts.stet).
 - A saved draft goes on top if it's new. An edit replaces only its own description, and every line keeps its place and pattern (drafts.stet).
+- "Replace with…" only drops a line of your own after you say yes, and only while the sea and both codes are as they were when it asked (replacements.stet). The yes rests on Stet's experimental model of a page (app.stet). That the menu has no other way to change a code, the number that it gives, and when it doesn't ask are only tested.
 - No change to a code, by a draft or otherwise, changes a logged round, a waiting hand's code or another sea. So it can't change which signals you may send for that hand, or what comes of them (drafts.stet, save.stet).
 
 **Copying for the other suits**

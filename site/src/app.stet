@@ -8,6 +8,7 @@ import ./help { Help }
 import ./logbook { Logbook }
 import ./pending_changes { PendingChanges }
 import ./play { Play }
+import ./rules/replacements { Replacement }
 import ./rules/save { Save }
 import ./rules/seas
 import ./rules/station { Station }
@@ -21,6 +22,11 @@ import ./writer { Writer }
 // A log is only cleared after a yes, and no move gets around that by starting a new game.
 claim before Station.clear_log(_, _) { dialog.confirm returned true }
 claim never uses Save.new except [saving.first_save]
+
+// "Replace with…" only drops a line of your own after a yes.
+claim before Replacement.make_in(replacement, _) {
+  replacement.lines_lost() == 0 or dialog.confirm returned true
+}
 
 view Page() {
   <SaveWarnings/>

@@ -1,13 +1,12 @@
 // Writing the codebook.
 import icons { Icon }
 import extra/sortable { Sortable }
-import widgets/menus
 import ./copier { Copier }
 import ./game
 import ./pattern_keys { PatternKeys }
-import ./rules/codebook { Codebook, Line }
+import ./replacer { NothingReplaced, ReplaceMenu }
+import ./rules/codebook { Line }
 import ./rules/descriptions { Description }
-import ./rules/seas { Sea }
 import ./signs { Meaning, share_of_hands }
 import ./writer { EditButton }
 
@@ -18,6 +17,7 @@ pub view Editor() {
 
   <section class="panel editor">
     <header><h2>"Your code for {game.sea.title}"</h2><Toolbar/></header>
+    <NothingReplaced/>
     <p class="note">
       "Tap a mark to change it. Drag lines to reorder them, since a hand takes the first that fits. Static never changes a pattern’s length."
     </p>
@@ -57,17 +57,7 @@ view Toolbar() {
     >
       <Icon name={icons.redo_2}/>
     </button>
-    <menus.Menu>
-      view label() { "Replace with…" }
-      <menus.MenuItem on.click={game.revise(book => book = Codebook.starter())}>
-        "The starter code"
-      </menus.MenuItem>
-      for sea in Sea.all if sea != game.sea {
-        <menus.MenuItem on.click={game.copy_book_from(sea)}>
-          "Your code for {sea.title}"
-        </menus.MenuItem>
-      }
-    </menus.Menu>
+    <ReplaceMenu/>
   </div>
 }
 

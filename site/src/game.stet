@@ -4,6 +4,7 @@ import extra/undo
 import ./rules/cards { Deal }
 import ./rules/codebook { Codebook }
 import ./rules/drafts { Draft }
+import ./rules/replacements { Replacement }
 import ./rules/rounds { Call }
 import ./rules/seas { Sea }
 import ./saving
@@ -87,7 +88,12 @@ pub fn revise(change: fn(edit Codebook)) {
   keep(draft => draft.history.change(edit draft.book, change))
 }
 
-pub fn copy_book_from(other: Sea) { revise(draft => draft = saving.current.station(other).book) }
+// Returns false if another tab has changed what the replacement was chosen for.
+pub fn replace_book(replacement: Replacement) -> Bool {
+  if not saving.change(it => replacement.make_in(edit it)) { return false }
+  record_revision(replacement.seen.sea, replacement.seen.book, replacement.book)
+  true
+}
 
 pub fn undo_revision() { keep(draft => draft.history.undo(edit draft.book)) }
 pub fn redo_revision() { keep(draft => draft.history.redo(edit draft.book)) }
@@ -109,14 +115,18 @@ pub fn save_draft(draft: Draft) -> Bool {
   })
 
   if refusal is not none { return false }
-  if after == before { return true }
-  var steps = if @revisions.get(draft.sea) is some(kept) and kept.book == before {
+  record_revision(draft.sea, before, after)
+  true
+}
+
+fn record_revision(revised: Sea, before: Codebook, after: Codebook) {
+  if after == before { return }
+  var steps = if @revisions.get(revised) is some(kept) and kept.book == before {
     kept.history
   } else {
     undo.History<Codebook>.new()
   }
 
   steps.record(before)
-  @revisions[draft.sea] = Revisions { book: after, history: steps }
-  true
+  @revisions[revised] = Revisions { book: after, history: steps }
 }

@@ -149,7 +149,9 @@ test "a yes counts just while both codes and the sea are as they were, even in a
   if is_asking(tab) { tab.click("Replace") }
   expect saved_game(tab)
     == if is_outdated { theirs } else { with_code(theirs, :harbor, Codebook.starter()) }
-  expect tab.screen().contains("Nothing was replaced") == (change is :this_code | :that_code)
+  expect tab.screen().contains("Nothing was replaced") == is_outdated
+  for step in ["Log", "Codebook"] { tab.click(step) }
+  expect not tab.screen().contains("Nothing was replaced")
 }
 
 test "a line that this tab hasn't heard of isn't dropped for want of a question" {
