@@ -162,3 +162,9 @@ test "a tap copies a line on a phone, where a refusal comes into view" {
   shown = tab.bounding_box(css(".copier .alert"))
   expect shown.y > 0.0 and shown.y + shown.height <= tab.bounding_box(css(".pinned")).y
 }
+
+test "a copy is named for its own suit, where the original has a symbol or a singular" {
+  tab = open_codebook(starter_under([written("One Heart ♥", "hearts:1-1")]))
+  tab.click("Copy for other suits: One Heart ♥")
+  expect titles(tab)[..4] == ["One Heart ♥", "One Spade ♠", "One Club ♣", "One Diamond ♦"]
+}

@@ -29,15 +29,20 @@ test "only a line with a condition on exactly one suit has copies" {
     == ["Spades, none", "Hearts, none", "Clubs, none"]
 }
 
-test "a name has its suit's word replaced, or else gains a symbol" {
+test "a name has its suit's word and symbol replaced, or else gains a symbol" {
   (name, for_spades) = each(
     ("Big hearts", "Big spades"),
     ("Hearts, hearts, Hearts", "Spades, spades, Spades"),
     ("BigHearts", "BigSpades"),
     ("hearts, no clubs", "spades, no clubs"),
     ("No spades", "No spades ♠"),
-    ("HEARTS", "HEARTS ♠"),
-    ("One heart ♥", "One heart ♥ ♠"),
+    ("HEARTS", "SPADES"),
+    ("One heart ♥", "One spade ♠"),
+    ("Big ♥", "Big ♠"),
+    ("Singleton heart", "Singleton spade"),
+    ("One Heart ♥", "One Spade ♠"),
+    ("Hearty", "Hearty ♠"),
+    ("Big ♡ H hEaRtS", "Big ♡ H hEaRtS ♠"),
   )
   expect copies_of(own(name, "hearts:1-1"))[0].name == for_spades
 }
@@ -77,6 +82,11 @@ test "every copy that's at fault is named, and then none is added" {
   twin = own("Gems", "diamonds:3-7,low:0-2")
   (original, others, expected): (Own, List<Own>, List<Obstacle>) = each(
     (big, [clubs], [:refused("Big clubs", :name_taken(:own(clubs)))]),
+    (
+      own("Singleton heart and aces", "hearts:1-1"),
+      [],
+      [:refused("Singleton diamond and aces", :long_name)],
+    ),
     (
       own("Long and shapely hearts", "hearts:3-7,high:5-7"),
       [],
