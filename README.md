@@ -67,7 +67,8 @@ Such a line also offers "Copy for other suits":
 
 - That adds a copy for each other suit, just below the original, in the order spades, hearts, clubs, diamonds. Each in turn gets the pattern that a new line would. It's one revision, and the copies are then ordinary lines.
 - A copy has the same conditions, on its own suit. For a suit of the other color, black and red trade places too.
-- In the name, "hearts" becomes "spades" and "Hearts" becomes "Spades", wherever they appear, even inside a longer word. A name with neither form, such as "Tempest" or "HEARTS", gains a space and the suit's symbol.
+- In the name, the original suit's symbol is swapped, and so is its word, singular or plural, in lower case, capitalized or all in capitals. The form is kept, so "One Heart ♥" gives "One Spade ♠". A plural counts anywhere, as in "BigHearts", and a singular only where no letter touches it. A name with none of these, such as "Tempest" or "Hearty", gains a space and the suit's symbol.
+- Other spellings, such as "♡", "H" or "hEaRtS", stay as they are, so "Big ♡" gives "Big ♡ ♠".
 - Nothing is added if the code lacks room for all three, or a name would be too long or is taken. Nor is it if a copy would fit exactly the same hands as another line, which rule 4 forbids. The page names each copy that's at fault, and says why, until the way is clear or you leave Codebook. After a copying, the focus goes to the first copy.
 
 These were decided here:
