@@ -184,6 +184,12 @@ test "every copy that's at fault is named, and then none is added" {
   expect book == starter_under(others + [original])
 }
 
+test "a copy's name is taken by one that differs only in spaces or invisible characters" {
+  clubs = own(each("Big\u{a0}clubs", "Big  clubs", "Big clu\u{200b}bs"), "clubs:5-7")
+  expect obstacles(starter_under([clubs, big]), big)
+    == [:refused("Big clubs", :name_taken(:own(clubs)))]
+}
+
 test "a symbol and its space count towards a name's 24 characters" {
   for (size, refused) in [(22, 0), (23, 3)] {
     original = own("🌊".repeat(size), "clubs:5-7")

@@ -1,3 +1,4 @@
+import random { Rng }
 import ./helpers { big_hearts, conditions_of, full_book, pattern, starter_with, written }
 
 fn new_draft(name: Str, text: Str = "clubs:2-3") -> Draft {
@@ -75,4 +76,74 @@ test "an edit keeps the place and the pattern that its line has by then" {
   expect edit_of_big_hearts("Tempest", "hearts:5-7").save_in(edit game) is none
   expect game.station(:fog).book.lines[6]
     == Line { description: written("Tempest", "hearts:5-7"), pattern: pattern("-.-.") }
+}
+
+// These are from Unicode's lists of White_Space and Default_Ignorable_Code_Point.
+const spaces: List<Text> = [
+  " ",
+  "\t",
+  "\u{a0}",
+  "\u{1680}",
+  "\u{2003}",
+  "\u{2028}",
+  "\u{202f}",
+  "\u{3000}",
+]
+
+const invisibles: List<Text> = [
+  "\u{ad}", "\u{34f}", "\u{180e}", "\u{200b}", "\u{200d}", "\u{202e}", "\u{2060}", "\u{3164}",
+  "\u{fe0f}", "\u{feff}", "\u{e0041}",
+]
+
+fn padding(edit rng: Rng, choices: [Text]) -> Text { rng.sample(choices, rng.below(3)).join("") }
+
+// One of the many ways to type these words that read the same.
+fn disguised(words: [Text], edit rng: Rng) -> Text {
+  var name = padding(edit rng, spaces + invisibles)
+  for at, word in words {
+    if at > 0 {
+      name += spaces[rng.below(spaces.size)] + padding(edit rng, spaces + invisibles)
+    }
+
+    cased = if rng.below(2) == 0 { unicode.upper(word) } else { word }
+    for char in (if rng.below(2) == 0 { unicode.nfd(cased) } else { cased }).chars {
+      name.push_char(char)
+      if rng.below(6) == 0 { name += padding(edit rng, invisibles) }
+    }
+  }
+
+  name + padding(edit rng, spaces + invisibles)
+}
+
+// No two read the same. The last has a Cyrillic letter, which only looks like "a".
+const readings: List<List<Text>> = [
+  [],
+  ["Mostly", "red"],
+  ["a", "b"],
+  ["ab"],
+  ["b", "a"],
+  ["é", "b"],
+  ["e", "b"],
+  ["\u{430}", "b"],
+]
+
+test "however two names are typed, they clash just when they read the same" (seed: u32) {
+  var rng = random.new(seed)
+  for words in readings {
+    (name, theirs) = (disguised(words, edit rng), readings[rng.between(2, readings.size - 1)])
+    other = written(disguised(theirs, edit rng), "clubs:1-1")
+    expected: Refusal? = if words.is_empty() {
+      :no_name
+    } else if unicode.grapheme_count(unicode.trim(name)) > 24 {
+      :long_name
+    } else if words == ["Mostly", "red"] {
+      :name_taken(:mostly_red)
+    } else if words == theirs {
+      :name_taken(other)
+    } else {
+      none
+    }
+
+    expect new_draft(name).refusal_in(starter_with(other)) == expected
+  }
 }
