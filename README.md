@@ -33,10 +33,11 @@ Six more must hold of descriptions:
 8. Copying leaves every existing line's name, conditions and pattern as they were, and in the same order.
 9. One Undo takes back the whole copying.
 
-Two must hold of your work:
+Three must hold of your work:
 
 10. The page never shows an unsaved change without a warning that it isn't saved.
 11. No line that you wrote is dropped by "Replace with…" unless you agreed to it.
+12. Every game that an earlier version could open still opens, with the same names, codes and logs.
 
 When a move can't be saved:
 
@@ -54,7 +55,9 @@ When a move can't be saved:
 Your own descriptions work like this:
 
 - One has a name and one to four conditions, and fits the hands that meet them all. A condition gives the least and most of one count: spades, hearts, clubs, diamonds, high, low, black or red cards. No count appears twice, 0 to 7 is dropped, and the meaning is written in that order.
-- A name is trimmed, and has 1 to 24 characters, counted as they're seen, so an emoji or an accented letter is one. Ignoring case, it can't belong to one of the twenty, or to another line of the code.
+- A name is trimmed, and has 1 to 24 characters, counted as they're seen, so an emoji or an accented letter is one. It can't belong to one of the twenty, or to another line of the code, and that goes for copies too.
+- Names are compared ignoring case, the characters that Unicode calls default ignorable, and spaces at the ends, and any run of spaces, of any kind, counts as one. A name with nothing left is refused as empty. One that's accepted is only trimmed. Letters that merely look alike, such as a Latin and a Cyrillic "a", still differ.
+- Names are checked as a draft or a copy is saved, and not as a game is read. So an earlier version's lines keep names that would now be refused, and can be sent. To save an edit of one, you have to give it a name that's allowed.
 - A code has up to thirty lines, counting "Anything else", which fits every hand. A save or an addition that would break that, or rule 4, is refused with the reason. Lines may overlap, or be hidden.
 - A new line goes at the top, with the shortest unused pattern. An edited one keeps its place and pattern, and copies in other seas are left alone. A save is one revision, or none if it changes nothing.
 - A draft lasts until you save, cancel or reload. It's checked against the newest code of the sea where it was opened, and is saved there, even if another tab has moved to another sea.

@@ -51,7 +51,7 @@ pub fn refusal_beside(description: Description, others: [Description]) -> Refusa
   }
 
   name = description.title()
-  if name.is_empty() { return :no_name }
+  if reading_of(name).is_empty() { return :no_name }
   if unicode.grapheme_count(name) > max_name_length { return :long_name }
   if presets.first_where(preset => is_named(preset, name)) is some(preset) {
     return :name_taken(preset)
@@ -66,12 +66,19 @@ pub fn refusal_beside(description: Description, others: [Description]) -> Refusa
 }
 
 fn is_named(description: Description, name: Str) -> Bool {
-  unicode.name_key(description.title()) == unicode.name_key(name)
+  reading_of(description.title()) == reading_of(name)
+}
+
+// What names are compared by. It ignores case, invisible characters, and the kind and number of
+// spaces between words.
+fn reading_of(name: Str) -> Text {
+  visible = unicode.split_where(name, unicode.is_default_ignorable).join("")
+  unicode.name_key(unicode.words(visible).join(" "))
 }
 
 pub spec fn is_allowed_beside(description: Description, others: [Description]) -> Bool {
   name = description.title()
-  not name.is_empty()
+  not reading_of(name).is_empty()
     and unicode.grapheme_count(name) <= 24
     and (every preset in presets { not is_named(preset, name) })
     and fits_some_hand(description)
@@ -89,7 +96,7 @@ spec fn Draft.is_allowed_in(self, book: Codebook) -> Bool {
   }
 
   has_a_place
-    and not name.is_empty()
+    and not reading_of(name).is_empty()
     and unicode.grapheme_count(name) <= 24
     and (every preset in presets { not is_named(preset, name) })
     and fits_some_hand(@description())
