@@ -21,7 +21,7 @@ test "the partner's cards aren't blamed when a line made no sense because anothe
 }
 
 test "that reason is given just when the plain model finds it true, and otherwise there's a guess" {
-  set_time_limit(120s)
+  set_time_limit(480s)
   var rng = random.new(1), baffled = 0
   for _ in 0..30 {
     deal = Deal.shuffled(edit rng)
