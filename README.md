@@ -151,7 +151,7 @@ The rules are in site/src/rules/, which has no vars or views. The proofs take th
 
 **No panics**
 
-- For any codebook and log, nothing panics in editing the book, checking or saving a draft, copying a line, dealing, sending, the partner's decision, scoring, ranking mix-ups or adding up a sea trial. The partner always reaches a decision.
+- For any codebook and log, nothing panics in editing the book, checking or saving a draft, copying a line, replacing a code, dealing, sending, the partner's decision, scoring, ranking mix-ups or adding up a sea trial. The partner always reaches a decision.
 - That leaves out rounding a trial's rating, the page's views and handlers, and running out of memory.
 
 ## What's checked at run time

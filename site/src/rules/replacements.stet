@@ -10,7 +10,7 @@ must not panic
 pub type Replacement { pub readonly seen: Seen, source: Sea?, pub readonly book: Codebook }
 
 pub fn Replacement.new(game: Save, source: Sea?) -> Replacement {
-  claim result.is_current_in(game)
+  claim result.is_current_in(game) and result.source == source
 
   Replacement { seen: game.station(game.sea).seen(), source, book: code_of(source, game) }
 }
@@ -50,7 +50,16 @@ pub fn Replacement.make_in(self, edit game: Save) -> Bool {
   // If there was nothing to ask about, no sea loses a line of the player's own, even one that was
   // written since.
   claim if @lines_lost() == 0 {
-    every sea: Sea { keeps_own_lines((old game).station(sea).book, game.station(sea).book) }
+    every sea: Sea {
+      keeps_own_lines((old game).station(sea).book, game.station(sea).book)
+    }
+  }
+
+  // A yes is never applied to another sea or other codes than those that were asked about.
+  claim if result and not keeps_own_lines(before, @book) {
+    (old game).sea == @seen.sea
+      and before == @seen.book
+      and every sea: Sea { @source != sea or (old game).station(sea).book == @book }
   }
 
   if @lines_lost() > 0 and not @is_current_in(game) { return false }
