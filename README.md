@@ -82,6 +82,8 @@ These were decided here:
 - A round is a mix-up if its cost isn't zero, or your partner's first guess isn't the line that you sent, whether or not a mark flipped. Doubles count, and luck counts against the losses of the same mix-up.
 - A round that an earlier version saved keeps its cost, which counts only what the flips took. "If understood" goes by that cost, and the log says when it has such rounds.
 - The log lists up to six mix-ups that have a net loss. Those of lines in the newest code come first, and then those marked "since revised", each costliest first. A line counts as revised unless the newest code has one with the same hands and pattern.
+- Two rows of the ranking can read the same, once the guessed line's conditions have been edited.
+- In a light high-contrast theme, the marks and the handles for dragging are faint.
 - Each hand is played by the code that it was dealt under: the lines that you may send, the first fit, your partner's reading and the cost. A hand that an earlier version saved counts as dealt under the saved code.
 - Whenever the list of signals appears, it's scrolled to show the first fit. That moves neither the page nor the focus.
 - After a deal on Play, all seven cards are on the screen, and the first fit has the focus and shows in its list. On a phone the list is shortened to fit below the cards. Where the window still can't show both, the cards come first.
@@ -91,7 +93,8 @@ These were decided here:
 - Codes and logs are in one save. So logs that fill the storage stop codes from being saved too, and one unreadable round makes the whole game unreadable.
 - A round takes about 900 bytes, or about 1,600 if its line and guesses are long ones of your own, so a browser has room for a few thousand.
 - The game is saved from the first hand on, and outlasts a crash of the browser. One that an earlier version saved is moved as the page opens, and that version then no longer finds it. If there's no room to copy it, it's played where it is, and a crash can take its last minute. If another tab then moves it, this one follows.
-- A tab that's still running an earlier version plays by its rules. When it saves, waiting hands take the newest code, and every round is labeled as an earlier version's, though no cost changes. It can't read a game that has a line of your own. It says so, and a move there, without a reload, saves a new game in its place.
+- A tab that's still running an earlier version plays by its rules. When it saves, waiting hands take the newest code, and every round is labeled as an earlier version's, though no cost changes. It can't read a game that has a line of your own. If it was left open while a newer version saved that game, it says that it can't read or save it, and the game is unharmed. But if the earlier version is opened afterwards, as in a rollback, its first move saves a new game in its place.
+- A tab that's still on a version from before the save was moved turns into a new game, and what's done there is lost.
 - Tabs share one game, and the choice of sea. A tab that's behind drops a signal if another has played or replaced the hand, an edit if another has changed the code, and "Deal again" in either case. It then catches up. A draft isn't dropped, but checked against the new code.
 - Each sea has its own Undo, which lasts until you reload, or another tab changes that sea's code.
 
