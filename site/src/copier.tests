@@ -1,5 +1,5 @@
 import test_tabs { BrowserTab, css, wait }
-import ./pages { open_codebook, saved_harbor, store_station, write_line }
+import ./pages { lines_shown, open_codebook, saved_harbor, store_station, write_line }
 import ./rules/codebook { Codebook }
 import ./rules/descriptions { Description }
 import ./rules/extents { Census }
@@ -11,7 +11,6 @@ with test_tabs
 
 const copy_big_hearts = "Copy for other suits: Big hearts"
 
-fn titles(tab: BrowserTab) -> List<Text> { tab.texts(css(".line .title")) }
 fn refusals(tab: BrowserTab) -> List<Text> { tab.texts(css(".copier .alert")) }
 
 test "the copies go below the original, as one revision that outlasts a reload" {
@@ -23,7 +22,7 @@ test "the copies go below the original, as one revision that outlasts a reload" 
   tab.click(copy_big_hearts)
   wait(1s)
   copied = saved_harbor(tab).book
-  expect titles(tab)[..5]
+  expect lines_shown(tab)[..5]
     == ["Big hearts", "Big spades", "Big clubs", "Big diamonds", "Mostly high"]
   expect copied.lines[..4].map(line => line.pattern) == [".", "-", ".--", ".-."].map(pattern)
   expect tab.texts(css(".usage"))[..5]
@@ -36,7 +35,7 @@ test "the copies go below the original, as one revision that outlasts a reload" 
   tab.click("Redo")
   tab.reload()
   tab.click("Codebook")
-  expect saved_harbor(tab).book == copied and titles(tab)[3] == "Big diamonds"
+  expect saved_harbor(tab).book == copied and lines_shown(tab)[3] == "Big diamonds"
 }
 
 test "a line is copied where it stands, and editing one copy leaves the others alone" {
@@ -46,7 +45,7 @@ test "a line is copied where it stands, and editing one copy leaves the others a
   book.move_above(tempest, :long_spades)
   tab = open_codebook(book)
   tab.click("Copy for other suits: Tempest")
-  expect titles(tab)[1..7]
+  expect lines_shown(tab)[1..7]
     == ["Mostly low", "Tempest", "Tempest ♠", "Tempest ♥", "Tempest ♦", "Long in spades"]
   expect tab.texts(css(".line small"))[3..6] == [
     "4 or more spades, 6 or more black cards",
@@ -73,9 +72,9 @@ test "copying is only offered for a line of your own with a condition on exactly
       ]
     )
   )
-  expect titles(tab).size == 23 and tab.texts(css(".copier")) == ["Copy for other suits"]
+  expect lines_shown(tab).size == 23 and tab.texts(css(".copier")) == ["Copy for other suits"]
   tab.click("Copy for other suits: Diamonds, none")
-  expect titles(tab)[1..4] == ["Spades, none", "Hearts, none", "Clubs, none"]
+  expect lines_shown(tab)[1..4] == ["Spades, none", "Hearts, none", "Clubs, none"]
   expect tab.texts(css(".line .own")) == ["D♦", "S♠", "H♥", "C♣", "Mi", "Fo"]
 }
 
@@ -115,7 +114,7 @@ test "a code of 28 lines has no room, until a line is removed" {
   }
 
   for step in ["Redo", copy_big_hearts] { tab.click(step) }
-  expect titles(tab).size == 30 and refusals(tab).is_empty()
+  expect lines_shown(tab).size == 30 and refusals(tab).is_empty()
   expect tab.is_visible("This code is full, at 30 lines. Remove one to add another.")
 }
 
@@ -124,7 +123,7 @@ test "copying doesn't erase a code that this tab hasn't heard of" {
   theirs = starter_under([big_hearts, :balanced])
   store_station(tab, dealt_under(theirs, big_hearts_deal()), is_heard: false)
   tab.click(copy_big_hearts)
-  expect saved_harbor(tab).book == theirs and titles(tab)[..2] == ["Balanced", "Big hearts"]
+  expect saved_harbor(tab).book == theirs and lines_shown(tab)[..2] == ["Balanced", "Big hearts"]
 }
 
 test "the keys alone can copy a line, and the focus goes to the first copy" {
@@ -132,14 +131,14 @@ test "the keys alone can copy a line, and the focus goes to the first copy" {
   tab = open_codebook(starter_under([big_hearts]))
   tab.focus("Remove Big hearts")
   for key in ["tab", each("enter", "space")] { tab.press(key) }
-  expect titles(tab).size == 11 and tab.is_focused("Edit Big spades")
+  expect lines_shown(tab).size == 11 and tab.is_focused("Edit Big spades")
 }
 
 test "a double click copies once, and isn't refused" {
   set_time_limit(120s)
   tab = open_codebook(starter_under([big_hearts]))
   tab.double_click(copy_big_hearts)
-  expect titles(tab).size == 11 and refusals(tab).is_empty()
+  expect lines_shown(tab).size == 11 and refusals(tab).is_empty()
 }
 
 test "a tap copies a line on a phone, where a refusal comes into view" {
@@ -156,7 +155,7 @@ test "a tap copies a line on a phone, where a refusal comes into view" {
   for _ in 0..2 {
     tab.tap("Copy for other suits: {wide.title()}")
     wait(1s)
-    expect titles(tab).size == 11 and not tab.overflows_horizontally(css("html"))
+    expect lines_shown(tab).size == 11 and not tab.overflows_horizontally(css("html"))
   }
 
   shown = tab.bounding_box(css(".copier .alert"))
@@ -166,5 +165,5 @@ test "a tap copies a line on a phone, where a refusal comes into view" {
 test "a copy is named for its own suit, where the original has a symbol or a singular" {
   tab = open_codebook(starter_under([written("One Heart ♥", "hearts:1-1")]))
   tab.click("Copy for other suits: One Heart ♥")
-  expect titles(tab)[..4] == ["One Heart ♥", "One Spade ♠", "One Club ♣", "One Diamond ♦"]
+  expect lines_shown(tab)[..4] == ["One Heart ♥", "One Spade ♠", "One Club ♣", "One Diamond ♦"]
 }

@@ -1,7 +1,7 @@
 // What's on the screen after a deal.
 import random
 import test_tabs { BrowserTab, css, wait }
-import ./pages { hearts_station, open_at, saved_harbor, store_station }
+import ./pages { hearts_station, open_at, saved_harbor, shows_first_fit, store_station }
 import ./rules/codebook { Codebook }
 import ./rules/helpers { book_of, calm, dealt_under, full_book, hearts_deal, random_book }
 import ./rules/rounds { Call }
@@ -41,18 +41,14 @@ fn shows_hand(tab: BrowserTab, height: Int, top: F64 = 0.0) -> Bool {
   tab.count(css(".yours li")) == 7 and is_between(tab, css(".yours li"), top, F64(height))
 }
 
-fn offers_first_fit(tab: BrowserTab) -> Bool {
-  list = tab.bounding_box(css(".radio ul"))
-  tab.is_focused(css(".called")) and is_between(tab, css(".called"), list.y, list.y + list.height)
-}
-
 test "on a phone, every way of dealing shows the cards and the first fit, which Enter sends" {
   set_time_limit(120s)
   (way, (width, height)) = (Way.all[each(0..3)], each((360, 640), (390, 664)))
   tab = open_before_deal(way, each(Codebook.starter(), full_book()), width, height)
   tab.click(way.button)
   wait(1s)
-  expect shows_hand(tab, height) and offers_first_fit(tab)
+  expect shows_hand(tab, height)
+  expect shows_first_fit(tab) and tab.is_focused(css(".called"))
   expect is_between(tab, css(".called"), 0.0, F64(height))
   first_fit = tab.texts(css(".called .title"))
   tab.press("enter")
@@ -64,7 +60,8 @@ test "in a large window, Next deal doesn't move the page" {
   tab = open_before_deal(:next, each(Codebook.starter(), full_book()), 1280, 800)
   tab.click("Next deal")
   wait(1s)
-  expect tab.bounding_box(css("main")).y == 0.0 and shows_hand(tab, 800) and offers_first_fit(tab)
+  expect tab.bounding_box(css("main")).y == 0.0 and shows_hand(tab, 800)
+  expect shows_first_fit(tab) and tab.is_focused(css(".called"))
 }
 
 test "in any window, with any code, a deal shows the cards, and the first fit too if there's room" {
@@ -82,7 +79,8 @@ test "in any window, with any code, a deal shows the cards, and the first fit to
     tab.click(way.button)
     wait(1s)
     top = if is_full { tab.bounding_box(css(".save-warnings")).height } else { 0.0 }
-    expect shows_hand(tab, height, top: top) and offers_first_fit(tab)
+    expect shows_hand(tab, height, top: top)
+    expect shows_first_fit(tab) and tab.is_focused(css(".called"))
     if height >= 600 { expect is_between(tab, css(".called"), top, F64(height)) }
   }
 }

@@ -1,5 +1,5 @@
 import test_tabs { BrowserTab, css, open_tab, wait }
-import ./pages { hearts_station, open_at, saved_harbor }
+import ./pages { hearts_station, lines_shown, open_at, saved_harbor }
 import ./rules/helpers { pattern }
 
 with test_tabs
@@ -76,7 +76,7 @@ test "Undo can't erase another tab's work" {
   second.click("Add Mostly red")
   wait(100ms)
   expect first.is_disabled("Undo")
-  expect first.texts(css(".line .title"))[..2] == ["Mostly red", "Balanced"]
+  expect lines_shown(first)[..2] == ["Mostly red", "Balanced"]
 }
 
 test "a double click adds or removes just one line" {

@@ -3,9 +3,10 @@ import json
 import random
 import test_tabs { BrowserTab, css, open_blank_tab, open_tab, wait }
 import ./pages {
-  hearts_station, open_at, saved_game, saved_harbor, storage_key, store_station, write_line,
+  hearts_station, lines_shown, open_at, play_deal, saved_game, saved_harbor, storage_key,
+  store_station, write_line,
 }
-import ./rules/helpers { big_hearts, dealt_under, hearts_deal, starter_under }
+import ./rules/helpers { big_hearts, dealt_under, hearts_deal, starter_under, with_code }
 import ./rules/save { Save }
 import ./rules/seas { Sea }
 
@@ -17,13 +18,6 @@ fn is_warned(tab: BrowserTab) -> Bool {
 
 fn tells_of_loss(tab: BrowserTab) -> Bool {
   tab.is_visible("Another tab saved the game, so this tab’s unsaved changes were lost.")
-}
-
-fn play_deal(tab: BrowserTab) {
-  tab.click("Send Anything else")
-  wait(3s)
-  tab.click("Next deal")
-  wait(1s)
 }
 
 fn write_five_spades(tab: BrowserTab) {
@@ -38,11 +32,6 @@ fn clear_log(tab: BrowserTab) {
 fn rounds_shown(tab: BrowserTab) -> Int {
   tab.click("Log")
   tab.count(css("tbody tr"))
-}
-
-fn lines_shown(tab: BrowserTab) -> List<Text> {
-  tab.click("Codebook")
-  tab.texts(css(".line .title"))
 }
 
 test "the warning stays on every screen until there's room, and then all that was held is saved" {
@@ -66,7 +55,9 @@ test "the warning stays on every screen until there's room, and then all that wa
   tab.click("Add Balanced")
   expect not is_warned(tab) and not tells_of_loss(tab)
   tab.reload()
-  expect rounds_shown(tab) == 2 and lines_shown(tab)[..2] == ["Balanced", "Five spades"]
+  expect rounds_shown(tab) == 2
+  tab.click("Codebook")
+  expect lines_shown(tab)[..2] == ["Balanced", "Five spades"]
 }
 
 // One round is saved, and the tab is holding a second. There's then room for another tab's move.
@@ -96,7 +87,9 @@ test "a tab that couldn't save follows another to its sea, says what it lost, an
   play_deal(tab)
   expect not is_warned(tab)
   tab.reload()
-  expect rounds_shown(tab) == 1 and lines_shown(tab)[0] == "Five spades"
+  expect rounds_shown(tab) == 1
+  tab.click("Codebook")
+  expect lines_shown(tab)[0] == "Five spades"
 }
 
 test "a tab that couldn't save takes the rounds that another has played, and adds to them" {
@@ -108,7 +101,9 @@ test "a tab that couldn't save takes the rounds that another has played, and add
   expect rounds_shown(tab) == 3 and tells_of_loss(tab)
   write_five_spades(tab)
   tab.reload()
-  expect saved_harbor(tab).log == theirs and lines_shown(tab)[0] == "Five spades"
+  expect saved_harbor(tab).log == theirs
+  tab.click("Codebook")
+  expect lines_shown(tab)[0] == "Five spades"
 }
 
 // What tells two versions of a game apart, in the two seas that these tests visit.
@@ -172,6 +167,7 @@ test "however two tabs' moves and full storage mix, each shows the saved game or
     for at, tab in tabs {
       shown = holders[at].unsaved else saved
       expect tab.attribute(shown.sea.title, "aria-pressed") == "true"
+      tab.click("Codebook")
       expect lines_shown(tab).size == shown.lines[Int(shown.sea)]
       expect rounds_shown(tab) == shown.rounds[Int(shown.sea)]
       expect is_warned(tab) == (shown != saved) and tells_of_loss(tab) == holders[at].has_lost
@@ -217,8 +213,7 @@ test "if room is made by erasing the save, the next move saves all that the tab 
 test "a tab that had no room to move an earlier version's game follows it when another tab does" {
   set_time_limit(120s)
   tab = open_blank_tab()
-  var earlier = Save(1)
-  expect earlier.revise(earlier.station(:harbor).seen(), starter_under([big_hearts]))
+  earlier = with_code(Save(1), :harbor, starter_under([big_hearts]))
   tab.store(:local, storage_key, json.encode(earlier))
   tab.set_storage_full(true)
   tab.visit("/")
@@ -238,6 +233,7 @@ test "a tab that had no room to move an earlier version's game follows it when a
   expect lines_shown(tab)[..2] == ["Balanced", "Big hearts"]
   expect tells_of_loss(tab) == is_holding and not is_warned(tab)
   tab.reload()
+  tab.click("Codebook")
   expect lines_shown(tab)[..2] == ["Balanced", "Big hearts"]
   expect rounds_shown(tab) == if is_holding { 0 } else { 1 }
 }

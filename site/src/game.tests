@@ -1,7 +1,7 @@
 // The luck that the page really deals out. A test's random numbers are the same on every run.
 import random
 import test_tabs { BrowserTab, css, open_tab, wait }
-import ./pages { open_at, saved_game, saved_harbor }
+import ./pages { open_at, play_deal, saved_game, saved_harbor }
 import ./rules/cards { Card, Hand }
 import ./rules/descriptions { Description }
 import ./rules/helpers { book_of, dealt_under, hearts_deal, random_book }
@@ -10,13 +10,6 @@ import ./rules/patterns { spoken }
 import ./rules/rounds { Round }
 
 with test_tabs
-
-fn play_deal(tab: BrowserTab, meant: Description = :anything) {
-  tab.click("Send {meant.title()}")
-  wait(3s)
-  tab.press("enter")
-  wait(1s)
-}
 
 // Whether `seen` is within four standard deviations of what so many tries at that chance give.
 fn is_plausible(seen: Int, tries: Int, chance: F64) -> Bool {

@@ -1,6 +1,6 @@
 // How a line of the player's own is played and logged.
 import test_tabs { BrowserTab, css, wait }
-import ./pages { fill_draft, open_at, open_codebook, saved_harbor, store_station }
+import ./pages { fill_draft, lines_shown, open_at, open_codebook, saved_harbor, store_station }
 import ./rules/cards { Deal }
 import ./rules/helpers {
   big_hearts, big_hearts_deal, dealt_under, hand, starter_under, starter_with, written,
@@ -111,7 +111,7 @@ test "a name that looks like markup is shown as it was typed, on every screen" {
   name = `<b>2♠</b> & "co"`
   tab = open_codebook(starter_with(big_hearts))
   rewrite(tab, "Big hearts", name, "hearts:3-7,high:5-7")
-  expect tab.texts(css(".line .title"))[0] == name and tab.texts(css(".line .own")) == ["<♥"]
+  expect lines_shown(tab)[0] == name and tab.texts(css(".line .own")) == ["<♥"]
   expect tab.texts(css(".holders .sr-only")).has(name)
   store_station(tab, dealt_under(saved_harbor(tab).book, big_hearts_deal()))
   tab.click("Play")

@@ -2,6 +2,7 @@
 import json { Json }
 import test_tabs { BrowserTab, css, open_tab, wait }
 import ./rules/codebook { Codebook }
+import ./rules/descriptions { Description }
 import ./rules/helpers { big_hearts_deal, conditions_of, dealt_under, hearts_deal }
 import ./rules/save { Save }
 import ./rules/seas { Sea }
@@ -43,6 +44,23 @@ pub fn saved_game(tab: BrowserTab) -> Save {
 }
 
 pub fn saved_harbor(tab: BrowserTab) -> Station { saved_game(tab).stations[0] }
+
+// Sends a line, and goes on to the next deal, whose button has the focus by then.
+pub fn play_deal(tab: BrowserTab, meant: Description = :anything) {
+  tab.click("Send {meant.title()}")
+  wait(3s)
+  tab.press("enter")
+  wait(1s)
+}
+
+// Whether the list of signals is scrolled to where the whole first fit shows.
+pub fn shows_first_fit(tab: BrowserTab) -> Bool {
+  (list, line) = (tab.bounding_box(css(".radio ul")), tab.bounding_box(css(".called")))
+  list.y <= line.y and line.y + line.height <= list.y + list.height
+}
+
+// The names of the lines on Codebook, which has to be showing.
+pub fn lines_shown(tab: BrowserTab) -> List<Text> { tab.texts(css(".line .title")) }
 
 // Fills in the open form, with conditions such as "hearts:3-7,high:5-7" in place of those it has.
 pub fn fill_draft(tab: BrowserTab, name: Str, text: Str) {

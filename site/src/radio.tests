@@ -1,6 +1,6 @@
 // Where the list of signals is scrolled to.
 import test_tabs { BrowserTab, css, wait }
-import ./pages { open_at }
+import ./pages { open_at, shows_first_fit }
 import ./rules/helpers { big_hearts, big_hearts_deal, dealt_under, full_book }
 
 with test_tabs
@@ -16,11 +16,6 @@ fn open_with_first_fit_at(at: Int) -> BrowserTab {
 
   book.move_above(big_hearts, book.lines[at + 1].description)
   open_at(dealt_under(book, big_hearts_deal()))
-}
-
-fn shows_first_fit(tab: BrowserTab) -> Bool {
-  (list, line) = (tab.bounding_box(css(".radio ul")), tab.bounding_box(css(".called")))
-  list.y <= line.y and line.y + line.height <= list.y + list.height
 }
 
 test "the list appears scrolled to the first fit, and neither the page nor the focus moves" {

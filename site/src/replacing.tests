@@ -4,7 +4,7 @@ import test_tabs { BrowserTab, css }
 import ./pages { open_codebook, saved_game, saved_harbor, store_game, write_line }
 import ./rules/codebook { Codebook }
 import ./rules/descriptions { Description }
-import ./rules/helpers { big_hearts, calm, starter_under, starter_with, written }
+import ./rules/helpers { big_hearts, calm, starter_under, starter_with, with_code, written }
 import ./rules/rounds { Call }
 import ./rules/save { Save }
 import ./rules/seas { Sea }
@@ -21,11 +21,6 @@ fn is_asking(tab: BrowserTab) -> Bool { tab.count(css("dialog")) > 0 }
 
 fn warns_of(tab: BrowserTab, lines: Int) -> Bool {
   tab.is_visible("{lines.with_noun("line", "lines")} of your own would go.")
-}
-
-fn with_code(take game: Save, sea: Sea, book: Codebook) -> Save {
-  expect game.revise(game.station(sea).seen(), book)
-  game
 }
 
 fn open_with_copies() -> BrowserTab {

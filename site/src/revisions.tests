@@ -3,7 +3,7 @@ import test_tabs { css, open_tab, wait }
 import ./pages { hearts_station, open_at, saved_game, saved_harbor, store_game }
 import ./rules/cards { Deal }
 import ./rules/codebook { Codebook }
-import ./rules/helpers { book_of }
+import ./rules/helpers { book_of, with_code }
 import ./rules/seas { Sea }
 
 with test_tabs
@@ -67,8 +67,7 @@ test "each sea's Undo and Redo reach every version, until another tab changes th
       }
       7 => {
         theirs = with_first_mark_flipped(elsewhere.station(there).book, line)
-        expect elsewhere.revise(elsewhere.station(there).seen(), theirs)
-        store_game(tab, elsewhere)
+        store_game(tab, with_code(elsewhere, there, theirs))
         trails[Int(there)] = Trail { versions: [theirs] }
       }
       else => {

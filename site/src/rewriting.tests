@@ -1,9 +1,9 @@
 // Editing a line of the player's own, and what becomes of a draft when another tab saves.
 import test_tabs { BrowserTab, css, open_tab, wait }
-import ./pages { fill_draft, open_codebook, saved_game, saved_harbor, store_station }
+import ./pages { fill_draft, lines_shown, open_codebook, saved_game, saved_harbor, store_station }
 import ./rules/codebook { Codebook, Line }
 import ./rules/helpers {
-  big_hearts, big_hearts_deal, dealt_under, full_book, pattern, starter_with, written,
+  big_hearts, big_hearts_deal, dealt_under, full_book, starter_with, written,
 }
 
 with test_tabs
@@ -97,7 +97,7 @@ test "if it passes, it's added to that code, and Undo goes back no further" {
   theirs = starter_with(big_hearts)
   store_station(tab, dealt_under(theirs, big_hearts_deal()), is_heard: each(true, false))
   tab.click("Save")
-  expect tab.texts(css(".line .title"))[..3] == ["Mine", "Big hearts", "Mostly high"]
+  expect lines_shown(tab)[..3] == ["Mine", "Big hearts", "Mostly high"]
   tab.click("Undo")
   expect saved_harbor(tab).book == theirs and tab.is_disabled("Undo")
 }

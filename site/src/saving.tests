@@ -1,7 +1,7 @@
 import json
 import test_tabs { BrowserTab, css, open_blank_tab, open_tab, wait }
 import ./pages { saved_game, store_game }
-import ./rules/helpers { book_of, hearts_deal }
+import ./rules/helpers { book_of, hearts_deal, with_code }
 import ./rules/save { Save }
 
 with test_tabs
@@ -15,8 +15,7 @@ test "a code is saved where it outlasts a crash" {
 }
 
 fn old_game() -> Save {
-  var kept = Save(1)
-  expect kept.revise(kept.station(:harbor).seen(), book_of("mostly_red=. anything=--"))
+  var kept = with_code(Save(1), :harbor, book_of("mostly_red=. anything=--"))
   kept.clear_log(:harbor, hearts_deal())
   kept
 }

@@ -1,6 +1,6 @@
 // Moves that are made in a tab before it has heard what another has saved.
 import test_tabs { css, wait }
-import ./pages { hearts_station, open_at, saved_harbor, store_station }
+import ./pages { hearts_station, lines_shown, open_at, saved_harbor, store_station }
 import ./rules/cards { Deal }
 import ./rules/helpers { book_of, calm, dealt_under, hearts_deal }
 import ./rules/rounds { Call }
@@ -31,7 +31,7 @@ test "an edit doesn't erase a code that this tab hasn't heard of" {
   store_station(tab, recoded(), is_heard: false)
   tab.click("Add Balanced")
   expect saved_harbor(tab).book == recoded().book
-  expect tab.texts(css(".line .title")) == ["Mostly red", "Long in hearts", "Anything else"]
+  expect lines_shown(tab) == ["Mostly red", "Long in hearts", "Anything else"]
 }
 
 test "a signal isn't sent for a hand that this tab hasn't shown" {

@@ -1,5 +1,5 @@
 import test_tabs { BrowserTab, css, wait }
-import ./pages { fill_draft, open_codebook, saved_harbor, write_line }
+import ./pages { fill_draft, lines_shown, open_codebook, saved_harbor, write_line }
 import ./rules/codebook { Codebook, Line }
 import ./rules/helpers { big_hearts, full_book, pattern, starter_with }
 
@@ -33,7 +33,7 @@ test "a line is previewed, and once it's saved, it's on top like any other" {
   }
 
   wait(1s)
-  expect tab.texts(css(".line .title"))[0] == "Big hearts" and tab.texts(css(".rating")) == ["63"]
+  expect lines_shown(tab)[0] == "Big hearts" and tab.texts(css(".rating")) == ["63"]
 }
 
 test "the meaning is in the order of the counts, and a rare line's share isn't shown as zero" {

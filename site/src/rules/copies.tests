@@ -1,18 +1,21 @@
 import random
 import ./extents { Census }
-import ./helpers { big_hearts, conditions_of, full_book, pattern, random_book, random_own }
+import ./helpers {
+  as_own, big_hearts, full_book, pattern, random_book, random_own, starter_under, written,
+}
 import ./model
 
-fn own(name: Str, text: Str) -> Own { Own(name, conditions_of(text)) }
+fn copied(original: Description) -> List<Description> {
+  copies_of(as_own(original)).map(made => :own(made))
+}
 
 test "a copy has its own suit, and black and red trade places for the other color" {
-  expect copies_of(own("Tempest", "clubs:4-7,black:6-7")) == [
-    own("Tempest ♠", "spades:4-7,black:6-7"),
-    own("Tempest ♥", "hearts:4-7,red:6-7"),
-    own("Tempest ♦", "diamonds:4-7,red:6-7"),
+  expect copied(written("Tempest", "clubs:4-7,black:6-7")) == [
+    written("Tempest ♠", "spades:4-7,black:6-7"),
+    written("Tempest ♥", "hearts:4-7,red:6-7"),
+    written("Tempest ♦", "diamonds:4-7,red:6-7"),
   ]
-  expect copies_of(own("A", "hearts:1-2,low:3-4,black:1-3,red:5-7"))
-      .map(made => Description.own(made).meaning())
+  expect copied(written("A", "hearts:1-2,low:3-4,black:1-3,red:5-7")).map(made => made.meaning())
     == [
       "1 to 2 spades, 3 to 4 low cards, 5 or more black cards, 1 to 3 red cards",
       "1 to 2 clubs, 3 to 4 low cards, 5 or more black cards, 1 to 3 red cards",
@@ -22,10 +25,10 @@ test "a copy has its own suit, and black and red trade places for the other colo
 
 test "only a line with a condition on exactly one suit has copies" {
   for text in ["high:4-4", "hearts:3-7,clubs:0-1", "hearts:0-7,red:5-7"] {
-    expect copies_of(own("A", text)).is_empty()
+    expect copied(written("A", text)).is_empty()
   }
 
-  expect copies_of(own("Diamonds, none", "diamonds:0-0,clubs:0-7,high:4-4")).map(it => it.name)
+  expect copied(written("Diamonds, none", "diamonds:0-0,clubs:0-7,high:4-4")).map(it => it.title())
     == ["Spades, none", "Hearts, none", "Clubs, none"]
 }
 
@@ -44,7 +47,7 @@ test "a name has its suit's word and symbol replaced, or else gains a symbol" {
     ("Hearty", "Hearty ♠"),
     ("Big ♡ H hEaRtS", "Big ♡ H hEaRtS ♠"),
   )
-  expect copies_of(own(name, "hearts:1-1"))[0].name == for_spades
+  expect copied(written(name, "hearts:1-1"))[0].title() == for_spades
 }
 
 // A part of a name. `form` is 0 for lower case, 1 for capitalized and 2 for capitals.
@@ -120,7 +123,7 @@ test "in any name, just the mentions of the original's suit are swapped, each in
       expected.push(swapped.map(piece => piece.spelled()).join(""))
     }
 
-    expect copies_of(own(name, "{from.name}:1-1")).map(made => made.name) == expected
+    expect copied(written(name, "{from.name}:1-1")).map(made => made.title()) == expected
   }
 }
 
@@ -131,87 +134,80 @@ fn hands_in_model(description: Description) -> Int {
 test "a copy fits as many hands as its original" (seed: u32) {
   var rng = random.new(seed)
   original = random_original(edit rng)
-  expect copies_of(original).map(made => Census.of(:own(made)).hands)
-    == List.filled(3, hands_in_model(:own(original)))
+  expect copied(original).map(made => Census.of(made).hands)
+    == List.filled(3, hands_in_model(original))
 }
 
-fn random_original(edit rng: random.Rng) -> Own {
+fn random_original(edit rng: random.Rng) -> Description {
   loop {
-    if random_own(edit rng) is :own(drawn) and drawn.only_suit() is not none { return drawn }
+    if random_own(edit rng) is :own(drawn) and drawn.only_suit() is not none { return :own(drawn) }
   }
 }
 
-fn starter_under(added: [Own]) -> Codebook { helpers.starter_under(added.map(mine => :own(mine))) }
-
-const big = own("Big hearts", "hearts:3-7,high:5-7")
-
 test "the copies go just below the original, with the shortest free patterns" {
-  var book = starter_under([big])
+  var book = starter_under([big_hearts])
   book.move_above(big_hearts, :anything)
-  add_copies(edit book, big)
+  add_copies(edit book, as_own(big_hearts))
   expect book.lines[6..].map(line => line.description.title())
     == ["Big hearts", "Big spades", "Big clubs", "Big diamonds", "Anything else"]
   expect book.lines[7..10].map(line => line.pattern) == ["-", ".--", ".-."].map(pattern)
 }
 
 test "every copy that's at fault is named, and then none is added" {
-  clubs = own("big CLUBS", "clubs:5-7")
-  twin = own("Gems", "diamonds:3-7,low:0-2")
-  (original, others, expected): (Own, List<Own>, List<Obstacle>) = each(
-    (big, [clubs], [:refused("Big clubs", :name_taken(:own(clubs)))]),
+  clubs = written("big CLUBS", "clubs:5-7")
+  twin = written("Gems", "diamonds:3-7,low:0-2")
+  (original, others, expected): (Description, List<Description>, List<Obstacle>) = each(
+    (big_hearts, [clubs], [:refused("Big clubs", :name_taken(clubs))]),
     (
-      own("Singleton heart and aces", "hearts:1-1"),
+      written("Singleton heart and aces", "hearts:1-1"),
       [],
       [:refused("Singleton diamond and aces", :long_name)],
     ),
     (
-      own("Long and shapely hearts", "hearts:3-7,high:5-7"),
+      written("Long and shapely hearts", "hearts:3-7,high:5-7"),
       [],
       [:refused("Long and shapely diamonds", :long_name)],
     ),
     (
-      big,
+      big_hearts,
       [clubs, twin],
-      [
-        :refused("Big clubs", :name_taken(:own(clubs))),
-        :refused("Big diamonds", :same_hands(:own(twin))),
-      ],
+      [:refused("Big clubs", :name_taken(clubs)), :refused("Big diamonds", :same_hands(twin))],
     ),
   )
   var book = starter_under(others + [original])
-  expect obstacles(book, original) == expected
-  add_copies(edit book, original)
+  expect obstacles(book, as_own(original)) == expected
+  add_copies(edit book, as_own(original))
   expect book == starter_under(others + [original])
 }
 
 test "a copy's name is taken by one that differs only in spaces or invisible characters" {
-  clubs = own(each("Big\u{a0}clubs", "Big  clubs", "Big clu\u{200b}bs"), "clubs:5-7")
-  expect obstacles(starter_under([clubs, big]), big)
-    == [:refused("Big clubs", :name_taken(:own(clubs)))]
+  clubs = written(each("Big\u{a0}clubs", "Big  clubs", "Big clu\u{200b}bs"), "clubs:5-7")
+  expect obstacles(starter_under([clubs, big_hearts]), as_own(big_hearts))
+    == [:refused("Big clubs", :name_taken(clubs))]
 }
 
 test "a symbol and its space count towards a name's 24 characters" {
   for (size, refused) in [(22, 0), (23, 3)] {
-    original = own("🌊".repeat(size), "clubs:5-7")
-    expect obstacles(starter_under([original]), original).size == refused
+    original = written("🌊".repeat(size), "clubs:5-7")
+    expect obstacles(starter_under([original]), as_own(original)).size == refused
   }
 }
 
 // Seven high cards never include five hearts, or five of any suit.
 test "a line isn't copied if its suit makes no difference to which hands fit" {
-  original = own("Royal", "hearts:0-4,high:7-7")
-  expect obstacles(starter_under([original]), original)
-    == ["♠", "♣", "♦"].map(suit => Obstacle.refused("Royal {suit}", :same_hands(:own(original))))
+  original = written("Royal", "hearts:0-4,high:7-7")
+  expect obstacles(starter_under([original]), as_own(original))
+    == ["♠", "♣", "♦"].map(suit => Obstacle.refused("Royal {suit}", :same_hands(original)))
 }
 
 test "a code of 28 lines has no room, and one of 27 is filled" {
   var book = full_book()
   for removed in [Description.mostly_high, :mostly_low] { book.remove(removed) }
-  expect obstacles(book, big) == [:no_room]
-  add_copies(edit book, big)
+  expect obstacles(book, as_own(big_hearts)) == [:no_room]
+  add_copies(edit book, as_own(big_hearts))
   expect book.lines.size == 28
   book.remove(:long_clubs)
-  add_copies(edit book, big)
+  add_copies(edit book, as_own(big_hearts))
   expect book.is_full() and Set.of(book.lines.map(line => line.pattern)).size == 30
 }
 
@@ -219,17 +215,17 @@ test "copying is the same as adding each copy and moving it into place" (seed: u
   var rng = random.new(seed)
   original = random_original(edit rng)
   var book = random_book(edit rng)
-  book.add(:own(original))
-  if not book.has(:own(original)) { return }
-  book.move_above(:own(original), book.lines[rng.below(book.lines.size)].description)
-  below = book.lines[(book.position_of(:own(original)) else panic("it's there")) + 1].description
+  book.add(original)
+  if not book.has(original) { return }
+  book.move_above(original, book.lines[rng.below(book.lines.size)].description)
+  below = book.lines[(book.position_of(original) else panic("it's there")) + 1].description
   var by_hand = copy book
-  for made in copies_of(original) {
-    by_hand.add(:own(made))
-    by_hand.move_above(:own(made), below)
+  for made in copied(original) {
+    by_hand.add(made)
+    by_hand.move_above(made, below)
   }
 
   expected = if by_hand.lines.size == book.lines.size + 3 { by_hand } else { copy book }
-  add_copies(edit book, original)
+  add_copies(edit book, as_own(original))
   expect book == expected
 }

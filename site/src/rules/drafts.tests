@@ -1,19 +1,14 @@
 import random { Rng }
-import ./helpers { big_hearts, conditions_of, full_book, pattern, starter_with, written }
+import ./helpers {
+  as_own, big_hearts, conditions_of, full_book, pattern, starter_with, with_code, written,
+}
 
 fn new_draft(name: Str, text: Str = "clubs:2-3") -> Draft {
   Draft { sea: :fog, name, conditions: conditions_of(text) }
 }
 
 fn edit_of_big_hearts(name: Str, text: Str) -> Draft {
-  :own(original) = big_hearts else panic("it's the player's own")
-  Draft { ..new_draft(name, text: text), original }
-}
-
-fn game_with(book: Codebook) -> Save {
-  var game = Save(1)
-  expect game.revise(game.station(:fog).seen(), book)
-  game
+  Draft { ..new_draft(name, text: text), original: as_own(big_hearts) }
 }
 
 test "each refusal gives its reason, and changes nothing" {
@@ -30,9 +25,9 @@ test "each refusal gives its reason, and changes nothing" {
     (new_draft("a".repeat(25)), Refusal.long_name),
     (edit_of_big_hearts("Big hearts", "hearts:3-7"), Refusal.same_hands(:long_hearts)),
   )
-  var game = game_with(starter_with(big_hearts))
+  var game = with_code(Save(1), :fog, starter_with(big_hearts))
   expect draft.save_in(edit game) == reason
-  expect game == game_with(starter_with(big_hearts))
+  expect game == with_code(Save(1), :fog, starter_with(big_hearts))
 }
 
 test "a name is trimmed, and may have 24 characters, however many bytes they take" {
@@ -53,7 +48,7 @@ test "a line may fit the hands of one of the twenty that isn't in the code" {
 }
 
 test "a full code takes no new line, but a line can be edited, even to its own name and hands" {
-  var game = game_with(full_book())
+  var game = with_code(Save(1), :fog, full_book())
   expect new_draft("A").save_in(edit game) == :code_full
   expect edit_of_big_hearts("BIG hearts", "hearts:3-7,low:0-2").save_in(edit game) is none
   expect game.station(:fog).book.lines[0].description == written("BIG hearts", "hearts:3-7,low:0-2")
@@ -72,7 +67,7 @@ test "an edit keeps the place and the pattern that its line has by then" {
   var book = starter_with(big_hearts)
   book.move_above(big_hearts, :anything)
   book.assign(big_hearts, pattern("-.-."))
-  var game = game_with(book)
+  var game = with_code(Save(1), :fog, book)
   expect edit_of_big_hearts("Tempest", "hearts:5-7").save_in(edit game) is none
   expect game.station(:fog).book.lines[6]
     == Line { description: written("Tempest", "hearts:5-7"), pattern: pattern("-.-.") }

@@ -1,5 +1,5 @@
 import random
-import ./helpers { big_hearts, random_own, written }
+import ./helpers { as_own, big_hearts, random_own, written }
 import ./model
 
 test "no hand fits what the deck or a hand of seven rules out" {
@@ -32,7 +32,7 @@ test "each of the twenty fits some hand, and no two fit the same hands" {
 test "both questions get the plain model's answers" (seed: u32) {
   var rng = random.new(seed)
   one = random_own(edit rng)
-  :own(own) = one else panic("it's the player's own")
+  own = as_own(one)
 
   // Leaving out a condition often changes nothing.
   other = Description.own(descriptions.Own("B", own.conditions[min(own.conditions.size, 1)..]))

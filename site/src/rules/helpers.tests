@@ -6,6 +6,7 @@ import ./conditions { Condition, Conditions, Count }
 import ./descriptions { Description, Own }
 import ./patterns { Mark, Pattern }
 import ./rounds { Call, Round }
+import ./save { Save }
 import ./seas { Sea, Waves }
 import ./station { Station }
 
@@ -38,6 +39,11 @@ pub fn conditions_of(text: Str) -> Conditions {
 }
 
 pub fn written(name: Str, text: Str) -> Description { :own(Own(name, conditions_of(text))) }
+
+pub fn as_own(description: Description) -> Own {
+  :own(own) = description else panic("it's one of the twenty")
+  own
+}
 
 pub const big_hearts = written("Big hearts", "hearts:3-7,high:5-7")
 
@@ -78,6 +84,12 @@ pub fn dealt_under(book: Codebook, deal: Deal, sea: Sea = :harbor) -> Station {
   dealt.revise(book)
   dealt.clear_log(deal)
   dealt
+}
+
+// The game, once this sea's code has been revised to this one.
+pub fn with_code(take game: Save, sea: Sea, book: Codebook) -> Save {
+  expect game.revise(game.station(sea).seen(), book)
+  game
 }
 
 // Reads a codebook such as "long_hearts=.- high:4-4=- anything=.". A line of the player's own is
