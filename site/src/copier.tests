@@ -4,7 +4,7 @@ import ./rules/codebook { Codebook }
 import ./rules/descriptions { Description }
 import ./rules/extents { Census }
 import ./rules/helpers {
-  big_hearts, big_hearts_deal, dealt_under, full_book, pattern, starter_under, written,
+  big_hearts, big_hearts_deal, dealt_under, full_book, pattern, starter_plus, written,
 }
 
 with test_tabs
@@ -31,7 +31,7 @@ test "the copies go below the original, as one revision that outlasts a reload" 
   expect tab.texts(css(".line small"))[1] == "3 or more spades, 5 or more high cards"
   expect tab.texts(css(".rating")) == ["95"] and refusals(tab).is_empty()
   tab.click("Undo")
-  expect saved_harbor(tab).book == starter_under([big_hearts])
+  expect saved_harbor(tab).book == starter_plus([big_hearts])
   tab.click("Redo")
   tab.reload()
   tab.click("Codebook")
@@ -41,7 +41,7 @@ test "the copies go below the original, as one revision that outlasts a reload" 
 test "a line is copied where it stands, and editing one copy leaves the others alone" {
   set_time_limit(120s)
   tempest = written("Tempest", "clubs:4-7,black:6-7")
-  var book = starter_under([tempest])
+  var book = starter_plus([tempest])
   book.move_above(tempest, :long_spades)
   tab = open_codebook(book)
   tab.click("Copy for other suits: Tempest")
@@ -64,7 +64,7 @@ test "a line is copied where it stands, and editing one copy leaves the others a
 test "copying is only offered for a line of your own with a condition on exactly one suit" {
   set_time_limit(120s)
   tab = open_codebook(
-    starter_under(
+    starter_plus(
       descriptions.presets + [
         written("Four", "high:4-4"),
         written("Mixed", "hearts:3-7,clubs:0-1"),
@@ -91,7 +91,7 @@ test "a refusal says why, and leaves the code and Undo as they were" {
       "“No spades” would fit exactly the same hands as “Void in spades”. “No diamonds” would fit exactly the same hands as “Void in diamonds”.",
     ),
   )
-  book = starter_under(added)
+  book = starter_plus(added)
   tab = open_codebook(book)
   for step in ["Add Balanced", "Undo"] { tab.click(step) }
   tab.click("Copy for other suits: {book.lines[0].description.title()}")
@@ -119,8 +119,8 @@ test "a code of 28 lines has no room, until a line is removed" {
 }
 
 test "copying doesn't erase a code that this tab hasn't heard of" {
-  tab = open_codebook(starter_under([big_hearts]))
-  theirs = starter_under([big_hearts, :balanced])
+  tab = open_codebook(starter_plus([big_hearts]))
+  theirs = starter_plus([big_hearts, :balanced])
   store_station(tab, dealt_under(theirs, big_hearts_deal()), is_heard: false)
   tab.click(copy_big_hearts)
   expect saved_harbor(tab).book == theirs and lines_shown(tab)[..2] == ["Balanced", "Big hearts"]
@@ -128,7 +128,7 @@ test "copying doesn't erase a code that this tab hasn't heard of" {
 
 test "the keys alone can copy a line, and the focus goes to the first copy" {
   set_time_limit(120s)
-  tab = open_codebook(starter_under([big_hearts]))
+  tab = open_codebook(starter_plus([big_hearts]))
   tab.focus("Remove Big hearts")
   for key in ["tab", each("enter", "space")] { tab.press(key) }
   expect lines_shown(tab).size == 11 and tab.is_focused("Edit Big spades")
@@ -136,7 +136,7 @@ test "the keys alone can copy a line, and the focus goes to the first copy" {
 
 test "a double click copies once, and isn't refused" {
   set_time_limit(120s)
-  tab = open_codebook(starter_under([big_hearts]))
+  tab = open_codebook(starter_plus([big_hearts]))
   tab.double_click(copy_big_hearts)
   expect lines_shown(tab).size == 11 and refusals(tab).is_empty()
 }
@@ -144,7 +144,7 @@ test "a double click copies once, and isn't refused" {
 test "a tap copies a line on a phone, where a refusal comes into view" {
   set_time_limit(120s)
   wide = written("W".repeat(22), "hearts:3-7,high:5-7")
-  var book = starter_under([wide])
+  var book = starter_plus([wide])
   book.move_above(wide, :anything)
   tab = test_tabs.open_blank_tab()
   tab.add_touch_screen()
@@ -163,7 +163,7 @@ test "a tap copies a line on a phone, where a refusal comes into view" {
 }
 
 test "a copy is named for its own suit, where the original has a symbol or a singular" {
-  tab = open_codebook(starter_under([written("One Heart ♥", "hearts:1-1")]))
+  tab = open_codebook(starter_plus([written("One Heart ♥", "hearts:1-1")]))
   tab.click("Copy for other suits: One Heart ♥")
   expect lines_shown(tab)[..4] == ["One Heart ♥", "One Spade ♠", "One Club ♣", "One Diamond ♦"]
 }

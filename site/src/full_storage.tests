@@ -6,17 +6,17 @@ import ./pages {
   hearts_station, lines_shown, open_at, play_deal, saved_game, saved_harbor, storage_key,
   store_station, write_line,
 }
-import ./rules/helpers { big_hearts, dealt_under, hearts_deal, starter_under, with_code }
+import ./rules/helpers { big_hearts, dealt_under, hearts_deal, starter_plus, with_code }
 import ./rules/save { Save }
 import ./rules/seas { Sea }
 
 with test_tabs
 
-fn is_warned(tab: BrowserTab) -> Bool {
+fn warns_of_unsaved_changes(tab: BrowserTab) -> Bool {
   tab.is_visible("Your latest changes aren’t saved. Clearing a log makes room.")
 }
 
-fn tells_of_loss(tab: BrowserTab) -> Bool {
+fn warns_of_lost_changes(tab: BrowserTab) -> Bool {
   tab.is_visible("Another tab saved the game, so this tab’s unsaved changes were lost.")
 }
 
@@ -37,23 +37,23 @@ fn rounds_shown(tab: BrowserTab) -> Int {
 test "the warning stays on every screen until there's room, and then all that was held is saved" {
   set_time_limit(120s)
   tab = open_at(hearts_station())
-  expect not is_warned(tab)
+  expect not warns_of_unsaved_changes(tab)
   tab.set_storage_full(true)
   for _ in 0..2 {
     play_deal(tab)
-    expect is_warned(tab) and not tab.is_visible("Dismiss")
+    expect warns_of_unsaved_changes(tab) and not tab.is_visible("Dismiss")
   }
 
   write_five_spades(tab)
   for screen in ["Play", "Log", "Codebook"] {
     tab.click(screen)
-    expect is_warned(tab)
+    expect warns_of_unsaved_changes(tab)
   }
 
   tab.set_storage_full(false)
-  expect is_warned(tab) and saved_harbor(tab) == hearts_station()
+  expect warns_of_unsaved_changes(tab) and saved_harbor(tab) == hearts_station()
   tab.click("Add Balanced")
-  expect not is_warned(tab) and not tells_of_loss(tab)
+  expect not warns_of_unsaved_changes(tab) and not warns_of_lost_changes(tab)
   tab.reload()
   expect rounds_shown(tab) == 2
   tab.click("Codebook")
@@ -77,15 +77,15 @@ test "a tab that couldn't save follows another to its sea, says what it lost, an
   tab.set_storage_full(true)
   wait(100ms)
   expect tab.attribute("Fog Bank", "aria-pressed") == "true"
-  expect tells_of_loss(tab) and not is_warned(tab)
+  expect warns_of_lost_changes(tab) and not warns_of_unsaved_changes(tab)
   tab.click("Harbor Chop")
-  expect rounds_shown(tab) == 1 and is_warned(tab)
+  expect rounds_shown(tab) == 1 and warns_of_unsaved_changes(tab)
   tab.set_storage_full(false)
   clear_log(tab)
   write_five_spades(tab)
   tab.click("Play")
   play_deal(tab)
-  expect not is_warned(tab)
+  expect not warns_of_unsaved_changes(tab)
   tab.reload()
   expect rounds_shown(tab) == 1
   tab.click("Codebook")
@@ -98,7 +98,7 @@ test "a tab that couldn't save takes the rounds that another has played, and add
   clear_log(other)
   for _ in 0..3 { play_deal(other) }
   theirs = saved_harbor(other).log
-  expect rounds_shown(tab) == 3 and tells_of_loss(tab)
+  expect rounds_shown(tab) == 3 and warns_of_lost_changes(tab)
   write_five_spades(tab)
   tab.reload()
   expect saved_harbor(tab).log == theirs
@@ -170,7 +170,8 @@ test "however two tabs' moves and full storage mix, each shows the saved game or
       tab.click("Codebook")
       expect lines_shown(tab).size == shown.lines[Int(shown.sea)]
       expect rounds_shown(tab) == shown.rounds[Int(shown.sea)]
-      expect is_warned(tab) == (shown != saved) and tells_of_loss(tab) == holders[at].has_lost
+      expect warns_of_unsaved_changes(tab) == (shown != saved)
+        and warns_of_lost_changes(tab) == holders[at].has_lost
       if holders[at].has_lost and rng.below(2) == 0 {
         tab.click("OK")
         holders[at].has_lost = false
@@ -188,32 +189,38 @@ test "no move overwrites a save that a tab with unsaved changes hasn't heard of"
     ["Codebook", "Add Balanced"],
     ["Codebook", "Remove Long in hearts"],
   )
-  theirs = dealt_under(starter_under([big_hearts]), hearts_deal())
+  theirs = dealt_under(starter_plus([big_hearts]), hearts_deal())
   store_station(tab, theirs, is_heard: false)
   for click in clicks { tab.click(click) }
-  expect saved_harbor(tab) == theirs and tells_of_loss(tab) and not is_warned(tab)
+  expect saved_harbor(tab) == theirs
+    and warns_of_lost_changes(tab)
+    and not warns_of_unsaved_changes(tab)
   for click in ["Harbor Chop", "Codebook", "Add Mostly red"] { tab.click(click) }
-  expect saved_harbor(tab).book == starter_under([big_hearts, :mostly_red])
+  expect saved_harbor(tab).book == starter_plus([big_hearts, :mostly_red])
 }
 
 test "unsaved changes don't replace a save that can't be read, and the warning stays" {
   tab = open_with_unsaved_round()
   tab.store(:unsent, storage_key, "junk", is_heard: each(true, false))
   tab.click("Fog Bank")
-  expect tab.stored(:unsent, storage_key) == "junk" and is_warned(tab) and not tells_of_loss(tab)
+  expect tab.stored(:unsent, storage_key) == "junk"
+    and warns_of_unsaved_changes(tab)
+    and not warns_of_lost_changes(tab)
 }
 
 test "if room is made by erasing the save, the next move saves all that the tab has" {
   tab = open_with_unsaved_round()
   tab.store(:unsent, storage_key, none, is_heard: each(true, false))
   tab.click("Fog Bank")
-  expect saved_harbor(tab).log.size == 2 and not is_warned(tab) and not tells_of_loss(tab)
+  expect saved_harbor(tab).log.size == 2
+    and not warns_of_unsaved_changes(tab)
+    and not warns_of_lost_changes(tab)
 }
 
 test "a tab that had no room to move an earlier version's game follows it when another tab does" {
   set_time_limit(120s)
   tab = open_blank_tab()
-  earlier = with_code(Save(1), :harbor, starter_under([big_hearts]))
+  earlier = with_code(Save(1), :harbor, starter_plus([big_hearts]))
   tab.store(:local, storage_key, json.encode(earlier))
   tab.set_storage_full(true)
   tab.visit("/")
@@ -231,7 +238,7 @@ test "a tab that had no room to move an earlier version's game follows it when a
 
   for step in ["Codebook", "Add Balanced"] { tab.click(step) }
   expect lines_shown(tab)[..2] == ["Balanced", "Big hearts"]
-  expect tells_of_loss(tab) == is_holding and not is_warned(tab)
+  expect warns_of_lost_changes(tab) == is_holding and not warns_of_unsaved_changes(tab)
   tab.reload()
   tab.click("Codebook")
   expect lines_shown(tab)[..2] == ["Balanced", "Big hearts"]

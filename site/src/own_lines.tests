@@ -3,7 +3,7 @@ import test_tabs { BrowserTab, css, wait }
 import ./pages { fill_draft, lines_shown, open_at, open_codebook, saved_harbor, store_station }
 import ./rules/cards { Deal }
 import ./rules/helpers {
-  big_hearts, big_hearts_deal, dealt_under, hand, starter_under, starter_with, written,
+  big_hearts, big_hearts_deal, dealt_under, hand, starter_plus, starter_plus_on_dashes, written,
 }
 import ./rules/rounds { Call }
 
@@ -26,7 +26,7 @@ fn rewrite(tab: BrowserTab, name: Str, new_name: Str, text: Str) {
 }
 
 fn open_with_pending_tempest() -> BrowserTab {
-  tab = open_codebook(starter_with(big_hearts))
+  tab = open_codebook(starter_plus_on_dashes(big_hearts))
   rewrite(tab, "Big hearts", "Tempest", "hearts:5-7")
   tab.reload()
   tab
@@ -79,7 +79,7 @@ test "the ranking follows a line by its hands, and each signal keeps its own nam
 test "copies are played from the next deal on, and the ranking follows their new names" {
   set_time_limit(120s)
   deal = Deal { yours: hand("As Ks Js 8s Ah Qc 7d"), partners: hand("Qs 10s 7s Kh 9h 8c Jd") }
-  tab = open_at(dealt_under(starter_under([big_hearts]), deal))
+  tab = open_at(dealt_under(starter_plus([big_hearts]), deal))
   for step in ["Codebook", "Copy for other suits: Big hearts", "Play"] { tab.click(step) }
   expect tab.is_visible("Your changes to the code start with the next deal.")
   expect tab.texts(css(".radio .title"))[..2] == ["Big hearts", "Mostly high"]
@@ -109,7 +109,7 @@ test "copies are played from the next deal on, and the ranking follows their new
 test "a name that looks like markup is shown as it was typed, on every screen" {
   set_time_limit(120s)
   name = `<b>2♠</b> & "co"`
-  tab = open_codebook(starter_with(big_hearts))
+  tab = open_codebook(starter_plus_on_dashes(big_hearts))
   rewrite(tab, "Big hearts", name, "hearts:3-7,high:5-7")
   expect lines_shown(tab)[0] == name and tab.texts(css(".line .own")) == ["<♥"]
   expect tab.texts(css(".holders .sr-only")).has(name)
@@ -125,7 +125,9 @@ test "a name that looks like markup is shown as it was typed, on every screen" {
 test "the widest name and a long meaning fit a phone, where a refusal comes into view" {
   set_time_limit(120s)
   name = "W".repeat(24)
-  tab = open_codebook(starter_with(written(name, "hearts:3-7,high:5-7,black:1-7,red:2-7")))
+  tab = open_codebook(
+    starter_plus_on_dashes(written(name, "hearts:3-7,high:5-7,black:1-7,red:2-7"))
+  )
   tab.resize(360, 640)
   tab.click("Edit {name}")
   tab.type("Name", "")

@@ -4,7 +4,9 @@ import test_tabs { BrowserTab, css }
 import ./pages { open_codebook, saved_game, saved_harbor, store_game, write_line }
 import ./rules/codebook { Codebook }
 import ./rules/descriptions { Description }
-import ./rules/helpers { big_hearts, calm, starter_under, starter_with, with_code, written }
+import ./rules/helpers {
+  big_hearts, calm, starter_plus, starter_plus_on_dashes, with_code, written,
+}
 import ./rules/rounds { Call }
 import ./rules/save { Save }
 import ./rules/seas { Sea }
@@ -19,7 +21,7 @@ fn replace_with(tab: BrowserTab, item: Str) {
 
 fn is_asking(tab: BrowserTab) -> Bool { tab.count(css("dialog")) > 0 }
 
-fn warns_of(tab: BrowserTab, lines: Int) -> Bool {
+fn warns_of_lines_going(tab: BrowserTab, lines: Int) -> Bool {
   tab.is_visible("{lines.with_noun("line", "lines")} of your own would go.")
 }
 
@@ -35,7 +37,9 @@ test "it asks before lines of your own go, and a yes is one revision" {
   tab = open_with_copies()
   eleven = saved_harbor(tab).book
   replace_with(tab, "The starter code")
-  expect eleven.lines.size == 11 and saved_harbor(tab).book == eleven and warns_of(tab, 4)
+  expect eleven.lines.size == 11
+    and saved_harbor(tab).book == eleven
+    and warns_of_lines_going(tab, 4)
   tab.click("Replace")
   expect saved_harbor(tab).book == Codebook.starter() and tab.count(css(".line")) == 7
   tab.click("Undo")
@@ -50,19 +54,19 @@ test "cancelling leaves the code and Undo as they were" {
   if each(true, false) { tab.click("Cancel") } else { tab.press("escape") }
   expect saved_game(tab) == before and not is_asking(tab) and tab.is_disabled("Redo")
   tab.click("Undo")
-  expect saved_harbor(tab).book == starter_under([big_hearts])
+  expect saved_harbor(tab).book == starter_plus([big_hearts])
 }
 
 test "a line that the new code has on another pattern isn't counted" {
   set_time_limit(120s)
   tab = open_with_copies()
-  store_game(tab, with_code(saved_game(tab), :fog, starter_with(big_hearts)))
+  store_game(tab, with_code(saved_game(tab), :fog, starter_plus_on_dashes(big_hearts)))
   replace_with(tab, fog_code)
-  expect warns_of(tab, 3)
+  expect warns_of_lines_going(tab, 3)
 }
 
 test "a code with no line of your own is replaced with no question" {
-  tab = open_codebook(starter_under([:balanced]))
+  tab = open_codebook(starter_plus([:balanced]))
   replace_with(tab, "The starter code")
   expect saved_harbor(tab).book == Codebook.starter() and not is_asking(tab)
 }
@@ -81,7 +85,7 @@ const near_misses: List<Description> = [
 ]
 
 fn random_code(edit rng: random.Rng) -> Codebook {
-  starter_under(rng.sample(near_misses, rng.below(6)))
+  starter_plus(rng.sample(near_misses, rng.below(6)))
 }
 
 fn own_lines(book: Codebook) -> List<(Text, Text)> {
@@ -104,7 +108,7 @@ test "whatever the two codes, it asks just when lines of your own would go, and 
     expect is_asking(tab) == (going > 0)
     var is_agreed = true
     if going > 0 {
-      expect warns_of(tab, going) and saved_harbor(tab).book == mine
+      expect warns_of_lines_going(tab, going) and saved_harbor(tab).book == mine
       is_agreed = rng.below(2) == 0
       tab.click(if is_agreed { "Replace" } else { "Cancel" })
     }
@@ -117,7 +121,7 @@ test "whatever the two codes, it asks just when lines of your own would go, and 
 type Meanwhile = this_code | that_code | sea | third_code | signal
 
 fn after(change: Meanwhile, take game: Save) -> Save {
-  other = starter_under([big_hearts, written("Five spades", "spades:5-7")])
+  other = starter_plus([big_hearts, written("Five spades", "spades:5-7")])
   seen = game.station(:harbor).seen()
   match change {
     :this_code => return with_code(game, :harbor, other)
@@ -133,7 +137,7 @@ fn after(change: Meanwhile, take game: Save) -> Save {
 test "a yes counts just while both codes and the sea are as they were, even in a tab that's behind" {
   set_time_limit(120s)
   (change, is_heard) = (Meanwhile.all[each(0..5)], each(true, false))
-  tab = open_codebook(starter_under([big_hearts]))
+  tab = open_codebook(starter_plus([big_hearts]))
   replace_with(tab, fog_code)
   theirs = after(change, saved_game(tab))
   store_game(tab, theirs, is_heard: is_heard)
@@ -150,7 +154,7 @@ test "a yes counts just while both codes and the sea are as they were, even in a
 }
 
 test "a line that this tab hasn't heard of isn't dropped for want of a question" {
-  tab = open_codebook(starter_under([:balanced]))
+  tab = open_codebook(starter_plus([:balanced]))
   theirs = after(:this_code, saved_game(tab))
   store_game(tab, theirs, is_heard: false)
   replace_with(tab, each("The starter code", fog_code))

@@ -3,7 +3,7 @@ import test_tabs { BrowserTab, css, open_tab, wait }
 import ./pages { fill_draft, lines_shown, open_codebook, saved_game, saved_harbor, store_station }
 import ./rules/codebook { Codebook, Line }
 import ./rules/helpers {
-  big_hearts, big_hearts_deal, dealt_under, full_book, starter_with, written,
+  big_hearts, big_hearts_deal, dealt_under, full_book, starter_plus_on_dashes, written,
 }
 
 with test_tabs
@@ -31,7 +31,7 @@ test "an edit keeps the line's place and pattern, even in a full code, and one U
 }
 
 test "a new name is a revision, and a save that changes nothing isn't" {
-  tab = open_codebook(starter_with(big_hearts))
+  tab = open_codebook(starter_plus_on_dashes(big_hearts))
   tab.click("Edit Big hearts")
   fill_draft(tab, " Big hearts ", "high:5-7,clubs:0-7,hearts:3-7")
   tab.click("Save")
@@ -43,7 +43,7 @@ test "a new name is a revision, and a save that changes nothing isn't" {
 }
 
 test "renaming a copy leaves the other sea's line alone" {
-  tab = open_codebook(starter_with(big_hearts))
+  tab = open_codebook(starter_plus_on_dashes(big_hearts))
   for step in ["Full Gale", "Replace with…", "Your code for Harbor Chop", "Edit Big hearts"] {
     tab.click(step)
   }
@@ -51,12 +51,12 @@ test "renaming a copy leaves the other sea's line alone" {
   tab.type("Name", "Tempest")
   tab.click("Save")
   expect saved_game(tab).station(:gale).book.lines[0].description.title() == "Tempest"
-  expect saved_harbor(tab).book == starter_with(big_hearts)
+  expect saved_harbor(tab).book == starter_plus_on_dashes(big_hearts)
 }
 
 test "of two tabs that edit one line, the second to save is told, and keeps its draft" {
   set_time_limit(120s)
-  (first, second) = (open_codebook(starter_with(big_hearts)), open_tab("/"))
+  (first, second) = (open_codebook(starter_plus_on_dashes(big_hearts)), open_tab("/"))
   first.click("Edit Big hearts")
   for step in ["Codebook", "Edit Big hearts"] { second.click(step) }
   second.type("Least hearts", "4")
@@ -67,7 +67,8 @@ test "of two tabs that edit one line, the second to save is told, and keeps its 
   expect refusals(second) == [has_changed]
   expect second.value("Name") == "Big hearts"
     and second.texts(css(".range")) == ["4 to 7", "5 to 7"]
-  expect saved_harbor(second).book == starter_with(written("Tempest", "hearts:3-7,high:5-7"))
+  expect saved_harbor(second).book
+    == starter_plus_on_dashes(written("Tempest", "hearts:3-7,high:5-7"))
 }
 
 test "a draft is checked against another tab's code, whether or not this one has heard of it" {
@@ -76,12 +77,12 @@ test "a draft is checked against another tab's code, whether or not this one has
     ("Edit Big hearts", Codebook.starter(), has_changed),
     (
       "Write your own",
-      starter_with(written("Theirs", "clubs:2-3")),
+      starter_plus_on_dashes(written("Theirs", "clubs:2-3")),
       "Exactly the same hands fit “Theirs”.",
     ),
     ("Write your own", full_book(), "This code is full, at 30 lines. Remove one to add another."),
   )
-  tab = open_codebook(starter_with(big_hearts))
+  tab = open_codebook(starter_plus_on_dashes(big_hearts))
   tab.click(opener)
   fill_draft(tab, "Mine", "clubs:2-3")
   store_station(tab, dealt_under(theirs, big_hearts_deal()), is_heard: each(true, false))
@@ -94,7 +95,7 @@ test "if it passes, it's added to that code, and Undo goes back no further" {
   tab = open_codebook(Codebook.starter())
   for step in ["Add Balanced", "Write your own"] { tab.click(step) }
   fill_draft(tab, "Mine", "clubs:2-3")
-  theirs = starter_with(big_hearts)
+  theirs = starter_plus_on_dashes(big_hearts)
   store_station(tab, dealt_under(theirs, big_hearts_deal()), is_heard: each(true, false))
   tab.click("Save")
   expect lines_shown(tab)[..3] == ["Mine", "Big hearts", "Mostly high"]
@@ -104,7 +105,7 @@ test "if it passes, it's added to that code, and Undo goes back no further" {
 
 test "a draft is saved in its own sea, though another tab has moved to one with the same line" {
   set_time_limit(120s)
-  (first, second) = (open_codebook(starter_with(big_hearts)), open_tab("/"))
+  (first, second) = (open_codebook(starter_plus_on_dashes(big_hearts)), open_tab("/"))
   first.click("Edit Big hearts")
   first.type("Name", "Tempest")
   for step in ["Fog Bank", "Codebook", "Replace with…", "Your code for Harbor Chop"] {
@@ -116,10 +117,10 @@ test "a draft is saved in its own sea, though another tab has moved to one with 
     "Another tab has moved to Fog Bank. This line will still be saved in Harbor Chop."
   )
   first.click("Save")
-  expect saved_game(first).station(:fog).book == starter_with(big_hearts)
+  expect saved_game(first).station(:fog).book == starter_plus_on_dashes(big_hearts)
   expect saved_harbor(first).book.lines[0].description.title() == "Tempest"
   for step in ["Harbor Chop", "Undo"] { first.click(step) }
-  expect saved_harbor(first).book == starter_with(big_hearts)
+  expect saved_harbor(first).book == starter_plus_on_dashes(big_hearts)
 }
 
 test "the keys alone can write a line, open it again and leave it as it was" {

@@ -71,13 +71,15 @@ test "at every point of a first visit, a second tab and a reload show the same t
   expect tab.texts(css(".play")) == shown
 }
 
-fn warns_of_loss(tab: BrowserTab) -> Bool { tab.screen().contains("saved game couldn’t be read") }
+fn warns_of_unreadable_save(tab: BrowserTab) -> Bool {
+  tab.screen().contains("saved game couldn’t be read")
+}
 
 test "the page says so when it can't read the saved game" {
   tab = open_tab("/")
   tab.store(:unsent, storage_key, json.encode(old_game()).replace("mostly_red", "two_aces"))
   tab.reload()
-  expect warns_of_loss(tab)
+  expect warns_of_unreadable_save(tab)
 }
 
 test "however a save is spoiled, you're warned, only a move replaces it, and its text is kept" {
@@ -90,12 +92,12 @@ test "however a save is spoiled, you're warned, only a move replaces it, and its
     whole.replace(`["dot"]`, "[]"),
   ][each(0..5)]
   tab = open_tab("/")
-  expect not warns_of_loss(tab)
+  expect not warns_of_unreadable_save(tab)
   tab.store(:unsent, storage_key, spoiled)
   if each(true, false) { tab.reload() }
   wait(1s)
-  expect warns_of_loss(tab) and tab.stored(:unsent, storage_key) == spoiled
+  expect warns_of_unreadable_save(tab) and tab.stored(:unsent, storage_key) == spoiled
   tab.click("Send Anything else")
-  expect not warns_of_loss(tab) and saved_game(tab).station(:harbor).log.size == 1
+  expect not warns_of_unreadable_save(tab) and saved_game(tab).station(:harbor).log.size == 1
   expect tab.stored(:unsent, "{storage_key}.unread") == spoiled
 }

@@ -1,7 +1,7 @@
 import test_tabs { BrowserTab, css, wait }
 import ./pages { fill_draft, lines_shown, open_codebook, saved_harbor, write_line }
 import ./rules/codebook { Codebook, Line }
-import ./rules/helpers { big_hearts, full_book, pattern, starter_with }
+import ./rules/helpers { big_hearts, full_book, pattern, starter_plus_on_dashes }
 
 with test_tabs
 
@@ -64,7 +64,7 @@ test "a refusal gives its reason, and leaves the code, Undo and the draft as the
     ("   ", "clubs:2-3", "Give it a name."),
     ("abcdefghijklmnopqrstuvwxy", "clubs:2-3", "A name can have at most 24 characters."),
   )
-  tab = open_codebook(starter_with(big_hearts))
+  tab = open_codebook(starter_plus_on_dashes(big_hearts))
   for step in ["Add Mostly red", "Undo", "Write your own"] { tab.click(step) }
   fill_draft(tab, name, text)
   shown = (tab.texts(css(".range")), preview(tab))
@@ -72,7 +72,7 @@ test "a refusal gives its reason, and leaves the code, Undo and the draft as the
   expect tab.texts(css(".writer .alert")) == [said]
   expect tab.value("Name") == name and (tab.texts(css(".range")), preview(tab)) == shown
   tab.click("Cancel")
-  expect saved_harbor(tab).book == starter_with(big_hearts)
+  expect saved_harbor(tab).book == starter_plus_on_dashes(big_hearts)
   expect tab.is_disabled("Undo") and tab.is_enabled("Redo")
 }
 

@@ -1,7 +1,7 @@
 import random
 import ./extents { Census }
 import ./helpers {
-  as_own, big_hearts, full_book, pattern, random_book, random_own, starter_under, written,
+  as_own, big_hearts, full_book, pattern, random_book, random_own, starter_plus, written,
 }
 import ./model
 
@@ -145,7 +145,7 @@ fn random_original(edit rng: random.Rng) -> Description {
 }
 
 test "the copies go just below the original, with the shortest free patterns" {
-  var book = starter_under([big_hearts])
+  var book = starter_plus([big_hearts])
   book.move_above(big_hearts, :anything)
   add_copies(edit book, as_own(big_hearts))
   expect book.lines[6..].map(line => line.description.title())
@@ -174,29 +174,29 @@ test "every copy that's at fault is named, and then none is added" {
       [:refused("Big clubs", :name_taken(clubs)), :refused("Big diamonds", :same_hands(twin))],
     ),
   )
-  var book = starter_under(others + [original])
+  var book = starter_plus(others + [original])
   expect obstacles(book, as_own(original)) == expected
   add_copies(edit book, as_own(original))
-  expect book == starter_under(others + [original])
+  expect book == starter_plus(others + [original])
 }
 
 test "a copy's name is taken by one that differs only in spaces or invisible characters" {
   clubs = written(each("Big\u{a0}clubs", "Big  clubs", "Big clu\u{200b}bs"), "clubs:5-7")
-  expect obstacles(starter_under([clubs, big_hearts]), as_own(big_hearts))
+  expect obstacles(starter_plus([clubs, big_hearts]), as_own(big_hearts))
     == [:refused("Big clubs", :name_taken(clubs))]
 }
 
 test "a symbol and its space count towards a name's 24 characters" {
   for (size, refused) in [(22, 0), (23, 3)] {
     original = written("🌊".repeat(size), "clubs:5-7")
-    expect obstacles(starter_under([original]), as_own(original)).size == refused
+    expect obstacles(starter_plus([original]), as_own(original)).size == refused
   }
 }
 
 // Seven high cards never include five hearts, or five of any suit.
 test "a line isn't copied if its suit makes no difference to which hands fit" {
   original = written("Royal", "hearts:0-4,high:7-7")
-  expect obstacles(starter_under([original]), as_own(original))
+  expect obstacles(starter_plus([original]), as_own(original))
     == ["♠", "♣", "♦"].map(suit => Obstacle.refused("Royal {suit}", :same_hands(original)))
 }
 

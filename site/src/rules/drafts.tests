@@ -1,6 +1,6 @@
 import random { Rng }
 import ./helpers {
-  as_own, big_hearts, conditions_of, full_book, pattern, starter_with, with_code, written,
+  as_own, big_hearts, conditions_of, full_book, pattern, starter_plus_on_dashes, with_code, written,
 }
 
 fn new_draft(name: Str, text: Str = "clubs:2-3") -> Draft {
@@ -25,9 +25,9 @@ test "each refusal gives its reason, and changes nothing" {
     (new_draft("a".repeat(25)), Refusal.long_name),
     (edit_of_big_hearts("Big hearts", "hearts:3-7"), Refusal.same_hands(:long_hearts)),
   )
-  var game = with_code(Save(1), :fog, starter_with(big_hearts))
+  var game = with_code(Save(1), :fog, starter_plus_on_dashes(big_hearts))
   expect draft.save_in(edit game) == reason
-  expect game == with_code(Save(1), :fog, starter_with(big_hearts))
+  expect game == with_code(Save(1), :fog, starter_plus_on_dashes(big_hearts))
 }
 
 test "a name is trimmed, and may have 24 characters, however many bytes they take" {
@@ -40,7 +40,7 @@ test "a name is trimmed, and may have 24 characters, however many bytes they tak
 
 test "case is ignored in any alphabet" {
   mine = written("Écueil", "clubs:1-1")
-  expect new_draft("éCUEIL").refusal_in(starter_with(mine)) == :name_taken(mine)
+  expect new_draft("éCUEIL").refusal_in(starter_plus_on_dashes(mine)) == :name_taken(mine)
 }
 
 test "a line may fit the hands of one of the twenty that isn't in the code" {
@@ -56,15 +56,15 @@ test "a full code takes no new line, but a line can be edited, even to its own n
 
 test "an edit is refused once its line has been renamed, reworded or removed" {
   book = each(
-    starter_with(written("Tempest", "hearts:3-7,high:5-7")),
-    starter_with(written("Big hearts", "hearts:3-7,low:0-2")),
+    starter_plus_on_dashes(written("Tempest", "hearts:3-7,high:5-7")),
+    starter_plus_on_dashes(written("Big hearts", "hearts:3-7,low:0-2")),
     Codebook.starter(),
   )
   expect edit_of_big_hearts("Big hearts", "hearts:5-7").refusal_in(book) == :line_changed
 }
 
 test "an edit keeps the place and the pattern that its line has by then" {
-  var book = starter_with(big_hearts)
+  var book = starter_plus_on_dashes(big_hearts)
   book.move_above(big_hearts, :anything)
   book.assign(big_hearts, pattern("-.-."))
   var game = with_code(Save(1), :fog, book)
@@ -139,6 +139,6 @@ test "however two names are typed, they clash just when they read the same" (see
       none
     }
 
-    expect new_draft(name).refusal_in(starter_with(other)) == expected
+    expect new_draft(name).refusal_in(starter_plus_on_dashes(other)) == expected
   }
 }

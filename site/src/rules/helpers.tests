@@ -64,14 +64,6 @@ pub fn big_hearts_deal() -> Deal {
   Deal { yours: hand("As Ah Kh Jh 8h Qc 7d"), partners: hand("Ks 9s Qh 10h 7h 8c Jd") }
 }
 
-// The starter, with this on top as dash dash dash.
-pub fn starter_with(description: Description) -> Codebook {
-  var book = Codebook.starter()
-  book.add(description)
-  book.assign(description, pattern("---"))
-  book
-}
-
 // Sends "long in hearts" from the starter codebook, in the harbor.
 pub fn hearts_round(waves: Waves, is_doubled: Bool = false) -> Round {
   book = Codebook.starter()
@@ -108,10 +100,18 @@ pub fn book_of(text: Str) -> Codebook {
   book
 }
 
-// The starter, with these added in turn.
-pub fn starter_under(added: [Description]) -> Codebook {
+// The starter, with these added in turn. So the last is on top, and each has the shortest pattern
+// that was free.
+pub fn starter_plus(added: [Description]) -> Codebook {
   var book = Codebook.starter()
   for description in added { book.add(description) }
+  book
+}
+
+// The starter, with this on top as dash dash dash, which static can turn into other lines.
+pub fn starter_plus_on_dashes(description: Description) -> Codebook {
+  var book = starter_plus([description])
+  book.assign(description, pattern("---"))
   book
 }
 

@@ -1,6 +1,7 @@
 import ./codebook { Codebook }
 import ./helpers {
-  big_hearts, big_hearts_deal, calm, five_hearts_deal, hearts_round, pattern, starter_with, written,
+  big_hearts, big_hearts_deal, calm, five_hearts_deal, hearts_round, pattern,
+  starter_plus_on_dashes, written,
 }
 import ./rounds { Call }
 
@@ -27,7 +28,7 @@ test "a signal that's read correctly, and costs nothing, isn't a mix-up" {
 
 // The line is sent as dash dash dash, and read as "Mostly high", which costs 30.
 fn misread(description: Description) -> Round {
-  book = starter_with(description)
+  book = starter_plus_on_dashes(description)
   rounds.play(big_hearts_deal(), book, :harbor, Call { line: book.lines[0] }, [0, 99, 99, 99])
 }
 
@@ -37,9 +38,9 @@ test "a reworded line keeps its row, which is named by the newest code, or else 
   log = [misread(big_hearts), misread(tempest)]
   squall = written("Squall", "hearts:3-7,high:5-7,red:3-7")
   (book, name, is_revised) = each(
-    (starter_with(big_hearts), "Big hearts", false),
-    (starter_with(squall), "Squall", false),
-    (starter_with(written("Big hearts", "hearts:5-7")), "Tempest", true),
+    (starter_plus_on_dashes(big_hearts), "Big hearts", false),
+    (starter_plus_on_dashes(squall), "Squall", false),
+    (starter_plus_on_dashes(written("Big hearts", "hearts:5-7")), "Tempest", true),
     (Codebook.starter(), "Tempest", true),
   )
   [row] = ranking(log, book) else panic("there's one row")
@@ -49,12 +50,12 @@ test "a reworded line keeps its row, which is named by the newest code, or else 
 
 test "a line that keeps its name but fits other hands gets a row of its own" {
   narrower = written("Big hearts", "hearts:3-7,high:5-6")
-  rows = ranking([misread(big_hearts), misread(narrower)], starter_with(narrower))
+  rows = ranking([misread(big_hearts), misread(narrower)], starter_plus_on_dashes(narrower))
   expect rows.map(row => (row.mix_up.meant, row.times)) == [(narrower, 1), (big_hearts, 1)]
 }
 
 test "the guess is named by the newest code too, even if it was one of the twenty" {
-  var book = starter_with(big_hearts)
+  var book = starter_plus_on_dashes(big_hearts)
   book.remove(:mostly_high)
   book.add(written("Crowns", "low:0-2"))
   [row] = ranking([misread(big_hearts)], book) else panic("there's one row")
