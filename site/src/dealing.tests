@@ -3,8 +3,9 @@ import random
 import test_tabs { BrowserTab, css, wait }
 import ./pages { hearts_station, open_at, saved_harbor, shows_first_fit, store_station }
 import ./rules/codebook { Codebook }
-import ./rules/helpers { book_of, calm, dealt_under, full_book, hearts_deal, random_book }
-import ./rules/rounds { Call }
+import ./rules/helpers {
+  book_of, calm, dealt_under, full_book, hearts_deal, random_book, send_line,
+}
 import ./rules/station { Station }
 
 with test_tabs
@@ -20,7 +21,7 @@ fn before_deal(way: Way, book: Codebook) -> Station {
   var harbor = dealt_under(book_of("long_clubs=- anything=-"), hearts_deal())
   for _ in 0..way.rounds {
     harbor.deal_next(hearts_deal())
-    expect harbor.send(Call { line: harbor.book.lines[0] }, calm)
+    send_line(edit harbor, :long_clubs, calm)
   }
 
   harbor.revise(book)

@@ -2,7 +2,9 @@ import test_tabs { css }
 import ./pages { hearts_station, open_at, saved_harbor }
 import ./rules/cards { Deal }
 import ./rules/codebook { Codebook }
-import ./rules/helpers { calm, dealt_under, five_hearts_deal, hand, hearts_deal, pattern }
+import ./rules/helpers {
+  calm, dealt_under, five_hearts_deal, flipping, hand, hearts_deal, pattern, send_line,
+}
 import ./rules/rounds { Call }
 import ./rules/station { Station }
 
@@ -11,8 +13,9 @@ with test_tabs
 // "Long in hearts" is sent four times, and arrives as clubs, as itself, and twice as spades.
 fn weathered_station() -> Station {
   var harbor = hearts_station()
-  for at, waves in [[0, 0, 0, 0], calm, [99, 0, 0, 0], [99, 0, 0, 0]] {
-    expect harbor.send(Call { line: harbor.book.lines[3], is_doubled: at == 3 }, waves)
+  (as_clubs, as_spades) = (flipping([:first, :second]), flipping([:second]))
+  for at, waves in [as_clubs, calm, as_spades, as_spades] {
+    send_line(edit harbor, :long_hearts, waves, is_doubled: at == 3)
     harbor.deal_next(hearts_deal())
   }
 
@@ -69,7 +72,7 @@ test "revising a line leaves its old signals in the log" {
 test "the best voyage is the highest of those that were finished" {
   var harbor = hearts_station()
   for played in 0..31 {
-    expect harbor.send(Call { line: harbor.book.lines[3], is_doubled: played == 15 }, calm)
+    send_line(edit harbor, :long_hearts, calm, is_doubled: played == 15)
     harbor.deal_next(hearts_deal())
   }
 
@@ -84,11 +87,11 @@ fn battered_station() -> Station {
   for line in copy harbor.book.lines {
     for waves in [
       calm,
-      [0, 99, 99, 99],
-      [99, 0, 99, 99],
-      [99, 99, 0, 99],
-      [0, 99, 0, 99],
-      [0, 0, 0, 0],
+      flipping([:first]),
+      flipping([:second]),
+      flipping([:third]),
+      flipping([:first, :third]),
+      flipping([:first, :second, :third, :fourth]),
     ] {
       expect harbor.send(Call { line }, waves)
       harbor.deal_next(hearts_deal())
@@ -109,7 +112,7 @@ test "of many mix-ups, the six costliest are listed" {
 
 test "a signal that arrives intact but is doubted costs what it would have won" {
   var breakers = Station(:breakers, five_hearts_deal())
-  expect breakers.send(Call { line: breakers.book.lines[3], is_doubled: true }, calm)
+  send_line(edit breakers, :long_hearts, calm, is_doubled: true)
   tab = open_at(breakers)
   expect tab.texts(css(".readings .title"))[0] == "Long in hearts"
   expect tab.texts(css(".readings .number"))[0] == "32%" and tab.is_visible("Partner passes")
@@ -125,7 +128,7 @@ fn shared_pattern_station() -> Station {
   book.assign(:mostly_high, pattern("..."))
   deal = Deal { yours: hand("As Ks Ah Qh Kc Jd 8d"), partners: hand("Qs 9s Jh 8h Ac 7c Kd") }
   var harbor = dealt_under(book, deal)
-  expect harbor.send(Call { line: book.lines[0] }, calm)
+  send_line(edit harbor, :mostly_high, calm)
   harbor
 }
 
@@ -141,7 +144,7 @@ test "a line that's taken for another with the same pattern is a mix-up" {
 test "a revised line's mix-up drops below a cheaper one, until Undo" {
   var harbor = shared_pattern_station()
   harbor.deal_next(five_hearts_deal())
-  expect harbor.send(Call { line: harbor.book.lines[3] }, [0, 99, 99, 99])
+  send_line(edit harbor, :long_hearts, flipping([:first]))
   tab = open_at(harbor)
   expect tab.is_visible("Partner wagers 5+ diamonds")
   tab.click("Log")

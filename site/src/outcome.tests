@@ -4,7 +4,8 @@ import ./pages { open_at }
 import ./rules/cards { Deal }
 import ./rules/codebook { Codebook }
 import ./rules/helpers {
-  book_of, calm, dealt_under, five_hearts_deal, hearts_deal, pattern, random_book,
+  book_of, calm, dealt_under, five_hearts_deal, flipping, hearts_deal, line_for, pattern,
+  random_book, send_line,
 }
 import ./rules/model { Holding, Model }
 import ./rules/rounds { Call }
@@ -16,7 +17,7 @@ const no_guess = "None. No hand that you could hold has a first fit of that leng
 
 test "the partner's cards aren't blamed when a line made no sense because another hides it" {
   var harbor = dealt_under(book_of("long_clubs=.. very_long_clubs=. anything=---"), hearts_deal())
-  expect harbor.send(Call { line: harbor.book.lines[1] }, calm)
+  send_line(edit harbor, :very_long_clubs, calm)
   expect open_at(harbor).texts(css(".outcome > .note")) == [no_guess]
 }
 
@@ -49,7 +50,7 @@ test "the guesses and the cost go by the code that the hand was dealt under" {
   var gale = Station(:gale, five_hearts_deal()), book = Codebook.starter()
   book.assign(:long_hearts, pattern("-"))
   gale.revise(book)
-  expect gale.send(Call { line: Codebook.starter().lines[3] }, [0, 99, 99, 99])
+  expect gale.send(Call { line: line_for(Codebook.starter(), :long_hearts) }, flipping([:first]))
   tab = open_at(gale)
   expect tab.texts(css(".tape .marks")) == ["dot dash", "dash dash"]
   expect tab.texts(css(".readings .title"))
@@ -63,7 +64,7 @@ test "the guesses and the cost go by the code that the hand was dealt under" {
 
 test "an intact signal that's doubted gets the other wager and its points, and no flip is blamed" {
   var breakers = Station(:breakers, five_hearts_deal())
-  expect breakers.send(Call { line: breakers.book.lines[3], is_doubled: true }, calm)
+  send_line(edit breakers, :long_hearts, calm, is_doubled: true)
   expect open_at(breakers).texts(css(".blame")) == [
     "The mix-up cost you 40. If you’d been understood, your partner would have wagered 5+ hearts, for +40.",
   ]
@@ -76,10 +77,10 @@ test "a line that's never the first fit would be passed even if understood" {
   book.assign(:very_long_hearts, pattern("----"))
   (waves, said) = each(
     (calm, "Every mark got through."),
-    ([0, 99, 99, 99], "If you’d been understood, your partner would have done the same."),
+    (flipping([:first]), "If you’d been understood, your partner would have done the same."),
   )
   var harbor = dealt_under(book, five_hearts_deal())
-  expect harbor.send(Call { line: book.lines[6] }, waves)
+  send_line(edit harbor, :very_long_hearts, waves)
   expect (harbor.log[0].understood_wager, harbor.log[0].cost()) == (:pass, 0)
   tab = open_at(harbor)
   expect tab.is_visible(no_guess) and tab.is_visible("Partner passes")
@@ -92,7 +93,7 @@ test "a line that's never the first fit would be passed even if understood" {
 test "a hidden line that's taken for one with the same pattern can be lucky" {
   book = book_of("long_hearts=. very_long_hearts=. anything=--")
   var harbor = dealt_under(book, hearts_deal())
-  expect harbor.send(Call { line: book.lines[1] }, calm)
+  send_line(edit harbor, :very_long_hearts, calm)
   expect open_at(harbor).texts(css(".blame")) == [
     "A lucky mix-up gained you 80. If you’d been understood, your partner would have passed, for 0.",
   ]

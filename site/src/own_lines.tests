@@ -3,7 +3,8 @@ import test_tabs { BrowserTab, css, wait }
 import ./pages { fill_draft, lines_shown, open_at, open_codebook, saved_harbor, store_station }
 import ./rules/cards { Deal }
 import ./rules/helpers {
-  big_hearts, big_hearts_deal, dealt_under, hand, starter_plus, starter_plus_on_dashes, written,
+  big_hearts, big_hearts_deal, dealt_under, flipping, hand, send_line, starter_plus,
+  starter_plus_on_dashes, written,
 }
 import ./rules/rounds { Call }
 
@@ -13,7 +14,7 @@ with test_tabs
 fn send_top_line(tab: BrowserTab) {
   var harbor = saved_harbor(tab)
   harbor.deal_next(big_hearts_deal())
-  expect harbor.send(Call { line: harbor.dealt_book().lines[0] }, [0, 99, 99, 99])
+  expect harbor.send(Call { line: harbor.dealt_book().lines[0] }, flipping([:first]))
   store_station(tab, harbor)
   wait(100ms)
 }
@@ -89,7 +90,7 @@ test "copies are played from the next deal on, and the ranking follows their new
   harbor.deal_again(deal)
   store_station(tab, harbor)
   expect tab.texts(css(".called .title")) == ["Big spades"]
-  expect harbor.send(Call { line: harbor.dealt_book().lines[1] }, [0, 99, 99, 99])
+  send_line(edit harbor, written("Big spades", "spades:3-7,high:5-7"), flipping([:first]))
   store_station(tab, harbor)
   expect tab.texts(css(".tape .marks")) == ["dash", "dot"]
   expect tab.texts(css(".readings .title")) == ["Big hearts", "Big spades"]

@@ -1,7 +1,6 @@
 import test_tabs { BrowserTab, css, open_tab, wait }
 import ./pages { hearts_station, open_at, saved_harbor }
-import ./rules/helpers { book_of, calm, dealt_under, five_hearts_deal, hearts_deal }
-import ./rules/rounds { Call }
+import ./rules/helpers { book_of, calm, dealt_under, five_hearts_deal, hearts_deal, send_line }
 import ./rules/station { Station }
 
 with test_tabs
@@ -103,7 +102,7 @@ test "before the first signal, either screen offers fresh cards under the new co
 
 test "with a round in the log, the hand has to be played" {
   var harbor = hearts_station()
-  expect harbor.send(Call { line: harbor.book.lines[3] }, calm)
+  send_line(edit harbor, :long_hearts, calm)
   harbor.deal_next(hearts_deal())
   tab = open_at(harbor)
   tab.click("Codebook")

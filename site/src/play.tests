@@ -2,9 +2,10 @@ import test_tabs { css, open_tab, wait }
 import ./pages { hearts_station, open_at, saved_harbor }
 import ./rules/codebook { Codebook }
 import ./rules/descriptions { Description }
-import ./rules/helpers { calm, dealt_under, five_hearts_deal, hand, hearts_deal }
+import ./rules/helpers {
+  calm, dealt_under, five_hearts_deal, flipping, hand, hearts_deal, send_line,
+}
 import ./rules/patterns
-import ./rules/rounds { Call }
 import ./rules/station { Station }
 
 with test_tabs
@@ -30,7 +31,7 @@ test "the radio points out the first line that fits, and sends its pattern" {
 
 test "a win shows the wager, the cards that made it and the prize" {
   var harbor = hearts_station()
-  expect harbor.send(Call { line: harbor.book.lines[3] }, calm)
+  send_line(edit harbor, :long_hearts, calm)
   tab = open_at(harbor)
   expect tab.is_visible("Partner wagers 7+ hearts") and tab.is_visible("Together you hold 7.")
   expect tab.count(css(".counted .hearts")) == 7 and tab.count(css(".counted")) == 7
@@ -39,7 +40,7 @@ test "a win shows the wager, the cards that made it and the prize" {
 
 test "a mix-up shows the flipped mark, the partner's guesses and the cost" {
   var harbor = hearts_station()
-  expect harbor.send(Call { line: harbor.book.lines[3], is_doubled: true }, [99, 0, 0, 0])
+  send_line(edit harbor, :long_hearts, flipping([:second]), is_doubled: true)
   tab = open_at(harbor)
   expect tab.texts(css(".tape .marks")) == ["dot dash", "dot dot"]
   expect tab.count(css(".tape .flipped")) == 1
@@ -92,7 +93,7 @@ test "a double click on Next deal doesn't send the line that appears under it" {
   var book = Codebook.starter()
   for description in descriptions.presets { book.add(description) }
   var harbor = dealt_under(book, hearts_deal())
-  expect harbor.send(Call { line: book.lines[0] }, calm)
+  send_line(edit harbor, :balanced, calm)
   tab = open_at(harbor)
   tab.resize(390, 800)
   tab.double_click("Next deal")
@@ -110,7 +111,7 @@ test "play goes on when the browser's storage is full" {
 
 test "lucky static is owned up to, and each boat shows its own marks" {
   var harbor = hearts_station()
-  expect harbor.send(Call { line: harbor.book.lines[2] }, [99, 0, 0, 0])
+  send_line(edit harbor, :long_spades, flipping([:second]))
   tab = open_at(harbor)
   expect tab.is_visible("You meant “Long in spades”.")
   expect tab.has_text(css(".blame"), "A lucky mix-up gained you 100.")

@@ -2,8 +2,7 @@
 import test_tabs { css, wait }
 import ./pages { hearts_station, lines_shown, open_at, saved_harbor, store_station }
 import ./rules/cards { Deal }
-import ./rules/helpers { book_of, calm, dealt_under, hearts_deal }
-import ./rules/rounds { Call }
+import ./rules/helpers { book_of, calm, dealt_under, hearts_deal, send_line }
 import ./rules/station { Station }
 
 with test_tabs
@@ -14,7 +13,7 @@ fn other_deal() -> Deal {
 
 fn one_deal_on() -> Station {
   var harbor = hearts_station()
-  expect harbor.send(Call { line: harbor.book.lines[3] }, calm)
+  send_line(edit harbor, :long_hearts, calm)
   harbor.deal_next(other_deal())
   harbor
 }

@@ -1,14 +1,13 @@
 import test_tabs { css, wait }
 import ./pages { hearts_station, open_at, saved_harbor, store_station }
-import ./rules/helpers { calm, hearts_deal }
-import ./rules/rounds { Call }
+import ./rules/helpers { calm, flipping, hearts_deal, send_line }
 
 with test_tabs
 
 test "the scoreboard adds up the voyage, and doesn't spoil a signal that's crossing" {
   var harbor = hearts_station()
-  for waves in [calm, [99, 0, 0, 0]] {
-    expect harbor.send(Call { line: harbor.book.lines[3] }, waves)
+  for waves in [calm, flipping([:second])] {
+    send_line(edit harbor, :long_hearts, waves)
     harbor.deal_next(hearts_deal())
   }
 
@@ -56,7 +55,7 @@ test "a tab with Double switched on can still send, once another has used the la
   tab = open_at(harbor)
   tab.click("Double")
   for _ in 0..3 {
-    expect harbor.send(Call { line: harbor.book.lines[3], is_doubled: true }, calm)
+    send_line(edit harbor, :long_hearts, calm, is_doubled: true)
     harbor.deal_next(hearts_deal())
   }
 

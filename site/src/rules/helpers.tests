@@ -1,7 +1,7 @@
 // Short ways for tests to write values.
 import random { Rng }
 import ./cards { Card, Deal, Hand, Rank, Suit }
-import ./codebook { Codebook }
+import ./codebook { Codebook, Line }
 import ./conditions { Condition, Conditions, Count }
 import ./descriptions { Description, Own }
 import ./patterns { Mark, Pattern }
@@ -47,7 +47,15 @@ pub fn as_own(description: Description) -> Own {
 
 pub const big_hearts = written("Big hearts", "hearts:3-7,high:5-7")
 
-pub const calm: Waves = [99, 99, 99, 99]
+// Where a mark is in its pattern.
+pub type Place = first | second | third | fourth
+
+// Waves that flip just these marks. In every sea, a roll of 0 flips a mark, and 99 leaves it.
+pub fn flipping(flipped: [Place]) -> Waves {
+  Place.all.map(place => if flipped.has(place) { 0 } else { 99 })
+}
+
+pub const calm = flipping([])
 
 // You're long in hearts, and the two hands have seven hearts and three spades between them.
 pub fn hearts_deal() -> Deal {
@@ -64,10 +72,20 @@ pub fn big_hearts_deal() -> Deal {
   Deal { yours: hand("As Ah Kh Jh 8h Qc 7d"), partners: hand("Ks 9s Qh 10h 7h 8c Jd") }
 }
 
+pub fn line_for(book: Codebook, description: Description) -> Line {
+  book.lines.first_where(line => line.description == description) else panic("no such line")
+}
+
+// Plays the hand that's waiting, with this line of the code that it was dealt under.
+pub fn send_line(edit at: Station, meant: Description, waves: Waves, is_doubled: Bool = false) {
+  expect at.send(Call { line: line_for(at.dealt_book(), meant), is_doubled }, waves)
+}
+
 // Sends "long in hearts" from the starter codebook, in the harbor.
 pub fn hearts_round(waves: Waves, is_doubled: Bool = false) -> Round {
   book = Codebook.starter()
-  rounds.play(hearts_deal(), book, :harbor, Call { line: book.lines[3], is_doubled }, waves)
+  call = Call { line: line_for(book, :long_hearts), is_doubled }
+  rounds.play(hearts_deal(), book, :harbor, call, waves)
 }
 
 // A station whose first hand was dealt under this code.

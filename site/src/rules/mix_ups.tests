@@ -1,12 +1,13 @@
 import ./codebook { Codebook }
 import ./helpers {
-  big_hearts, big_hearts_deal, calm, five_hearts_deal, hearts_round, pattern,
+  big_hearts, big_hearts_deal, calm, five_hearts_deal, flipping, hearts_round, line_for, pattern,
   starter_plus_on_dashes, written,
 }
 import ./rounds { Call }
 
 test "mix-ups are added up by kind, costliest first" {
-  (as_clubs, as_spades) = (hearts_round([0, 0, 0, 0]), hearts_round([99, 0, 0, 0]))
+  as_clubs = hearts_round(flipping([:first, :second]))
+  as_spades = hearts_round(flipping([:second]))
 
   // With only one club of its own, the partner falls back on hearts, and wins 20 in place of 80.
   expect as_clubs.decision.wager.title() == "5+ hearts"
@@ -22,14 +23,15 @@ expect costliest([]).is_empty()
 
 test "a signal that's read correctly, and costs nothing, isn't a mix-up" {
   book = Codebook.starter()
-  round = rounds.play(five_hearts_deal(), book, :harbor, Call { line: book.lines[3] }, calm)
-  expect costliest([round]).is_empty()
+  call = Call { line: line_for(book, :long_hearts) }
+  expect costliest([rounds.play(five_hearts_deal(), book, :harbor, call, calm)]).is_empty()
 }
 
 // The line is sent as dash dash dash, and read as "Mostly high", which costs 30.
 fn misread(description: Description) -> Round {
   book = starter_plus_on_dashes(description)
-  rounds.play(big_hearts_deal(), book, :harbor, Call { line: book.lines[0] }, [0, 99, 99, 99])
+  call = Call { line: line_for(book, description) }
+  rounds.play(big_hearts_deal(), book, :harbor, call, flipping([:first]))
 }
 
 const tempest = written("Tempest", "hearts:3-7,low:0-2")

@@ -1,5 +1,5 @@
 import random
-import ./helpers { calm, hearts_deal, hearts_round, pattern, random_book }
+import ./helpers { calm, flipping, hearts_deal, hearts_round, pattern, random_book }
 import ./model { Holding, Model }
 
 test "a clear signal finds the fit, and costs nothing" {
@@ -9,14 +9,15 @@ test "a clear signal finds the fit, and costs nothing" {
 }
 
 test "a mix-up costs what being understood would have won, as well as what was lost" {
-  round = hearts_round([99, 0, 0, 0])
+  round = hearts_round(flipping([:second]))
   expect (round.sent, round.received) == (pattern(".-"), pattern(".."))
   expect round.read_as() == :long_spades
   expect (round.points(), round.cost()) == (-20, 100)
 }
 
 test "doubling doubles the points, and leaves the wager alone" {
-  (plain, doubled) = (hearts_round([99, 0, 0, 0]), hearts_round([99, 0, 0, 0], is_doubled: true))
+  waves = flipping([:second])
+  (plain, doubled) = (hearts_round(waves), hearts_round(waves, is_doubled: true))
   expect doubled.decision == plain.decision
   expect (doubled.points(), doubled.cost()) == (-40, 200)
 }

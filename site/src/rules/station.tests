@@ -1,7 +1,7 @@
-import ./helpers { calm, hearts_deal, pattern }
+import ./helpers { calm, hearts_deal, line_for, pattern }
 
 fn Station.call_hearts(edit self, is_doubled: Bool = false) -> Bool {
-  @send(Call { line: Codebook.starter().lines[3], is_doubled }, calm)
+  @send(Call { line: line_for(Codebook.starter(), :long_hearts), is_doubled }, calm)
 }
 
 test "a deal takes one signal, and can't be swapped for another" {
@@ -17,7 +17,7 @@ test "a line's new pattern replaces the old one at the next deal, and no sooner"
   var station = Station(:harbor, hearts_deal()), book = Codebook.starter()
   book.assign(:long_hearts, pattern("----"))
   station.revise(book)
-  expect not station.send(Call { line: book.lines[3] }, calm)
+  expect not station.send(Call { line: line_for(book, :long_hearts) }, calm)
   if each(true, false) {
     expect station.call_hearts()
     station.deal_next(hearts_deal())
@@ -26,7 +26,7 @@ test "a line's new pattern replaces the old one at the next deal, and no sooner"
   }
 
   expect not station.call_hearts()
-  expect station.send(Call { line: book.lines[3] }, calm)
+  expect station.send(Call { line: line_for(book, :long_hearts) }, calm)
 }
 
 test "a voyage has ten deals and three doubles" {
