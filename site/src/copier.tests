@@ -1,10 +1,15 @@
 import test_tabs { BrowserTab, css, wait }
-import ./pages { lines_shown, open_codebook, saved_harbor, store_station, write_line }
+import ./pages {
+  lines_shown, open_at, open_codebook, read_ranking, rewrite_line, saved_harbor, store_station,
+  write_line,
+}
+import ./rules/cards { Deal }
 import ./rules/codebook { Codebook }
 import ./rules/descriptions { Description }
 import ./rules/extents { Census }
 import ./rules/helpers {
-  big_hearts, big_hearts_deal, dealt_under, full_book, pattern, starter_plus, written,
+  big_hearts, big_hearts_deal, dealt_under, flipping, full_book, hand, pattern, send_line,
+  starter_plus, written,
 }
 
 with test_tabs
@@ -166,4 +171,34 @@ test "a copy is named for its own suit, where the original has a symbol or a sin
   tab = open_codebook(starter_plus([written("One Heart ♥", "hearts:1-1")]))
   tab.click("Copy for other suits: One Heart ♥")
   expect lines_shown(tab)[..4] == ["One Heart ♥", "One Spade ♠", "One Club ♣", "One Diamond ♦"]
+}
+
+test "copies are played from the next deal on, and the ranking follows their new names" {
+  set_time_limit(120s)
+  deal = Deal { yours: hand("As Ks Js 8s Ah Qc 7d"), partners: hand("Qs 10s 7s Kh 9h 8c Jd") }
+  tab = open_at(dealt_under(starter_plus([big_hearts]), deal))
+  for step in ["Codebook", copy_big_hearts, "Play"] { tab.click(step) }
+  expect tab.is_visible("Your changes to the code start with the next deal.")
+  expect tab.texts(css(".radio .title"))[..2] == ["Big hearts", "Mostly high"]
+  expect tab.count(css(".radio li")) == 8 and tab.texts(css(".called .title")) == ["Mostly high"]
+
+  var harbor = saved_harbor(tab)
+  harbor.deal_again(deal)
+  store_station(tab, harbor)
+  expect tab.texts(css(".called .title")) == ["Big spades"]
+  send_line(edit harbor, written("Big spades", "spades:3-7,high:5-7"), flipping([:first]))
+  store_station(tab, harbor)
+  expect tab.texts(css(".tape .marks")) == ["dash", "dot"]
+  expect tab.texts(css(".readings .title")) == ["Big hearts", "Big spades"]
+  expect tab.texts(css(".readings .number")) == ["89%", "11%"]
+  expect tab.is_visible("Partner wagers 5+ hearts") and tab.texts(css(".outcome .score")) == ["−20"]
+  expect tab.texts(css(".blame")) == [
+    "The mix-up cost you 60. If you’d been understood, your partner would have wagered 6+ spades, for +40.",
+  ]
+
+  rewrite_line(tab, "Big spades", "Squall", "spades:3-7,high:5-7")
+  rewrite_line(tab, "Big hearts", "Swell", "hearts:3-7,high:5-7")
+  expect read_ranking(tab) == ["“Squall” read as “Swell”", "1 time", "60 lost"]
+  expect tab.texts(css(".mix-up .own")) == ["S♠", "S♥"]
+  expect tab.texts(css("tbody .title")) == ["Big spades", "Big hearts"]
 }

@@ -1,10 +1,12 @@
-// A game that was saved when a revision counted at once, and a cost counted only flips.
+// Games that earlier versions of the page saved.
 import test_tabs { BrowserTab, css, open_tab, wait }
-import ./pages { saved_game, storage_key }
+import ./pages { open_codebook, saved_game, saved_harbor, storage_key }
+import ./rules/helpers { big_hearts, starter_plus, written }
 
 with test_tabs
 
-// That version wrote this. In three seas, "Long in hearts" has been sent on `five_hearts_deal`.
+// This was saved when a revision counted at once, and a cost counted only flips. In three seas,
+// "Long in hearts" has been sent on `five_hearts_deal`.
 const saved_text: Str = embed "earlier_game.json"
 
 const caveat = "keep their costs, which count only flips"
@@ -53,4 +55,26 @@ test "its costs aren't passed off as those of being understood" {
   wait(3s)
   tab.click("Log")
   expect tab.is_visible("Costliest mix-ups") and not tab.screen().contains(caveat)
+}
+
+test "a game that already has such names opens as it was, and its lines can be sent and renamed" {
+  set_time_limit(120s)
+  blank = written("\u{200b}", "clubs:5-7")
+  kept = [big_hearts, written("Big\u{a0}hearts", "spades:5-7"), blank]
+  tab = open_codebook(starter_plus(kept))
+  expect tab.count(css(".line")) == 10 and saved_harbor(tab).book == starter_plus(kept)
+  tab.click("Play")
+  for row in [3, 2, 1] {
+    tab.click(css(".radio li:nth-child({row}) button"))
+    wait(3s)
+    tab.click("Next deal")
+    wait(1s)
+  }
+
+  expect saved_harbor(tab).log.map(round => round.meant) == kept
+  for step in ["Codebook", css("#edit-line-1")] { tab.click(step) }
+  tab.type("Name", "Five spades")
+  tab.click("Save")
+  expect saved_harbor(tab).book
+    == starter_plus([big_hearts, written("Five spades", "spades:5-7"), blank])
 }

@@ -1,9 +1,12 @@
 import test_tabs { css }
-import ./pages { hearts_station, open_at, saved_harbor }
+import ./pages {
+  hearts_station, open_at, open_codebook, read_ranking, rewrite_line, saved_harbor, send_top_line,
+}
 import ./rules/cards { Deal }
 import ./rules/codebook { Codebook }
 import ./rules/helpers {
-  calm, dealt_under, five_hearts_deal, flipping, hand, hearts_deal, pattern, send_line,
+  big_hearts, calm, dealt_under, five_hearts_deal, flipping, hand, hearts_deal, pattern, send_line,
+  starter_plus_on_dashes,
 }
 import ./rules/rounds { Call }
 import ./rules/station { Station }
@@ -181,6 +184,26 @@ test "revised lines get what's left of the six places" {
   expect tab.texts(css(".remark")).map(remark => remark.ends_with("since revised"))
     == List.filled_by(6, at => at >= current.size)
   expect current.size < 6
+}
+
+test "the ranking follows a line by its hands, and each signal keeps its own name and meaning" {
+  set_time_limit(120s)
+  tab = open_codebook(starter_plus_on_dashes(big_hearts))
+  rewrite_line(tab, "Big hearts", "Tempest", "hearts:5-7")
+  tab.reload()
+  send_top_line(tab)
+  rewrite_line(tab, "Tempest", "Tempest", "hearts:3-7,low:0-2")
+  story = "“Tempest” read as “Mostly high”"
+  expect read_ranking(tab) == [story, "1 time", "30 lost"]
+  send_top_line(tab)
+  tab.click("Play")
+  expect tab.texts(css(".readings .number")) == ["76%", "12%", "11%"]
+  expect read_ranking(tab) == [story, "2 times", "60 lost"]
+  for step in ["Codebook", "Remove Tempest"] { tab.click(step) }
+  expect read_ranking(tab) == [story, "2 times, since revised", "60 lost"]
+  expect tab.texts(css("tbody td:nth-child(2) .title")) == ["Tempest", "Big hearts"]
+  expect tab.texts(css("tbody small"))
+    == ["3 or more hearts, at most 2 low cards", "3 or more hearts, 5 or more high cards"]
 }
 
 test "a remark stands clear of the marks" {

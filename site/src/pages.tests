@@ -3,7 +3,8 @@ import json { Json }
 import test_tabs { BrowserTab, css, open_tab, wait }
 import ./rules/codebook { Codebook }
 import ./rules/descriptions { Description }
-import ./rules/helpers { big_hearts_deal, conditions_of, dealt_under, hearts_deal }
+import ./rules/helpers { big_hearts_deal, conditions_of, dealt_under, flipping, hearts_deal }
+import ./rules/rounds { Call }
 import ./rules/save { Save }
 import ./rules/seas { Sea }
 import ./rules/station { Station }
@@ -83,4 +84,27 @@ pub fn write_line(tab: BrowserTab, name: Str, text: Str) {
   tab.click("Write your own")
   fill_draft(tab, name, text)
   tab.click("Save")
+}
+
+// Goes to Codebook, and gives the line of this name a new name and conditions.
+pub fn rewrite_line(tab: BrowserTab, name: Str, new_name: Str, text: Str) {
+  tab.click("Codebook")
+  tab.click("Edit {name}")
+  fill_draft(tab, new_name, text)
+  tab.click("Save")
+}
+
+// Sends the top line on `big_hearts_deal`, through waves that flip just its first mark.
+pub fn send_top_line(tab: BrowserTab) {
+  var harbor = saved_harbor(tab)
+  harbor.deal_next(big_hearts_deal())
+  expect harbor.send(Call { line: harbor.dealt_book().lines[0] }, flipping([:first]))
+  store_station(tab, harbor)
+  wait(100ms)
+}
+
+// Goes to Log, and reads the ranking's stories, then their remarks, and then their costs.
+pub fn read_ranking(tab: BrowserTab) -> List<Text> {
+  tab.click("Log")
+  tab.texts(css(".story")) + tab.texts(css(".remark")) + tab.texts(css(".mix-up .cost"))
 }

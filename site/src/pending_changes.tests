@@ -1,6 +1,12 @@
 import test_tabs { BrowserTab, css, open_tab, wait }
-import ./pages { hearts_station, open_at, saved_harbor }
-import ./rules/helpers { book_of, calm, dealt_under, five_hearts_deal, hearts_deal, send_line }
+import ./pages {
+  hearts_station, open_at, open_codebook, read_ranking, rewrite_line, saved_harbor, send_top_line,
+  store_station,
+}
+import ./rules/helpers {
+  big_hearts, big_hearts_deal, book_of, calm, dealt_under, five_hearts_deal, hearts_deal, send_line,
+  starter_plus_on_dashes,
+}
 import ./rules/station { Station }
 
 with test_tabs
@@ -116,4 +122,28 @@ test "dealing again switches off the old hand's double, and moves the focus to t
   tab = open_at(hearts_station())
   for step in ["Codebook", "Add Balanced", "Play", "Double", offer] { tab.click(step) }
   expect not tab.is_checked("Double") and tab.is_focused(css(".called"))
+}
+
+test "a waiting hand is played by the name and the meaning that it was dealt under" {
+  set_time_limit(120s)
+  tab = open_codebook(starter_plus_on_dashes(big_hearts))
+  rewrite_line(tab, "Big hearts", "Tempest", "hearts:5-7")
+  tab.reload()
+  expect tab.is_visible(notice)
+  expect tab.texts(css(".called .title")) == ["Big hearts"]
+  expect tab.texts(css(".called small")) == ["3 or more hearts, 5 or more high cards"]
+  send_top_line(tab)
+  expect tab.texts(css(".tape .marks")) == ["dash dash dash", "dot dash dash"]
+  expect tab.texts(css(".readings .title")) == ["Mostly high", "Big hearts", "Mostly low"]
+  expect tab.texts(css(".readings .number")) == ["76%", "12%", "11%"]
+  expect tab.is_visible("Partner wagers 8+ high cards")
+    and tab.texts(css(".outcome .score")) == ["+10"]
+  expect tab.has_text(css(".blame"), "would have wagered 6+ hearts, for +40.")
+  expect read_ranking(tab)
+    == ["“Big hearts” read as “Mostly high”", "1 time, since revised", "30 lost"]
+  var harbor = saved_harbor(tab)
+  harbor.deal_next(big_hearts_deal())
+  store_station(tab, harbor)
+  tab.click("Play")
+  expect tab.texts(css(".called .title")) == ["Mostly high"]
 }
