@@ -1,9 +1,19 @@
+// What has to hold on every screen.
+import random
 import test_tabs { css, open_tab, wait }
 import ./pages {
-  lines_shown, open_codebook, read_ranking, rewrite_line, saved_harbor, send_top_line,
-  store_station,
+  lines_shown, open_at, open_codebook, play_deal, read_ranking, rewrite_line, saved_game,
+  saved_harbor, send_top_line, store_station,
 }
-import ./rules/helpers { big_hearts, big_hearts_deal, dealt_under, starter_plus_on_dashes, written }
+import ./rules/codebook { Codebook }
+import ./rules/helpers {
+  big_hearts, big_hearts_deal, book_of, dealt_under, hearts_deal, random_book,
+  starter_plus_on_dashes, written,
+}
+import ./rules/model { Holding, Model }
+import ./rules/patterns { spoken }
+import ./rules/seas { Sea }
+import ./rules/descriptions
 
 with test_tabs
 
@@ -64,6 +74,44 @@ test "a name that looks like markup is shown as it was typed, on every screen" {
   expect tab.is_visible("You meant “{name}”.") and tab.texts(css(".readings .title"))[1] == name
   expect read_ranking(tab)[0] == "“{name}” read as “Mostly high”"
   expect tab.texts(css("tbody .title"))[0] == name
+}
+
+// The harbor gets a book of one line, the breakers twenty on one pattern, and the rest any book.
+fn odd_book(here: Sea) -> Codebook {
+  var odd = book_of("anything=-"), rng = random.new(Int(here))
+  if here == :harbor { return odd }
+  if here != :breakers { return random_book(edit rng) }
+  for description in descriptions.presets {
+    odd.add(description)
+    odd.assign(description, [:dash, :dash, :dash, :dash])
+  }
+
+  odd
+}
+
+test "with an odd codebook, the page wagers as the plain model does, and every screen is drawn" {
+  set_time_limit(120s)
+  here = Sea.all[each(0..5)]
+  start = dealt_under(odd_book(here), hearts_deal(), sea: here)
+  (tab, lines, plain) = (open_at(start), start.book.lines, Model(start.book))
+  for line in lines { play_deal(tab, meant: line.description) }
+  log = copy saved_game(tab).station(here).log
+  expect log.map(round => (round.meant, round.sent))
+    == lines.map(line => (line.description, line.pattern))
+  for round in log {
+    rows = plain.rows(Holding.of(round.deal.partners))
+    expect round.decision == model.decision(rows, here, round.received)
+    expect round.understood_wager
+      == rows.first_where(row => row.meant == round.meant)?.wager_if_told()
+  }
+
+  tab.click("Log")
+  expect tab.texts(css("tbody .marks"))
+    == log.reversed().flat_map(round => [spoken(round.sent), spoken(round.received)])
+  tab.click("Codebook")
+  wait(1s)
+  expect tab.count(css(".line")) == lines.size and tab.count(css(".chart button")) == 30
+  expect tab.count(css(".rating")) == 1
 }
 
 test "clicking about at random breaks nothing" {

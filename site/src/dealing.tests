@@ -7,6 +7,7 @@ import ./rules/helpers {
   book_of, calm, dealt_under, full_book, hearts_deal, random_book, send_line,
 }
 import ./rules/station { Station }
+import ./rules/descriptions
 
 with test_tabs
 
@@ -84,4 +85,16 @@ test "in any window, with any code, a deal shows the cards, and the first fit to
     expect shows_first_fit(tab) and tab.is_focused(css(".called"))
     if height >= 600 { expect is_between(tab, css(".called"), top, F64(height)) }
   }
+}
+
+test "a double click on Next deal doesn't send the line that appears under it" {
+  set_time_limit(120s)
+  var book = Codebook.starter()
+  for description in descriptions.presets { book.add(description) }
+  var harbor = dealt_under(book, hearts_deal())
+  send_line(edit harbor, :balanced, calm)
+  tab = open_at(harbor)
+  tab.resize(390, 800)
+  tab.double_click("Next deal")
+  expect tab.is_visible("Send one signal") and saved_harbor(tab).log.size == 1
 }

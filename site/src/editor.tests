@@ -1,5 +1,5 @@
-import test_tabs { BrowserTab, css, open_tab, wait }
-import ./pages { hearts_station, lines_shown, open_at, saved_harbor }
+import test_tabs { BrowserTab, css, wait }
+import ./pages { hearts_station, open_at, saved_harbor }
 import ./rules/helpers { pattern }
 
 with test_tabs
@@ -50,33 +50,6 @@ test "a line can be dragged above another" {
   tab.drag(css(".line .title", text: "Long in hearts"), css(".line .title", text: "Mostly high"))
   wait(1s)
   expect saved_harbor(tab).book.lines[0].description == :long_hearts
-}
-
-test "a code can be copied to another sea, and Undo stays with its own sea" {
-  tab = open_editor()
-  tab.click("Add Balanced")
-  tab.click("Fog Bank")
-  expect tab.is_disabled("Undo") and tab.count(css(".line")) == 7
-  tab.click("Replace with…")
-  tab.click("Your code for Harbor Chop")
-  expect tab.count(css(".line")) == 8
-  tab.click("Undo")
-  expect tab.count(css(".line")) == 7 and saved_harbor(tab).book.lines.size == 8
-  tab.click("Redo")
-  expect tab.count(css(".line")) == 8
-}
-
-test "Undo can't erase another tab's work" {
-  set_time_limit(120s)
-  (first, second) = (open_editor(), open_tab("/"))
-  first.click("Add Balanced")
-  expect first.is_enabled("Undo")
-  wait(100ms)
-  second.click("Codebook")
-  second.click("Add Mostly red")
-  wait(100ms)
-  expect first.is_disabled("Undo")
-  expect lines_shown(first)[..2] == ["Mostly red", "Balanced"]
 }
 
 test "a double click adds or removes just one line" {

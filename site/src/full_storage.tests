@@ -34,6 +34,15 @@ fn rounds_shown(tab: BrowserTab) -> Int {
   tab.count(css("tbody tr"))
 }
 
+test "play goes on when the browser's storage is full" {
+  tab = open_at(hearts_station())
+  tab.set_storage_full(true)
+  tab.click("Send Long in hearts")
+  wait(2s)
+  tab.click("Next deal")
+  expect tab.is_visible("Deal 2 of 10")
+}
+
 test "the warning stays on every screen until there's room, and then all that was held is saved" {
   set_time_limit(120s)
   tab = open_at(hearts_station())

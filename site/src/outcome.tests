@@ -1,6 +1,6 @@
 import random
 import test_tabs { css }
-import ./pages { open_at }
+import ./pages { hearts_station, open_at }
 import ./rules/cards { Deal }
 import ./rules/codebook { Codebook }
 import ./rules/helpers {
@@ -14,6 +14,43 @@ import ./rules/station { Station }
 with test_tabs
 
 const no_guess = "None. No hand that you could hold has a first fit of that length."
+
+test "a win shows the wager, the cards that made it and the prize" {
+  var harbor = hearts_station()
+  send_line(edit harbor, :long_hearts, calm)
+  tab = open_at(harbor)
+  expect tab.is_visible("Partner wagers 7+ hearts") and tab.is_visible("Together you hold 7.")
+  expect tab.count(css(".counted .hearts")) == 7 and tab.count(css(".counted")) == 7
+  expect tab.texts(css(".outcome .score")) == ["+80"] and tab.is_visible("Every mark got through.")
+}
+
+test "a mix-up shows the flipped mark, the partner's guesses and the cost" {
+  var harbor = hearts_station()
+  send_line(edit harbor, :long_hearts, flipping([:second]), is_doubled: true)
+  tab = open_at(harbor)
+  expect tab.texts(css(".tape .marks")) == ["dot dash", "dot dot"]
+  expect tab.count(css(".tape .flipped")) == 1
+    and tab.count(css(".received g:last-child .flipped")) == 1
+  expect tab.texts(css(".readings .title"))
+    == ["Long in spades", "Long in clubs", "Long in diamonds"]
+  expect tab.texts(css(".readings .number")) == ["75%", "18%", "4%"]
+  expect tab.texts(css(".outcome .score")) == ["−40"]
+  expect tab.is_visible("Together you hold 3. You doubled.")
+  expect tab.texts(css(".blame")) == [
+    "The mix-up cost you 200. If you’d been understood, your partner would have wagered 7+ hearts, for +160.",
+  ]
+}
+
+test "lucky static is owned up to, and each boat shows its own marks" {
+  var harbor = hearts_station()
+  send_line(edit harbor, :long_spades, flipping([:second]))
+  tab = open_at(harbor)
+  expect tab.is_visible("You meant “Long in spades”.")
+  expect tab.has_text(css(".blame"), "A lucky mix-up gained you 100.")
+  expect tab.count(css(".placard .dot")) == 3 and tab.count(css(".placard .dash.flipped")) == 1
+  tab.click("Log")
+  expect tab.is_visible("100 gained") and tab.is_visible("No mix-up has left you worse off so far.")
+}
 
 test "the partner's cards aren't blamed when a line made no sense because another hides it" {
   var harbor = dealt_under(book_of("long_clubs=.. very_long_clubs=. anything=---"), hearts_deal())

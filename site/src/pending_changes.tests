@@ -42,6 +42,17 @@ test "a change waits for the next deal, through a reload and in every tab, and b
   expect offered_for_hearts(other) == ["dash"] and not other.is_visible(notice)
 }
 
+test "a line that's shortened after the deal is still sent as it was" {
+  tab = open_at(Station(:gale, five_hearts_deal()))
+  for step in ["Codebook", "Shorten Long in hearts", "Play", "Send Long in hearts"] {
+    tab.click(step)
+  }
+
+  wait(3s)
+  expect tab.texts(css(".sent .marks")) == ["dot dash"]
+  expect tab.count(css(".readings li")) == 3
+}
+
 // Each kind of revision, as the clicks that make it.
 const revisions: List<List<Text>> = [
   ["Add Balanced"],

@@ -1,9 +1,35 @@
-// Where the list of signals is scrolled to.
+// The list of signals: which lines it marks, and where it's scrolled to.
 import test_tabs { BrowserTab, css, wait }
-import ./pages { open_at, shows_first_fit }
-import ./rules/helpers { big_hearts, big_hearts_deal, dealt_under, full_book }
+import ./pages { hearts_station, open_at, saved_harbor, shows_first_fit }
+import ./rules/cards { Deal }
+import ./rules/helpers { big_hearts, big_hearts_deal, dealt_under, full_book, hand, hearts_deal }
+import ./rules/patterns
+import ./rules/station { Station }
 
 with test_tabs
+
+test "the radio points out the first line that fits, and sends its pattern" {
+  tab = open_at(hearts_station())
+  expect tab.texts(css(".yours .sr-only"))[..2] == ["ace of spades", "jack of hearts"]
+  expect tab.texts(css(".called .title")) == ["Long in hearts"]
+  tab.click("Send Long in hearts")
+  wait(5s)
+  [round] = saved_harbor(tab).log else panic("one round was played")
+  expect tab.texts(css(".sent .marks")) == ["dot dash"]
+  expect tab.texts(css(".received .marks")) == [patterns.spoken(round.received)]
+  expect tab.count(css(".partners li")) == 7
+  tab.click("Next deal")
+  expect tab.is_visible("Send one signal") and tab.count(css(".partners li")) == 0
+}
+
+test "the radio marks the other lines that fit" {
+  deal = hearts_deal()
+  tab = open_at(Station(:harbor, Deal { ..deal, yours: hand("Js Qs 7s Jd Qd 7d Ac") }))
+  expect tab.texts(css(".called .title")) == ["Mostly high"]
+  expect tab.count(css(".badge")) == 3
+  expect tab.has_text("Send Long in spades", "Also fits")
+  expect tab.has_text("Send Long in diamonds", "Also fits")
+}
 
 // Thirty lines, of which the first fit is the one at this position.
 fn open_with_first_fit_at(at: Int) -> BrowserTab {

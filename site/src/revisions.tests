@@ -1,6 +1,9 @@
+// Undo and Redo.
 import random
 import test_tabs { css, open_tab, wait }
-import ./pages { hearts_station, open_at, saved_game, saved_harbor, store_game }
+import ./pages {
+  hearts_station, lines_shown, open_at, open_codebook, saved_game, saved_harbor, store_game,
+}
 import ./rules/cards { Deal }
 import ./rules/codebook { Codebook }
 import ./rules/helpers { book_of, with_code }
@@ -24,6 +27,33 @@ test "a code that was replaced can be brought back after a look at another sea, 
   expect tab.is_enabled("Undo")
   tab.click("Undo")
   expect saved_harbor(tab).book == harbor.book
+}
+
+test "a code can be copied to another sea, and Undo stays with its own sea" {
+  tab = open_codebook(Codebook.starter())
+  tab.click("Add Balanced")
+  tab.click("Fog Bank")
+  expect tab.is_disabled("Undo") and tab.count(css(".line")) == 7
+  tab.click("Replace with…")
+  tab.click("Your code for Harbor Chop")
+  expect tab.count(css(".line")) == 8
+  tab.click("Undo")
+  expect tab.count(css(".line")) == 7 and saved_harbor(tab).book.lines.size == 8
+  tab.click("Redo")
+  expect tab.count(css(".line")) == 8
+}
+
+test "Undo can't erase another tab's work" {
+  set_time_limit(120s)
+  (first, second) = (open_codebook(Codebook.starter()), open_tab("/"))
+  first.click("Add Balanced")
+  expect first.is_enabled("Undo")
+  wait(100ms)
+  second.click("Codebook")
+  second.click("Add Mostly red")
+  wait(100ms)
+  expect first.is_disabled("Undo")
+  expect lines_shown(first)[..2] == ["Mostly red", "Balanced"]
 }
 
 // Every version of one sea's code that should be within reach, and which is in use.

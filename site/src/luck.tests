@@ -1,13 +1,10 @@
 // The luck that the page really deals out. A test's random numbers are the same on every run.
-import random
-import test_tabs { BrowserTab, css, open_tab, wait }
+import test_tabs { open_tab }
 import ./pages { open_at, play_deal, saved_game, saved_harbor }
-import ./rules/cards { Card, Hand }
-import ./rules/descriptions { Description }
-import ./rules/helpers { book_of, dealt_under, hearts_deal, random_book }
-import ./rules/model { Holding, Model }
-import ./rules/patterns { spoken }
+import ./rules/cards { Deal }
+import ./rules/helpers { book_of, dealt_under, hearts_deal }
 import ./rules/rounds { Round }
+import ./rules/seas { Sea }
 
 with test_tabs
 
@@ -79,42 +76,4 @@ test "each new player, each sea and each cleared log starts with different cards
   }
 
   expect Set.of(deals).size == 18
-}
-
-// The harbor gets a book of one line, the breakers twenty on one pattern, and the rest any book.
-fn odd_book(here: Sea) -> Codebook {
-  var odd = book_of("anything=-"), rng = random.new(Int(here))
-  if here == :harbor { return odd }
-  if here != :breakers { return random_book(edit rng) }
-  for description in descriptions.presets {
-    odd.add(description)
-    odd.assign(description, [:dash, :dash, :dash, :dash])
-  }
-
-  odd
-}
-
-test "with an odd codebook, the page wagers as the plain model does, and every screen is drawn" {
-  set_time_limit(120s)
-  here = Sea.all[each(0..5)]
-  start = dealt_under(odd_book(here), hearts_deal(), sea: here)
-  (tab, lines, plain) = (open_at(start), start.book.lines, Model(start.book))
-  for line in lines { play_deal(tab, meant: line.description) }
-  log = copy saved_game(tab).station(here).log
-  expect log.map(round => (round.meant, round.sent))
-    == lines.map(line => (line.description, line.pattern))
-  for round in log {
-    rows = plain.rows(Holding.of(round.deal.partners))
-    expect round.decision == model.decision(rows, here, round.received)
-    expect round.understood_wager
-      == rows.first_where(row => row.meant == round.meant)?.wager_if_told()
-  }
-
-  tab.click("Log")
-  expect tab.texts(css("tbody .marks"))
-    == log.reversed().flat_map(round => [spoken(round.sent), spoken(round.received)])
-  tab.click("Codebook")
-  wait(1s)
-  expect tab.count(css(".line")) == lines.size and tab.count(css(".chart button")) == 30
-  expect tab.count(css(".rating")) == 1
 }

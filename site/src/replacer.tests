@@ -9,7 +9,6 @@ import ./rules/helpers {
 }
 import ./rules/rounds { Call }
 import ./rules/save { Save }
-import ./rules/seas { Sea }
 
 with test_tabs
 
@@ -120,18 +119,18 @@ test "whatever the two codes, it asks just when lines of your own would go, and 
 
 type Meanwhile = this_code | that_code | sea | third_code | signal
 
-fn after(change: Meanwhile, take game: Save) -> Save {
+fn after(change: Meanwhile, take saved: Save) -> Save {
   other = starter_plus([big_hearts, written("Five spades", "spades:5-7")])
-  seen = game.station(:harbor).seen()
+  seen = saved.station(:harbor).seen()
   match change {
-    :this_code => return with_code(game, :harbor, other)
-    :that_code => return with_code(game, :fog, other)
-    :third_code => return with_code(game, :gale, other)
-    :sea => game.sea = :gale
-    :signal => expect game.send(seen, Call { line: seen.dealt_book.lines[0] }, calm)
+    :this_code => return with_code(saved, :harbor, other)
+    :that_code => return with_code(saved, :fog, other)
+    :third_code => return with_code(saved, :gale, other)
+    :sea => saved.sea = :gale
+    :signal => expect saved.send(seen, Call { line: seen.dealt_book.lines[0] }, calm)
   }
 
-  game
+  saved
 }
 
 test "a yes counts just while both codes and the sea are as they were, even in a tab that's behind" {
