@@ -83,7 +83,7 @@ test "copying is only offered for a line of your own with a condition on exactly
   expect tab.texts(css(".line .own")) == ["D♦", "S♠", "H♥", "C♣", "Mi", "Fo"]
 }
 
-test "a refusal says why, and leaves the code and Undo as they were" {
+test "a refused copying says why, and leaves the code and Undo as they were" {
   set_time_limit(120s)
   (added, said): (List<Description>, Text) = each(
     ([written("big CLUBS", "clubs:5-7"), big_hearts], "The name “Big clubs” is taken."),
@@ -104,7 +104,7 @@ test "a refusal says why, and leaves the code and Undo as they were" {
   expect saved_harbor(tab).book == book and tab.is_disabled("Undo") and tab.is_enabled("Redo")
 }
 
-test "a code of 28 lines has no room, until a line is removed" {
+test "a code of 28 lines has no room for copies, until a line is removed" {
   set_time_limit(120s)
   var book = full_book()
   for removed in [Description.mostly_high, :mostly_low] { book.remove(removed) }

@@ -18,7 +18,7 @@ fn open_earlier_game() -> BrowserTab {
   tab
 }
 
-test "its waiting hand counts as dealt under its revised code, and stays so" {
+test "an earlier game's waiting hand counts as dealt under its revised code, and stays so" {
   tab = open_earlier_game()
   expect tab.texts(css(".yours .sr-only")) == [
     "ace of spades", "jack of hearts", "ten of hearts", "nine of hearts", "king of clubs",
@@ -29,7 +29,7 @@ test "its waiting hand counts as dealt under its revised code, and stays so" {
   expect tab.texts(css(".called .marks")) == ["dash"] and tab.count(css(".pending")) == 1
 }
 
-test "its doubted round still costs nothing, even once the game has been saved again" {
+test "an earlier game's doubted round still costs nothing, even once it has been saved again" {
   tab = open_earlier_game()
   tab.click("Log")
   expect tab.texts(css("tbody td"))
@@ -41,7 +41,7 @@ test "its doubted round still costs nothing, even once the game has been saved a
   expect first.cost() == 0 and first.counts_only_flips
 }
 
-test "its costs aren't passed off as those of being understood" {
+test "an earlier game's costs aren't passed off as those of being understood" {
   tab = open_earlier_game()
   tab.click("Full Gale")
   expect tab.texts(css(".blame")) == [
@@ -57,7 +57,7 @@ test "its costs aren't passed off as those of being understood" {
   expect tab.is_visible("Costliest mix-ups") and not tab.screen().contains(caveat)
 }
 
-test "a game that already has such names opens as it was, and its lines can be sent and renamed" {
+test "an earlier game keeps names that would now be refused, and they can be sent and renamed" {
   set_time_limit(120s)
   blank = written("\u{200b}", "clubs:5-7")
   kept = [big_hearts, written("Big\u{a0}hearts", "spades:5-7"), blank]

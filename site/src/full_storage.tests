@@ -43,7 +43,7 @@ test "play goes on when the browser's storage is full" {
   expect tab.is_visible("Deal 2 of 10")
 }
 
-test "the warning stays on every screen until there's room, and then all that was held is saved" {
+test "every screen warns of unsaved changes until there's room, and then they're all saved" {
   set_time_limit(120s)
   tab = open_at(hearts_station())
   expect not warns_of_unsaved_changes(tab)
@@ -254,7 +254,7 @@ test "a tab that had no room to move an earlier version's game follows it when a
   expect rounds_shown(tab) == if is_holding { 0 } else { 1 }
 }
 
-test "the warning is in view however far the page is scrolled, and covers no control" {
+test "the warning of unsaved changes stays in view as the page scrolls, and covers no control" {
   set_time_limit(120s)
   tab = open_with_unsaved_round()
   (width, height) = each((320, 480), (1280, 600))

@@ -167,7 +167,7 @@ test "a revised line's mix-up drops below a cheaper one, until Undo" {
   expect tab.texts(css(".mix-up .cost")) == ["40 lost", "25 lost"]
 }
 
-test "revised lines get what's left of the six places" {
+test "revised lines get what's left of the ranking's six places" {
   var harbor = battered_station(), book = Codebook.starter()
   losses = mix_ups.costliest(harbor.log).filter(row => row.cost > 0)
   kept = losses[losses.size - 1].mix_up.meant
@@ -206,7 +206,7 @@ test "the ranking follows a line by its hands, and each signal keeps its own nam
     == ["3 or more hearts, at most 2 low cards", "3 or more hearts, 5 or more high cards"]
 }
 
-test "a remark stands clear of the marks" {
+test "a mix-up's remark stands clear of its marks" {
   set_time_limit(120s)
   tab = open_at(weathered_station())
   tab.click("Log")

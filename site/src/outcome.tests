@@ -58,7 +58,7 @@ test "the partner's cards aren't blamed when a line made no sense because anothe
   expect open_at(harbor).texts(css(".outcome > .note")) == [no_guess]
 }
 
-test "that reason is given just when the plain model finds it true, and otherwise there's a guess" {
+test "the partner has no guess, and says why, just when the plain model finds no hand to fit" {
   set_time_limit(480s)
   var rng = random.new(1), baffled = 0
   for _ in 0..30 {

@@ -117,7 +117,7 @@ test "before the first signal, either screen offers fresh cards under the new co
   expect tab.texts(css(".yours .sr-only")) == fresh.yours.map(card => card.title())
 }
 
-test "with a round in the log, the hand has to be played" {
+test "with a round in the log, a changed code doesn't offer to deal again" {
   var harbor = hearts_station()
   send_line(edit harbor, :long_hearts, calm)
   harbor.deal_next(hearts_deal())

@@ -44,7 +44,7 @@ fn open_with_first_fit_at(at: Int) -> BrowserTab {
   open_at(dealt_under(book, big_hearts_deal()))
 }
 
-test "the list appears scrolled to the first fit, and neither the page nor the focus moves" {
+test "the list of signals opens at the first fit, and neither the page nor the focus moves" {
   set_time_limit(120s)
   (width, height, at, is_still) = each((1280, 720, 19, false), (360, 640, 26, true))
   tab = open_with_first_fit_at(at)
@@ -60,7 +60,7 @@ test "the list appears scrolled to the first fit, and neither the page nor the f
   expect shows_first_fit(tab) and tab.bounding_box(css("main")).y == top and tab.is_focused("Play")
 }
 
-test "the list can then be scrolled away from the first fit, and stays there" {
+test "the list of signals can be scrolled away from the first fit, and stays there" {
   set_time_limit(120s)
   tab = open_with_first_fit_at(19)
   wait(1s)

@@ -31,7 +31,7 @@ fn open_with_copies() -> BrowserTab {
   tab
 }
 
-test "it asks before lines of your own go, and a yes is one revision" {
+test "replacing a code asks before lines of your own go, and a yes is one revision" {
   set_time_limit(120s)
   tab = open_with_copies()
   eleven = saved_harbor(tab).book
@@ -45,7 +45,7 @@ test "it asks before lines of your own go, and a yes is one revision" {
   expect saved_harbor(tab).book == eleven
 }
 
-test "cancelling leaves the code and Undo as they were" {
+test "cancelling a replacement leaves the code and Undo as they were" {
   set_time_limit(120s)
   tab = open_with_copies()
   before = saved_game(tab)
@@ -56,7 +56,7 @@ test "cancelling leaves the code and Undo as they were" {
   expect saved_harbor(tab).book == starter_plus([big_hearts])
 }
 
-test "a line that the new code has on another pattern isn't counted" {
+test "a line that the new code has on another pattern isn't counted as going" {
   set_time_limit(120s)
   tab = open_with_copies()
   store_game(tab, with_code(saved_game(tab), :fog, starter_plus_on_dashes(big_hearts)))
@@ -93,7 +93,7 @@ fn own_lines(book: Codebook) -> List<(Text, Text)> {
     .map(line => (line.description.title(), line.description.meaning()))
 }
 
-test "whatever the two codes, it asks just when lines of your own would go, and they go on a yes" {
+test "replacing any code asks just when lines of your own would go, and they go on a yes" {
   set_time_limit(240s)
   tab = open_codebook(Codebook.starter())
   var rng = random.new(1)
@@ -133,7 +133,7 @@ fn after(change: Meanwhile, take saved: Save) -> Save {
   saved
 }
 
-test "a yes counts just while both codes and the sea are as they were, even in a tab that's behind" {
+test "a yes only replaces while both codes and the sea are unchanged, even in a tab that's behind" {
   set_time_limit(120s)
   (change, is_heard) = (Meanwhile.all[each(0..5)], each(true, false))
   tab = open_codebook(starter_plus([big_hearts]))

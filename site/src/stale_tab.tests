@@ -41,7 +41,7 @@ test "a signal isn't sent for a hand that this tab hasn't shown" {
   expect tab.is_visible("Deal 2 of 10") and tab.is_visible("Send one signal")
 }
 
-test "nor is it sent if the same cards have been dealt again under another code" {
+test "a signal isn't sent if the same cards have been dealt again under another code" {
   tab = open_at(hearts_station())
   store_station(tab, dealt_under(recoded().book, hearts_deal()), is_heard: false)
   tab.click("Send Long in hearts")

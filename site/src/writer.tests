@@ -62,7 +62,7 @@ test "the meaning is in the order of the counts, and a rare line's share isn't s
   expect tab.texts(css(".usage"))[0] == "<0.1% of hands"
 }
 
-test "a refusal gives its reason, and leaves the code, Undo and the draft as they were" {
+test "a refused draft gets its reason, and the code, Undo and the draft stay as they were" {
   set_time_limit(120s)
   (name, text, said) = each(
     ("A", "spades:5-7,high:7-7", "No hand fits these conditions."),
@@ -209,7 +209,7 @@ test "a new name is a revision, and a save that changes nothing isn't" {
   expect tab.is_enabled("Undo") and tab.count(css(".pending")) == 1
 }
 
-test "renaming a copy leaves the other sea's line alone" {
+test "renaming a line that came from another sea leaves that sea's line alone" {
   tab = open_codebook(starter_plus_on_dashes(big_hearts))
   for step in ["Full Gale", "Replace with…", "Your code for Harbor Chop", "Edit Big hearts"] {
     tab.click(step)
@@ -263,7 +263,7 @@ test "a draft is checked against another tab's code, whether or not this one has
   expect saved_harbor(tab).book == theirs
 }
 
-test "if it passes, it's added to that code, and Undo goes back no further" {
+test "a draft is added to the code that another tab saved, and Undo goes back no further" {
   tab = open_codebook(Codebook.starter())
   for step in ["Add Balanced", "Write your own"] { tab.click(step) }
   fill_draft(tab, "Mine", "clubs:2-3")

@@ -200,7 +200,7 @@ test "a line isn't copied if its suit makes no difference to which hands fit" {
     == ["♠", "♣", "♦"].map(suit => Obstacle.refused("Royal {suit}", :same_hands(original)))
 }
 
-test "a code of 28 lines has no room, and one of 27 is filled" {
+test "a code of 28 lines has no room for copies, and they fill one of 27" {
   var book = full_book()
   for removed in [Description.mostly_high, :mostly_low] { book.remove(removed) }
   expect obstacles(book, as_own(big_hearts)) == [:no_room]

@@ -29,7 +29,9 @@ test "every shape of hand fits just the descriptions whose words it matches" {
   }
 }
 
-test "so it does with a description of the player's own" (seed: u32) {
+test "every shape of hand fits a description of the player's own just when it matches the words" (
+  seed: u32,
+) {
   var rng = random.new(seed)
   description = random_own(edit rng)
   for example in shapes.all_without([]).map(shape => shape.example) {

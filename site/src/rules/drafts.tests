@@ -38,7 +38,7 @@ test "a name is trimmed, and may have 24 characters, however many bytes they tak
   expect game.station(:fog).book.lines[0].description.title() == name
 }
 
-test "case is ignored in any alphabet" {
+test "a name's case is ignored in any alphabet" {
   mine = written("Écueil", "clubs:1-1")
   expect new_draft("éCUEIL").refusal_in(starter_plus_on_dashes(mine)) == :name_taken(mine)
 }

@@ -29,7 +29,9 @@ test "each of the twenty fits some hand, and no two fit the same hands" {
   }
 }
 
-test "both questions get the plain model's answers" (seed: u32) {
+test "the plain model agrees on whether any hand fits, and whether two fit the same hands" (
+  seed: u32,
+) {
   var rng = random.new(seed)
   one = random_own(edit rng)
   own = as_own(one)

@@ -56,7 +56,7 @@ test "a line that keeps its name but fits other hands gets a row of its own" {
   expect rows.map(row => (row.mix_up.meant, row.times)) == [(narrower, 1), (big_hearts, 1)]
 }
 
-test "the guess is named by the newest code too, even if it was one of the twenty" {
+test "a row's guess is named by the newest code, even if it was one of the twenty" {
   var book = starter_plus_on_dashes(big_hearts)
   book.remove(:mostly_high)
   book.add(written("Crowns", "low:0-2"))

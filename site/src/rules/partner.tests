@@ -19,7 +19,7 @@ test "a pattern that's alone at its length is never in doubt" (sea: Sea) {
   expect decision.wager.title() == "10+ low cards"
 }
 
-test "its own cards can overrule the marks" {
+test "the partner's own cards can overrule the marks" {
   decision = decide(hand("Ah Kh Qh 10h 9h 8h 7c"), Codebook.starter(), :harbor, pattern(".-"))
   expect not decision.readings.any(reading => reading.description == :long_hearts)
 }
@@ -33,7 +33,7 @@ fn visit_hands(edit held: List<Card>, left: [Card], visit: fn([Card])) {
   }
 }
 
-test "its sums match dealing out all 480,700 hands one by one" {
+test "the partner's sums match dealing out all 480,700 hands one by one" {
   set_time_limit(120s)
   (own, book, received) = (hand("Ks Ah Qh 9h Jc 8d 7d"), Codebook.starter(), pattern(".-"))
   var totals = List.filled(wagers.bets.size, 0), held = List<Card>()
@@ -66,14 +66,14 @@ fn expect_as_modeled(own: Hand, book: Codebook) {
   }
 }
 
-test "it agrees with a plain model on any hand and codebook" (seed: u32) {
+test "the partner agrees with the plain model on any hand and codebook" (seed: u32) {
   set_time_limit(120s)
   var rng = random.new(seed)
   deal = Deal.shuffled(edit rng)
   expect_as_modeled(deal.partners, random_book(edit rng))
 }
 
-test "it agrees with that model on lopsided hands, with one line or all twenty" {
+test "the partner agrees with the plain model on lopsided hands, with one line or all twenty" {
   own = hand(each("Ah Kh Qh Jh 10h 9h 8h", "As Ks Qs Js Ad Kd Qd", "10c 9c 8c 7c 9d 8d 7d"))
   var book = book_of("anything=.")
   expect_as_modeled(own, book)
