@@ -18,6 +18,20 @@ test "the chart shows where a pattern drifts in this sea, and what it's then tak
     == ["Long in hearts", "Long in diamonds", "Long in clubs"]
 }
 
+test "in Long Rollers, a pattern mostly arrives whole or with every mark flipped" with test_tabs {
+  tab = open_tab("/")
+  for step in ["Long Rollers", "Codebook"] { tab.click(step) }
+  three_marks = `[aria-label="3 marks"]`
+  tab.click(css("{three_marks} button:first-child"))
+  expect tab.texts(css("{three_marks} .marks")) == [
+    "dot dot dot", "dot dot dash", "dot dash dash", "dot dash dot", "dash dash dot",
+    "dash dash dash", "dash dot dash", "dash dot dot",
+  ]
+  expect tab.texts(css("{three_marks} .chance"))
+    == ["45%", "2%", "2%", "<1%", "2%", "45%", "<1%", "2%"]
+  expect tab.count(css(".chance")) == 8
+}
+
 test "a line with a condition on exactly one suit has that suit in its emblem" with test_tabs {
   var book = Codebook.starter()
   for (name, text) in [

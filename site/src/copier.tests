@@ -173,6 +173,21 @@ test "a copy is named for its own suit, where the original has a symbol or a sin
   expect lines_shown(tab)[..4] == ["One Heart ♥", "One Spade ♠", "One Club ♣", "One Diamond ♦"]
 }
 
+test "a copy for the other color trades red for black in its conditions, but not in its name" {
+  tab = open_codebook(Codebook.starter())
+  write_line(tab, "Red heart", "hearts:2-7,red:5-7")
+  tab.click("Copy for other suits: Red heart")
+  expect lines_shown(tab)[1..4] == ["Red spade", "Red club", "Red diamond"]
+  expect saved_harbor(tab).book.lines[1..4].map(line => line.pattern)
+    == ["-", ".--", ".-."].map(pattern)
+  expect tab.texts(css(".line small"))[1..4] == [
+    "2 or more spades, 5 or more black cards",
+    "2 or more clubs, 5 or more black cards",
+    "2 or more diamonds, 5 or more red cards",
+  ]
+  expect tab.texts(css(".line .own"))[1..] == ["R♠", "R♣", "R♦"]
+}
+
 test "copies are played from the next deal on, and the ranking follows their new names" {
   set_time_limit(120s)
   deal = Deal { yours: hand("As Ks Js 8s Ah Qc 7d"), partners: hand("Qs 10s 7s Kh 9h 8c Jd") }

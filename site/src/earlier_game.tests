@@ -78,3 +78,15 @@ test "an earlier game keeps names that would now be refused, and they can be sen
   expect saved_harbor(tab).book
     == starter_plus([big_hearts, written("Five spades", "spades:5-7"), blank])
 }
+
+test "an edit of an earlier game's line is refused until it has a name that's allowed" {
+  tab = open_codebook(starter_plus([big_hearts, written("Big\u{a0}hearts", "spades:5-7")]))
+  tab.click(css("#edit-line-0"))
+  tab.type("Least spades", "6")
+  tab.click("Save")
+  expect tab.texts(css(".writer .alert")) == ["Another line of this code is named “Big hearts”."]
+  tab.type("Name", "Six spades")
+  tab.click("Save")
+  expect saved_harbor(tab).book == starter_plus([big_hearts, written("Six spades", "spades:6-7")])
+  expect tab.texts(css(".line small"))[0] == "6 or more spades"
+}

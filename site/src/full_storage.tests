@@ -3,9 +3,10 @@ import json
 import random
 import test_tabs { BrowserTab, css, open_blank_tab, open_tab, wait }
 import ./pages {
-  hearts_station, lines_shown, open_at, play_deal, saved_game, saved_harbor, storage_key,
-  store_station, write_line,
+  hearts_station, lines_shown, open_at, open_codebook, play_deal, saved_game, saved_harbor,
+  storage_key, store_station, write_line,
 }
+import ./rules/codebook { Codebook }
 import ./rules/helpers { big_hearts, dealt_under, hearts_deal, starter_plus, with_code }
 import ./rules/save { Save }
 import ./rules/seas { Sea }
@@ -67,6 +68,46 @@ test "every screen warns of unsaved changes until there's room, and then they're
   expect rounds_shown(tab) == 2
   tab.click("Codebook")
   expect lines_shown(tab)[..2] == ["Balanced", "Five spades"]
+}
+
+test "Undo works on unsaved changes, and a Redo saves them once there's room" {
+  tab = open_codebook(Codebook.starter())
+  tab.set_storage_full(true)
+  tab.click("Add Balanced")
+  write_five_spades(tab)
+  tab.click("Undo")
+  expect lines_shown(tab).size == 8 and lines_shown(tab)[0] == "Balanced"
+  expect warns_of_unsaved_changes(tab)
+  tab.set_storage_full(false)
+  tab.click("Redo")
+  expect not warns_of_unsaved_changes(tab)
+  tab.reload()
+  tab.click("Codebook")
+  expect lines_shown(tab).size == 9 and lines_shown(tab)[..2] == ["Five spades", "Balanced"]
+}
+
+test "a tab can warn of both lost and unsaved changes, and each warning goes in its own way" {
+  set_time_limit(120s)
+  tab = open_codebook(Codebook.starter())
+  starter = lines_shown(tab)
+  tab.set_storage_full(true)
+  tab.click("Add Balanced")
+  tab.set_storage_full(false)
+  other = open_tab("/")
+  for step in ["Codebook", "Add Mostly red"] { other.click(step) }
+  wait(100ms)
+  expect lines_shown(tab)[0] == "Mostly red" and lines_shown(tab)[1..] == starter
+  expect warns_of_lost_changes(tab) and tab.is_disabled("Undo") and tab.is_disabled("Redo")
+  tab.set_storage_full(true)
+  write_five_spades(tab)
+  expect warns_of_lost_changes(tab) and warns_of_unsaved_changes(tab)
+  tab.click("OK")
+  expect not warns_of_lost_changes(tab) and warns_of_unsaved_changes(tab)
+  tab.set_storage_full(false)
+  tab.click("Undo")
+  expect not warns_of_lost_changes(tab) and not warns_of_unsaved_changes(tab)
+  expect saved_harbor(tab).book == starter_plus([:mostly_red])
+  expect lines_shown(tab) == lines_shown(other)
 }
 
 // One round is saved, and the tab is holding a second. There's then room for another tab's move.

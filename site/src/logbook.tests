@@ -49,6 +49,22 @@ test "every signal is listed as it was sent and received, newest first" {
   ]
 }
 
+test "the signals sort by cost either way, and each keeps its own marks" {
+  tab = open_at(weathered_station())
+  tab.click("Log")
+  var rows: List<(Text, Text, Text)> = [
+    ("2", "dot dash", "0"), ("1", "dash dot", "60"), ("3", "dot dot", "100"),
+    ("4", "dot dot", "200"),
+  ]
+  for _ in 0..2 {
+    tab.click(css("th button", text: "Cost of mix-up"))
+    expect tab.texts(css("tbody td:nth-child(1)")) == rows.map(row => row.0)
+    expect tab.texts(css("tbody td:nth-child(4) .marks")) == rows.map(row => row.1)
+    expect tab.texts(css("tbody td:nth-child(8)")) == rows.map(row => row.2)
+    rows.reverse()
+  }
+}
+
 test "the log is only cleared after a yes" {
   tab = open_at(weathered_station())
   tab.click("Log")

@@ -108,3 +108,7 @@ pub fn read_ranking(tab: BrowserTab) -> List<Text> {
   tab.click("Log")
   tab.texts(css(".story")) + tab.texts(css(".remark")) + tab.texts(css(".mix-up .cost"))
 }
+
+pub fn replace_with(tab: BrowserTab, item: Str) {
+  for step in ["Replace with…", item] { tab.click(step) }
+}

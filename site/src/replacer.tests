@@ -1,7 +1,7 @@
 // "Replace with…", and when it asks first.
 import random
 import test_tabs { BrowserTab, css }
-import ./pages { open_codebook, saved_game, saved_harbor, store_game, write_line }
+import ./pages { open_codebook, replace_with, saved_game, saved_harbor, store_game, write_line }
 import ./rules/codebook { Codebook }
 import ./rules/descriptions { Description }
 import ./rules/helpers {
@@ -13,10 +13,6 @@ import ./rules/save { Save }
 with test_tabs
 
 const fog_code = "Your code for Fog Bank"
-
-fn replace_with(tab: BrowserTab, item: Str) {
-  for step in ["Replace with…", item] { tab.click(step) }
-}
 
 fn is_asking(tab: BrowserTab) -> Bool { tab.count(css("dialog")) > 0 }
 

@@ -2,14 +2,54 @@
 import random
 import test_tabs { css, open_tab, wait }
 import ./pages {
-  hearts_station, lines_shown, open_at, open_codebook, saved_game, saved_harbor, store_game,
+  hearts_station, lines_shown, open_at, open_codebook, replace_with, rewrite_line, saved_game,
+  saved_harbor, store_game, write_line,
 }
 import ./rules/cards { Deal }
 import ./rules/codebook { Codebook }
-import ./rules/helpers { book_of, with_code }
+import ./rules/helpers { big_hearts, book_of, starter_plus, with_code }
 import ./rules/seas { Sea }
 
 with test_tabs
+
+test "every kind of revision is one step, which Undo and Redo go through in order" {
+  set_time_limit(120s)
+  tab = open_codebook(Codebook.starter())
+  tab.click("Add Balanced")
+  write_line(tab, "Big hearts", "hearts:3-7,high:5-7")
+  tab.click("Copy for other suits: Big hearts")
+  rewrite_line(tab, "Big hearts", "Swell", "hearts:3-7,high:5-7")
+  replace_with(tab, "The starter code")
+  expect tab.is_visible("4 lines of your own would go.")
+  tab.click("Replace")
+  var later_codes = List<Codebook>()
+  for (size, top) in [
+    (12, "Swell"), (12, "Big hearts"), (9, "Big hearts"), (8, "Balanced"), (7, "Mostly high"),
+  ] {
+    later_codes.push(saved_harbor(tab).book)
+    tab.click("Undo")
+    expect (lines_shown(tab).size, lines_shown(tab)[0]) == (size, top)
+  }
+
+  expect tab.is_disabled("Undo")
+  for book in later_codes.reversed() {
+    tab.click("Redo")
+    expect saved_harbor(tab).book == book
+  }
+
+  expect saved_harbor(tab).book == Codebook.starter() and tab.is_disabled("Redo")
+}
+
+test "a replacement that changes nothing isn't a revision, and a real one turns Redo off" {
+  tab = open_codebook(Codebook.starter())
+  for step in ["Add Balanced", "Undo"] { tab.click(step) }
+  replace_with(tab, "The starter code")
+  expect tab.count(css("dialog")) == 0 and tab.is_disabled("Undo") and tab.is_enabled("Redo")
+  write_line(tab, "Five spades", "spades:5-7")
+  expect tab.is_disabled("Redo")
+  tab.click("Undo")
+  expect saved_harbor(tab).book == Codebook.starter() and tab.is_disabled("Undo")
+}
 
 test "a code that was replaced can be brought back after a look at another sea, or a deal elsewhere" {
   set_time_limit(120s)
@@ -54,6 +94,24 @@ test "Undo can't erase another tab's work" {
   wait(100ms)
   expect first.is_disabled("Undo")
   expect lines_shown(first)[..2] == ["Mostly red", "Balanced"]
+}
+
+test "no revision costs Undo a step, just after another tab has saved without changing the code" {
+  set_time_limit(120s)
+  tab = open_codebook(starter_plus([big_hearts]))
+  tab.click("Add Balanced")
+  store_game(tab, with_code(saved_game(tab), :fog, book_of("anything=-")), is_heard: false)
+  match each("edit", "draft", "replacement") {
+    "edit" => tab.click("Add Mostly red")
+    "draft" => write_line(tab, "Five spades", "spades:5-7")
+    else => {
+      replace_with(tab, "The starter code")
+      tab.click("Replace")
+    }
+  }
+
+  for _ in 0..2 { tab.click("Undo") }
+  expect saved_harbor(tab).book == starter_plus([big_hearts]) and tab.is_disabled("Undo")
 }
 
 // Every version of one sea's code that should be within reach, and which is in use.
