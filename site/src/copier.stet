@@ -3,6 +3,7 @@ import icons { Icon }
 import page
 import unicode
 import ./game
+import ./revisions
 import ./rules/codebook { max_lines }
 import ./rules/copies { Obstacle, add_copies, copies_of }
 import ./rules/descriptions { Own }
@@ -24,7 +25,7 @@ pub view Copier(original: Own) {
   fn copy_line() {
     @was_refused = not copies.obstacles(game.book, original).is_empty()
     if @was_refused { return Window.scroll_into_view("copier-{@id}") }
-    game.revise(book => add_copies(edit book, original))
+    revisions.revise(book => add_copies(edit book, original))
     writer.focus_line(:own(copies_of(original)[0]))
   }
 

@@ -5,6 +5,7 @@ import ./copier { Copier }
 import ./game
 import ./pattern_keys { PatternKeys }
 import ./replacer { NothingReplaced, ReplaceMenu }
+import ./revisions
 import ./rules/codebook { Line }
 import ./rules/descriptions { Description }
 import ./signs { Meaning, share_of_hands }
@@ -27,7 +28,7 @@ pub view Editor() {
         id={line => line.description}
         name={line => line.description.title()}
         label="Codebook"
-        on.move={game.revise(book => book.move_above(value.id, value.before else :anything))}
+        on.move={revisions.revise(book => book.move_above(value.id, value.before else :anything))}
       >
         view row(line) {
           <LineRow line={line} hands={@usage.get(line.description) else 0}/>
@@ -44,16 +45,16 @@ view Toolbar() {
     <button
       class="ghost icon"
       aria-label="Undo"
-      disabled={not game.history.can_undo()}
-      on.click={game.undo_revision()}
+      disabled={not revisions.can_undo}
+      on.click={revisions.undo()}
     >
       <Icon name={icons.undo_2}/>
     </button>
     <button
       class="ghost icon"
       aria-label="Redo"
-      disabled={not game.history.can_redo()}
-      on.click={game.redo_revision()}
+      disabled={not revisions.can_redo}
+      on.click={revisions.redo()}
     >
       <Icon name={icons.redo_2}/>
     </button>
@@ -75,13 +76,13 @@ view LineRow(line: Line, hands: Int) {
     <PatternKeys
       label={@description.title()}
       pattern={line.pattern}
-      on.change={game.revise(book => book.assign(line.description, value))}
+      on.change={revisions.revise(book => book.assign(line.description, value))}
     />
     if @description != :anything {
       <button
         class="ghost icon small"
         aria-label="Remove {@description.title()}"
-        on.click={game.revise(book => book.remove(line.description))}
+        on.click={revisions.revise(book => book.remove(line.description))}
       >
         <Icon name={icons.x}/>
       </button>
@@ -116,7 +117,7 @@ view Unused() {
         aria-label="Add {description.title()}"
         aria-describedby={if twin is none { none } else { "twin-of-{description.name}" }}
         disabled={game.book.is_full() or twin is not none}
-        on.click={game.revise(book => book.add(description))}
+        on.click={revisions.revise(book => book.add(description))}
       >
         <Meaning description={description} is_explained={true}/>
         if twin is some(mine) {

@@ -2,6 +2,7 @@
 import widgets/dialog
 import widgets/menus
 import ./game
+import ./revisions
 import ./rules/replacements { Replacement }
 import ./rules/seas { Sea }
 import ./saving
@@ -45,7 +46,7 @@ action replace_from(source: Sea?) {
     if not is_sure { return }
   }
 
-  @was_outdated = not game.replace_book(replacement)
+  @was_outdated = not revisions.replace_book(replacement)
 }
 
 task withdraw_question {

@@ -4,6 +4,7 @@ import widgets/dialog
 import widgets/range_slider { Range, Slider }
 import ./game
 import ./hands { OpenHand }
+import ./revisions
 import ./rules/cards { hand_size }
 import ./rules/codebook { max_lines }
 import ./rules/conditions { Condition, Count, max_conditions }
@@ -78,7 +79,7 @@ view Form(start: Draft) {
   live refusal = @draft.refusal_in(game.books[Int(start.sea)])
 
   fn save() {
-    if not game.save_draft(@draft) {
+    if not revisions.save_draft(@draft) {
       @was_refused = true
       return Window.scroll_into_view("writer-footer")
     }
