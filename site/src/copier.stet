@@ -1,13 +1,11 @@
 // The button that copies a line for the other suits, and the reasons that it can't.
 import icons { Icon }
 import page
-import unicode
 import ./game
+import ./reasons
 import ./revisions
-import ./rules/codebook { max_lines }
-import ./rules/copies { Obstacle, add_copies, copies_of }
+import ./rules/copies { add_copies, copies_of }
 import ./rules/descriptions { Own }
-import ./rules/drafts { max_name_length }
 import ./writer
 
 pub view Copier(original: Own) {
@@ -40,19 +38,8 @@ pub view Copier(original: Own) {
     </button>
     if not @obstacles.is_empty() {
       <p class="alert danger" role="alert">
-        "Nothing was copied. {@obstacles.map(reason).join(" ")}"
+        "Nothing was copied. {@obstacles.map(reasons.for_obstacle).join(" ")}"
       </p>
     }
   </div>
-}
-
-fn reason(obstacle: Obstacle) -> Text {
-  match obstacle {
-    :no_room => "There’s no room for three more lines, since a code holds {max_lines}."
-    :refused(name, :long_name) => "“{name}” has {unicode.grapheme_count(name)} characters, and a name can have at most {max_name_length}."
-    :refused(name, :name_taken(_)) => "The name “{name}” is taken."
-    :refused(name, :same_hands(twin)) =>
-      "“{name}” would fit exactly the same hands as “{twin.title()}”."
-    :refused(name, other) => "“{name}”: {writer.reason(other)}"
-  }
 }

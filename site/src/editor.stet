@@ -4,6 +4,7 @@ import extra/sortable { Sortable }
 import ./copier { Copier }
 import ./game
 import ./pattern_keys { PatternKeys }
+import ./reasons
 import ./replacer { NothingReplaced, ReplaceMenu }
 import ./revisions
 import ./rules/codebook { Line }
@@ -107,7 +108,7 @@ view Unused() {
     </button>
   </header>
   if game.book.is_full() {
-    <p class="caution" role="status">{writer.reason(:code_full)}</p>
+    <p class="caution" role="status">{reasons.for_refusal(:code_full)}</p>
   }
   <div class="unused" tabindex="-1">
     for description in @unused key description {
@@ -122,7 +123,7 @@ view Unused() {
         <Meaning description={description} is_explained={true}/>
         if twin is some(mine) {
           <span class="caution" id="twin-of-{description.name}">
-            {writer.reason(:same_hands(mine))}
+            {reasons.for_refusal(:same_hands(mine))}
           </span>
         }
       </button>

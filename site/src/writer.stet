@@ -4,12 +4,12 @@ import widgets/dialog
 import widgets/range_slider { Range, Slider }
 import ./game
 import ./hands { OpenHand }
+import ./reasons
 import ./revisions
 import ./rules/cards { hand_size }
-import ./rules/codebook { max_lines }
 import ./rules/conditions { Condition, Count, max_conditions }
 import ./rules/descriptions { Description, Own }
-import ./rules/drafts { Draft, Refusal, max_name_length }
+import ./rules/drafts { Draft }
 import ./rules/extents { Census }
 import ./rules/shapes { possible_hands }
 import ./signs { share_of_hands }
@@ -101,7 +101,7 @@ view Form(start: Draft) {
     <Preview description={@draft.description()}/>
     <footer id="writer-footer">
       if @was_refused and @refusal is some(refusal) {
-        <p class="alert danger" role="alert">{reason(refusal)}</p>
+        <p class="alert danger" role="alert">{reasons.for_refusal(refusal)}</p>
       }
       <button type="button" on.click={@opened = none}>"Cancel"</button>
       <button class="primary">"Save"</button>
@@ -173,18 +173,4 @@ view Preview(description: Description) {
       }
     </div>
   </div>
-}
-
-pub fn reason(refusal: Refusal) -> Text {
-  match refusal {
-    :line_changed =>
-      "This line has changed in another tab since you opened it, so your draft can’t replace it."
-    :code_full => "This code is full, at {max_lines} lines. Remove one to add another."
-    :no_name => "Give it a name."
-    :long_name => "A name can have at most {max_name_length} characters."
-    :name_taken(:own(other)) => "Another line of this code is named “{other.name}”."
-    :name_taken(preset) => "One of the game’s descriptions is named “{preset.title()}”."
-    :no_hand => "No hand fits these conditions."
-    :same_hands(twin) => "Exactly the same hands fit “{twin.title()}”."
-  }
 }

@@ -4,7 +4,7 @@ import ./cards { Card, Hand, Suit }
 import ./codebook { Codebook, max_lines }
 import ./conditions { Condition, Count, count_of }
 import ./descriptions { Description, Own, Tally }
-import ./drafts { Refusal, is_allowed_beside, refusal_beside }
+import ./refusals { Refusal, is_allowed_beside, refusal_beside }
 
 part paired_hands
 

@@ -2,26 +2,17 @@
 import unicode
 import ./codebook { Codebook, Line }
 import ./conditions { Conditions }
-import ./descriptions { Description, Own, presets }
+import ./descriptions { Description, Own }
 import ./extents { fit_same_hands, fits_some_hand }
+import ./names { is_named }
+import ./refusals { Refusal, refusal_beside }
 import ./save { Save }
 import ./seas { Sea }
 
 must not panic
 
-pub const max_name_length = 24
-
 // `original` is the description that was opened for editing, as it was then.
 pub data Draft { sea: Sea, original: Own? = none, name: Text, conditions: Conditions }
-
-pub type Refusal =
-  | line_changed
-  | code_full
-  | no_name
-  | long_name
-  | name_taken(Description)
-  | no_hand
-  | same_hands(Description)
 
 pub fn Draft.description(self) -> Description { :own(Own(unicode.trim(@name), @conditions)) }
 
@@ -43,50 +34,6 @@ pub fn Draft.refusal_in(self, book: Codebook) -> Refusal? {
   refusal_beside(@description(), others)
 }
 
-// Why a description's name or hands keep it out of a code that has these others.
-pub fn refusal_beside(description: Description, others: [Description]) -> Refusal? {
-  claim (result is none) == is_allowed_beside(description, others)
-  claim if result is some(:same_hands(twin)) {
-    others.has(twin) and fit_same_hands(twin, description)
-  }
-
-  name = description.title()
-  if reading_of(name).is_empty() { return :no_name }
-  if unicode.grapheme_count(name) > max_name_length { return :long_name }
-  if presets.first_where(preset => is_named(preset, name)) is some(preset) {
-    return :name_taken(preset)
-  }
-
-  if others.first_where(other => is_named(other, name)) is some(namesake) {
-    return :name_taken(namesake)
-  }
-
-  if not fits_some_hand(description) { return :no_hand }
-  :same_hands(try others.first_where(other => fit_same_hands(other, description)))
-}
-
-fn is_named(description: Description, name: Str) -> Bool {
-  reading_of(description.title()) == reading_of(name)
-}
-
-// What names are compared by. It ignores case, invisible characters, and the kind and number of
-// spaces between words.
-fn reading_of(name: Str) -> Text {
-  visible = unicode.split_where(name, unicode.is_default_ignorable).join("")
-  unicode.name_key(unicode.words(visible).join(" "))
-}
-
-pub spec fn is_allowed_beside(description: Description, others: [Description]) -> Bool {
-  name = description.title()
-  not reading_of(name).is_empty()
-    and unicode.grapheme_count(name) <= 24
-    and (every preset in presets { not is_named(preset, name) })
-    and fits_some_hand(description)
-    and every other in others {
-      not (is_named(other, name) or fit_same_hands(other, description))
-    }
-}
-
 spec fn Draft.is_allowed_in(self, book: Codebook) -> Bool {
   name = unicode.trim(@name)
   has_a_place = if @original is some(original) {
@@ -96,9 +43,7 @@ spec fn Draft.is_allowed_in(self, book: Codebook) -> Bool {
   }
 
   has_a_place
-    and not reading_of(name).is_empty()
-    and unicode.grapheme_count(name) <= 24
-    and (every preset in presets { not is_named(preset, name) })
+    and names.is_allowed_alone(name)
     and fits_some_hand(@description())
     and every line in book.lines {
       @replaces(line.description)
