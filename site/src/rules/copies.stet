@@ -1,10 +1,10 @@
 // Copying a line of the player's own for the other suits.
-import unicode
 import ./cards { Card, Hand, Suit }
 import ./codebook { Codebook, max_lines }
 import ./conditions { Condition, Count, count_of }
 import ./descriptions { Description, Own, Tally }
 import ./refusals { Refusal, is_allowed_beside, refusal_beside }
+import ./suit_names { renamed }
 
 part paired_hands
 
@@ -115,54 +115,3 @@ fn counterpart(count: Count, from: Suit, to: Suit) -> Count {
 }
 
 fn is_black(suit: Suit) -> Bool { suit is :spades | :clubs }
-
-// The name is read once, from the left, so that what's been swapped in is never read again.
-fn renamed(name: Str, from: Suit, to: Suit) -> Text {
-  var swapped = "", rest = name, follows_letter = false
-  loop {
-    decreases rest.size
-
-    if swap_word(rest, from, to, follows_letter) is some((word, after)) {
-      swapped.add(word)
-      (rest, follows_letter) = (after, true)
-      continue
-    }
-
-    next = rest.next_char() else break
-    swapped.push_char(next)
-    if not is_accent(next) { follows_letter = unicode.is_letter(next) }
-  }
-
-  swapped = swapped.replace(from.symbol(), to.symbol())
-  if swapped == name { "{name} {to.symbol()}" } else { swapped }
-}
-
-// If the text begins with one suit's word, this is the other's in the same form, and what follows.
-fn swap_word(text: Str, from: Suit, to: Suit, follows_letter: Bool) -> (Text, Str)? {
-  for case in Case.all {
-    if text.strip_prefix(case.of(from.name)) is some(after) { return (case.of(to.name), after) }
-    after = text.strip_prefix(case.of(count_of(from).singular)) else continue
-    if not follows_letter and not continues_word(after) {
-      return (case.of(count_of(to).singular), after)
-    }
-  }
-
-  none
-}
-
-fn continues_word(take text: Str) -> Bool {
-  text.next_char() is some(next) and (unicode.is_letter(next) or is_accent(next))
-}
-
-// An accent that's typed on its own is part of the character before it.
-fn is_accent(char: Char) -> Bool { unicode.mark_category(char) is not none }
-
-type Case = lower | capitalized | capitals
-
-fn Case.of(self, word: Str) -> Text {
-  match self {
-    :lower => word
-    :capitalized => word.replace_first(word.first_chars(1), word.first_chars(1).upper_ascii())
-    :capitals => word.upper_ascii()
-  }
-}
