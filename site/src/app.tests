@@ -22,7 +22,7 @@ test "every screen fits a phone, where the rating stays in view of the editor" {
   tab = open_tab("/")
   tab.resize(360, 740)
   expect not tab.overflows_horizontally(css("html"))
-  tab.click(css(".called"))
+  tab.click(css(".first-fit"))
   for screen in ["Play", "Log", "Revise the code"] {
     tab.click(screen)
     wait(3s)

@@ -195,12 +195,12 @@ test "copies are played from the next deal on, and the ranking follows their new
   for step in ["Codebook", copy_big_hearts, "Play"] { tab.click(step) }
   expect tab.is_visible("Your changes to the code start with the next deal.")
   expect tab.texts(css(".radio .title"))[..2] == ["Big hearts", "Mostly high"]
-  expect tab.count(css(".radio li")) == 8 and tab.texts(css(".called .title")) == ["Mostly high"]
+  expect tab.count(css(".radio li")) == 8 and tab.texts(css(".first-fit .title")) == ["Mostly high"]
 
   var harbor = saved_harbor(tab)
   harbor.deal_again(deal)
   store_station(tab, harbor)
-  expect tab.texts(css(".called .title")) == ["Big spades"]
+  expect tab.texts(css(".first-fit .title")) == ["Big spades"]
   send_line(edit harbor, written("Big spades", "spades:3-7,high:5-7"), flipping([:first]))
   store_station(tab, harbor)
   expect tab.texts(css(".tape .marks")) == ["dash", "dot"]

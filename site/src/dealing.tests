@@ -50,9 +50,9 @@ test "on a phone, every way of dealing shows the cards and the first fit, which 
   tab.click(way.button)
   wait(1s)
   expect shows_hand(tab, height)
-  expect shows_first_fit(tab) and tab.is_focused(css(".called"))
-  expect is_between(tab, css(".called"), 0.0, F64(height))
-  first_fit = tab.texts(css(".called .title"))
+  expect shows_first_fit(tab) and tab.is_focused(css(".first-fit"))
+  expect is_between(tab, css(".first-fit"), 0.0, F64(height))
+  first_fit = tab.texts(css(".first-fit .title"))
   tab.press("enter")
   expect saved_harbor(tab).log[way.rounds..].map(round => round.meant.title()) == first_fit
 }
@@ -63,7 +63,7 @@ test "in a large window, Next deal doesn't move the page" {
   tab.click("Next deal")
   wait(1s)
   expect tab.bounding_box(css("main")).y == 0.0 and shows_hand(tab, 800)
-  expect shows_first_fit(tab) and tab.is_focused(css(".called"))
+  expect shows_first_fit(tab) and tab.is_focused(css(".first-fit"))
 }
 
 test "in any window, with any code, a deal shows the cards, and the first fit too if there's room" {
@@ -82,8 +82,8 @@ test "in any window, with any code, a deal shows the cards, and the first fit to
     wait(1s)
     top = if is_full { tab.bounding_box(css(".save-warnings")).height } else { 0.0 }
     expect shows_hand(tab, height, top: top)
-    expect shows_first_fit(tab) and tab.is_focused(css(".called"))
-    if height >= 600 { expect is_between(tab, css(".called"), top, F64(height)) }
+    expect shows_first_fit(tab) and tab.is_focused(css(".first-fit"))
+    if height >= 600 { expect is_between(tab, css(".first-fit"), top, F64(height)) }
   }
 }
 

@@ -24,9 +24,9 @@ test "an earlier game's waiting hand counts as dealt under its revised code, and
     "ace of spades", "jack of hearts", "ten of hearts", "nine of hearts", "king of clubs",
     "seven of clubs", "seven of diamonds",
   ]
-  expect tab.texts(css(".called .marks")) == ["dash"] and tab.count(css(".pending")) == 0
+  expect tab.texts(css(".first-fit .marks")) == ["dash"] and tab.count(css(".pending")) == 0
   for step in ["Codebook", "Lengthen Long in hearts", "Play"] { tab.click(step) }
-  expect tab.texts(css(".called .marks")) == ["dash"] and tab.count(css(".pending")) == 1
+  expect tab.texts(css(".first-fit .marks")) == ["dash"] and tab.count(css(".pending")) == 1
 }
 
 test "an earlier game's doubted round still costs nothing, even once it has been saved again" {

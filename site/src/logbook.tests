@@ -122,7 +122,7 @@ fn battered_station() -> Station {
 
 test "of many mix-ups, the six costliest are listed" {
   harbor = battered_station()
-  losses = mix_ups.costliest(harbor.log).map(row => row.cost).filter(cost => cost > 0)
+  losses = mix_ups.damage_by_kind(harbor.log).map(row => row.cost).filter(cost => cost > 0)
   expect losses.size > 6
   tab = open_at(harbor)
   tab.click("Log")
@@ -185,7 +185,7 @@ test "a revised line's mix-up drops below a cheaper one, until Undo" {
 
 test "revised lines get what's left of the ranking's six places" {
   var harbor = battered_station(), book = Codebook.starter()
-  losses = mix_ups.costliest(harbor.log).filter(row => row.cost > 0)
+  losses = mix_ups.damage_by_kind(harbor.log).filter(row => row.cost > 0)
   kept = losses[losses.size - 1].mix_up.meant
   for line in harbor.book.lines {
     if line.description != kept { book.assign(line.description, pattern("-")) }

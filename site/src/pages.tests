@@ -56,7 +56,7 @@ pub fn play_deal(tab: BrowserTab, meant: Description = :anything) {
 
 // Whether the list of signals is scrolled to where the whole first fit shows.
 pub fn shows_first_fit(tab: BrowserTab) -> Bool {
-  (list, line) = (tab.bounding_box(css(".radio ul")), tab.bounding_box(css(".called")))
+  (list, line) = (tab.bounding_box(css(".radio ul")), tab.bounding_box(css(".first-fit")))
   list.y <= line.y and line.y + line.height <= list.y + list.height
 }
 

@@ -103,7 +103,7 @@ test "on a phone, the notice comes into view without moving the mark that was ta
 test "before the first signal, either screen offers fresh cards under the new code" {
   tab = open_at(hearts_station())
   for step in ["Codebook", "Remove Long in hearts", "Play"] { tab.click(step) }
-  expect tab.texts(css(".called .title")) == ["Long in hearts"] and tab.is_visible(offer)
+  expect tab.texts(css(".first-fit .title")) == ["Long in hearts"] and tab.is_visible(offer)
   for step in ["Codebook", "Undo"] { tab.click(step) }
   expect not tab.is_visible(notice) and not tab.is_visible(offer)
   tab.click("Redo")
@@ -132,7 +132,7 @@ test "with a round in the log, a changed code doesn't offer to deal again" {
 test "dealing again switches off the old hand's double, and moves the focus to the first fit" {
   tab = open_at(hearts_station())
   for step in ["Codebook", "Add Balanced", "Play", "Double", offer] { tab.click(step) }
-  expect not tab.is_checked("Double") and tab.is_focused(css(".called"))
+  expect not tab.is_checked("Double") and tab.is_focused(css(".first-fit"))
 }
 
 test "a waiting hand is played by the name and the meaning that it was dealt under" {
@@ -141,8 +141,8 @@ test "a waiting hand is played by the name and the meaning that it was dealt und
   rewrite_line(tab, "Big hearts", "Tempest", "hearts:5-7")
   tab.reload()
   expect tab.is_visible(notice)
-  expect tab.texts(css(".called .title")) == ["Big hearts"]
-  expect tab.texts(css(".called small")) == ["3 or more hearts, 5 or more high cards"]
+  expect tab.texts(css(".first-fit .title")) == ["Big hearts"]
+  expect tab.texts(css(".first-fit small")) == ["3 or more hearts, 5 or more high cards"]
   send_top_line(tab)
   expect tab.texts(css(".tape .marks")) == ["dash dash dash", "dot dash dash"]
   expect tab.texts(css(".readings .title")) == ["Mostly high", "Big hearts", "Mostly low"]
@@ -156,5 +156,5 @@ test "a waiting hand is played by the name and the meaning that it was dealt und
   harbor.deal_next(big_hearts_deal())
   store_station(tab, harbor)
   tab.click("Play")
-  expect tab.texts(css(".called .title")) == ["Mostly high"]
+  expect tab.texts(css(".first-fit .title")) == ["Mostly high"]
 }

@@ -18,7 +18,7 @@ test "the outcome is kept back until the marks have crossed" {
   wait(2s)
   expect tab.is_focused("Next deal") and tab.count(css(".placard .dash")) == flips
   tab.press("enter")
-  expect tab.is_focused(css(".called"))
+  expect tab.is_focused(css(".first-fit"))
 }
 
 test "a reload while the marks are crossing doesn't take the signal back" {

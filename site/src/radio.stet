@@ -9,7 +9,7 @@ import ./signs { Marks, Meaning }
 pub view Radio(hand: Hand, book: Codebook) {
   var wants_double = false
   live tally = Tally.of(hand)
-  live book_call = book.call_for(@tally)
+  live first_fit = book.first_fit(@tally)
   live doubles_left = game.station.doubles_left()
 
   // Another tab may use the last double while this one's switch is on.
@@ -39,15 +39,15 @@ pub view Radio(hand: Hand, book: Codebook) {
         <li>
           <button
             class="plain"
-            id={if at == @book_call { "first-fit" } else { none }}
-            class.called={at == @book_call}
+            id={if at == @first_fit { "first-fit" } else { none }}
+            class.first-fit={at == @first_fit}
             aria-label="Send {line.description.title()}"
-            aria-describedby={if at == @book_call { "book-call" } else { none }}
+            aria-describedby={if at == @first_fit { "first-fit-badge" } else { none }}
             on.click={send(line)}
           >
             <Meaning description={line.description} is_explained={true}/>
-            if at == @book_call {
-              <span class="badge primary" id="book-call">"First fit"</span>
+            if at == @first_fit {
+              <span class="badge primary" id="first-fit-badge">"First fit"</span>
             } else if line.description != :anything and @tally.fits(line.description) {
               <span class="badge">"Also fits"</span>
             }

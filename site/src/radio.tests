@@ -11,7 +11,7 @@ with test_tabs
 test "the radio points out the first line that fits, and sends its pattern" {
   tab = open_at(hearts_station())
   expect tab.texts(css(".yours .sr-only"))[..2] == ["ace of spades", "jack of hearts"]
-  expect tab.texts(css(".called .title")) == ["Long in hearts"]
+  expect tab.texts(css(".first-fit .title")) == ["Long in hearts"]
   tab.click("Send Long in hearts")
   wait(5s)
   [round] = saved_harbor(tab).log else panic("one round was played")
@@ -25,7 +25,7 @@ test "the radio points out the first line that fits, and sends its pattern" {
 test "the radio marks the other lines that fit" {
   deal = hearts_deal()
   tab = open_at(Station(:harbor, Deal { ..deal, yours: hand("Js Qs 7s Jd Qd 7d Ac") }))
-  expect tab.texts(css(".called .title")) == ["Mostly high"]
+  expect tab.texts(css(".first-fit .title")) == ["Mostly high"]
   expect tab.count(css(".badge")) == 3
   expect tab.has_text("Send Long in spades", "Also fits")
   expect tab.has_text("Send Long in diamonds", "Also fits")

@@ -26,7 +26,7 @@ test "a voyage allows three doubles, ends after ten deals, and starts afresh" {
     if played > 0 { tab.click("Next deal") }
     expect tab.is_visible("({max(3 - played, 0)} left)") and not tab.is_checked("Double")
     if played < 3 { tab.click("Double") } else { expect tab.is_disabled("Double") }
-    tab.click(css(".called"))
+    tab.click(css(".first-fit"))
     wait(3s)
   }
 
@@ -43,7 +43,7 @@ test "each sea has its own voyage, and leaving one mid-signal loses nothing" {
   tab.click("Double")
   tab.click("Full Gale")
   expect tab.is_visible("Each mark has a 30% chance of flipping.") and not tab.is_checked("Double")
-  tab.click(css(".called"))
+  tab.click(css(".first-fit"))
   tab.click("Harbor Chop")
   expect tab.is_visible("Send one signal") and saved_harbor(tab) == hearts_station()
   tab.click("Full Gale")

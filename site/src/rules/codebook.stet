@@ -1,4 +1,4 @@
-// The player's bidding system. A hand's call is the first line that fits it.
+// The player's bidding system. A hand's first fit is the highest line that fits it.
 import json { Json }
 import ./descriptions { Description, Tally }
 import ./extents { fit_same_hands, fits_some_hand }
@@ -54,8 +54,8 @@ fn fit_different_hands(lines: [Line]) -> Bool {
 
 pub fn Codebook.starter() -> Codebook { Codebook { lines: starter_lines } }
 
-// Returns the position of the line that the book calls for with this hand.
-pub fn Codebook.call_for(self, hand: Tally) -> Int {
+// Returns the position of the line that the partner expects with this hand.
+pub fn Codebook.first_fit(self, hand: Tally) -> Int {
   claim 0 <= result < @lines.size and hand.fits(@lines[result].description)
   claim every above in 0..result { not hand.fits(@lines[above].description) }
 
@@ -69,7 +69,7 @@ pub fn Codebook.usage(self) -> Map<Description, Int> {
   for at, shape in every_shape {
     invariant every _, count in hands { 0 <= count <= every_shape[..at].sum(past => past.hands) }
 
-    hands.get_or_insert(@lines[@call_for(Tally.of(shape.example))].description, 0) += shape.hands
+    hands.get_or_insert(@lines[@first_fit(Tally.of(shape.example))].description, 0) += shape.hands
   }
 
   hands

@@ -4,12 +4,12 @@ import ./model { Holding, Model }
 
 fn order(book: Codebook) -> List<Description> { book.lines.map(line => line.description) }
 
-test "the first line that fits is the call, so the order matters" {
+test "a hand's first fit is the highest line that fits it, so the order matters" {
   var book = Codebook.starter()
   high_hearts = Tally.of(hand("As Ah Kh Qh Jc 7c 7d"))
-  expect order(book)[book.call_for(high_hearts)] == :mostly_high
+  expect order(book)[book.first_fit(high_hearts)] == :mostly_high
   book.move_above(:long_hearts, :mostly_high)
-  expect order(book)[book.call_for(high_hearts)] == :long_hearts
+  expect order(book)[book.first_fit(high_hearts)] == :long_hearts
   book.move_above(:long_hearts, :anything)
   expect order(book)[4..] == [:long_diamonds, :long_hearts, :anything]
 }

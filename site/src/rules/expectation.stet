@@ -20,7 +20,7 @@ spec fn first_fit(book: Codebook, shape: Shape) -> Int {
 
   claim 0 <= result < book.lines.size
 
-  book.call_for(Tally.of(shape.example))
+  book.first_fit(Tally.of(shape.example))
 }
 
 spec fn shape_points(shape: Shape, bet: Bet, hand: Hand) -> Int {

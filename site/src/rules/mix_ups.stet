@@ -59,7 +59,8 @@ pub fn mix_up_in(round: Round) -> MixUp? {
   MixUp { meant: round.meant, sent: round.sent, read_as: round.read_as() }
 }
 
-pub fn costliest(log: [Round]) -> List<Damage> {
+// A row for every kind of mix-up in the log, costliest first. Lucky ones have a negative cost.
+pub fn damage_by_kind(log: [Round]) -> List<Damage> {
   claim every at in 1..result.size { result[at - 1].cost >= result[at].cost }
 
   // Each row adds up just the rounds that had its mix-up.
@@ -162,7 +163,7 @@ spec fn is_newest_name(shown: Description, logged: Description, book: Codebook) 
 }
 
 fn leading_losses(log: [Round], book: Codebook) -> List<Damage> {
-  spec rows = costliest(log)
+  spec rows = damage_by_kind(log)
   claim result.size == min(rows.count(row => row.cost > 0), 6)
   claim every row in result { rows.has(row) and row.cost > 0 }
   claim result.all_distinct(row => row.mix_up.kind())
@@ -175,7 +176,7 @@ fn leading_losses(log: [Round], book: Codebook) -> List<Damage> {
     }
   }
 
-  var losses = costliest(log).filter(row => row.cost > 0)
+  var losses = damage_by_kind(log).filter(row => row.cost > 0)
   prove losses.all_distinct(row => row.mix_up.kind())
   losses.sort_by(row => (row.mix_up.is_revised_in(book), -row.cost))
   prove every later in 0..losses.size {

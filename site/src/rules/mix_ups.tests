@@ -13,18 +13,18 @@ test "mix-ups are added up by kind, costliest first" {
   expect as_clubs.decision.wager.title() == "5+ hearts"
 
   // Its own four hearts make it misread even an intact signal, though that costs nothing.
-  rows = costliest([as_clubs, hearts_round(calm), as_spades, as_spades])
+  rows = damage_by_kind([as_clubs, hearts_round(calm), as_spades, as_spades])
   expect rows.map(row => (row.mix_up.read_as, row.times, row.cost))
     == [(:long_spades, 2, 200), (:long_clubs, 1, 60), (:long_diamonds, 1, 0)]
   expect rows.all(row => row.mix_up.meant == :long_hearts and row.mix_up.sent == pattern(".-"))
 }
 
-expect costliest([]).is_empty()
+expect damage_by_kind([]).is_empty()
 
 test "a signal that's read correctly, and costs nothing, isn't a mix-up" {
   book = Codebook.starter()
   call = Call { line: line_for(book, :long_hearts) }
-  expect costliest([rounds.play(five_hearts_deal(), book, :harbor, call, calm)]).is_empty()
+  expect damage_by_kind([rounds.play(five_hearts_deal(), book, :harbor, call, calm)]).is_empty()
 }
 
 // The line is sent as dash dash dash, and read as "Mostly high", which costs 30.

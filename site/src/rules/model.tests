@@ -132,15 +132,15 @@ pub fn chance(sea: Sea, sent: Pattern, received: Pattern) -> Int {
   product
 }
 
-// `calls` has the line that's sent with each of `holdings`.
-pub type Model { book: Codebook, calls: List<Int> }
+// `first_fits` has the line that's sent with each of `holdings`.
+pub type Model { book: Codebook, first_fits: List<Int> }
 
 pub fn Model.new(book: Codebook) -> Model {
   meanings = book.lines.map(line => line.description.meaning())
-  calls = holdings.map(
+  first_fits = holdings.map(
     yours => meanings.find_where(meaning => yours.fits_words(meaning)) else panic("no line fits")
   )
-  Model { book, calls }
+  Model { book, first_fits }
 }
 
 // The hands with which you'd send one line, and what each bet scores over all of them.
@@ -152,7 +152,7 @@ pub fn Model.rows(self, partners: Holding) -> List<Row> {
   for index, yours in holdings {
     hands = yours.hands_beside(partners)
     if hands == 0 { continue }
-    edit row = rows[@calls[index]]
+    edit row = rows[@first_fits[index]]
     row.hands += hands
     for at, bet in bets {
       row.points[at] += hands

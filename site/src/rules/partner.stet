@@ -131,8 +131,8 @@ pub fn Outlook.new(hand: Hand, book: Codebook) -> Outlook {
     tally = Tally.of(shape.example)
 
     // This ties the code to the sums above, which keeps their proof short.
-    prove book.call_for(tally) == first_fit(book, shape)
-    spreads[book.call_for(tally)].add(tally, shape.hands)
+    prove book.first_fit(tally) == first_fit(book, shape)
+    spreads[book.first_fit(tally)].add(tally, shape.hands)
   }
 
   Outlook { prospects: spreads.map(spread => spread.prospect_beside(hand)) }

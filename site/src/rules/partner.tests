@@ -38,7 +38,7 @@ test "the partner's sums match dealing out all 480,700 hands one by one" {
   (own, book, received) = (hand("Ks Ah Qh 9h Jc 8d 7d"), Codebook.starter(), pattern(".-"))
   var totals = List.filled(wagers.bets.size, 0), held = List<Card>()
   visit_hands(edit held, cards.deck.filter(card => not own.has(card)), yours => {
-    sent = book.lines[book.call_for(Tally.of(yours))].pattern
+    sent = book.lines[book.first_fit(Tally.of(yours))].pattern
     likelihood = Sea.fog.likelihood(sent, received)
     if likelihood == 0 { return }
     deal = Deal { yours: copy yours, partners: own }

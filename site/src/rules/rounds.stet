@@ -12,7 +12,8 @@ must not panic
 
 pub const max_cost = 2 * (wagers.max_payout + wagers.loss)
 
-// What the player chooses each deal. The partner is told neither part.
+// What the player chooses each deal. The line needn't be the first fit, and the partner is told
+// neither part.
 pub data Call { line: Line, is_doubled: Bool = false }
 
 // A round has its own copy of all that happened, so revising the codebook can't change it.
@@ -25,11 +26,13 @@ pub type Round {
   pub readonly decision: Decision,
   // What the partner would have wagered had it been told which line you sent.
   pub readonly understood_wager: Wager,
-  // A round that an earlier version saved keeps its cost, and has the wager with no flips there.
+  // Early versions costed only the flips, so their `understood_wager` is the wager on a clear
+  // signal. Their saves lack this field, which is why it defaults to true. `play` sets it to false.
   pub readonly counts_only_flips: Bool = true,
 }
   claim @received.size == @sent.size
 
+// The field keeps the name that early versions saved it under, so that their games still open.
 pub Round is Json { understood_wager as "clear_wager" }
 
 pub fn play(deal: Deal, book: Codebook, sea: Sea, call: Call, waves: Waves) -> Round {
