@@ -31,6 +31,9 @@ pub fn Draft.refusal_in(self, book: Codebook) -> Refusal? {
   if @original is some(original) and not book.has(:own(original)) { return :line_changed }
   if @original is none and book.is_full() { return :code_full }
   others = book.lines.map(line => line.description).filter(other => not @replaces(other))
+
+  // Only the line that's being edited escapes the check.
+  prove every line in book.lines { @replaces(line.description) or others.has(line.description) }
   refusal_beside(@description(), others)
 }
 
