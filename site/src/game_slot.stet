@@ -6,8 +6,8 @@ import ./rules/save { Save }
 
 pub const storage_key = "bidding-through-static"
 
-// `game` is a new one if what's stored is unreadable. `has_failed` is about the latest save.
-pub data Contents { game: Save, is_unreadable: Bool, has_failed: Bool }
+// Whether what's stored can't be read, and whether the latest save failed.
+pub data Status { is_unreadable: Bool, has_failed: Bool }
 
 // Works as one `storage.slot` that can follow the game from :local to :unsent. A real slot can't
 // change its area, so there's one for each.
@@ -30,7 +30,12 @@ pub helper game_slot(first_save: Save, on.outside_change) {
     on.outside_change: if @area == :local { on.outside_change() },
   )
 
-  pub live contents = if @area == :local { contents_of(@local) } else { contents_of(@unsent) }
+  pub live status = if @area == :local { status_of(@local) } else { status_of(@unsent) }
+
+  // This is kept out of `status`, which every move reads, since reading a long log takes time.
+  pub fn game() -> Save {
+    if @area == :local { @local.value } else { @unsent.value }
+  }
 
   pub fn change<R: Owned>(move: pure fn(edit Save) -> R) -> R {
     if @area == :local { @local.change(move) } else { @unsent.change(move) }
@@ -53,8 +58,8 @@ pub helper game_slot(first_save: Save, on.outside_change) {
   }
 }
 
-fn contents_of(slot: storage.slot<Save>) -> Contents {
-  Contents { game: slot.value, is_unreadable: slot.is_unreadable, has_failed: slot.has_failed }
+fn status_of(slot: storage.slot<Save>) -> Status {
+  Status { is_unreadable: slot.is_unreadable, has_failed: slot.has_failed }
 }
 
 fn move_to_safest_area() -> page.StorageArea {

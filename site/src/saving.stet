@@ -13,9 +13,9 @@ var first_save = Save(game.random_seed())
 live slot = game_slot(@first_save, on.outside_change: game.catch_up())
 live other_tabs = storage.watch(storage_key, on.outside_change: hear_other_tab())
 
-pub live current = @slot.contents.game
-pub live is_unreadable = @slot.contents.is_unreadable
-pub live has_unsaved_changes = @slot.contents.has_failed
+pub live current = @slot.game()
+pub live is_unreadable = @slot.status.is_unreadable
+pub live has_unsaved_changes = @slot.status.has_failed
 
 // This stays true, through any later saves, until the player has accepted the loss.
 pub var has_lost_changes = false
