@@ -1,4 +1,4 @@
-// What has to hold on every screen.
+// Tests that go through every screen.
 import random
 import test_tabs { css, open_tab, wait }
 import ./pages {
@@ -16,6 +16,25 @@ import ./rules/seas { Sea }
 import ./rules/descriptions
 
 with test_tabs
+
+test "a first visit goes as README.md's example says" {
+  set_time_limit(120s)
+  tab = open_tab("/")
+  tab.click("Codebook")
+  wait(1s)
+  expect tab.texts(css(".rating")) == ["87"]
+  for step in ["Lengthen Mostly high", "Shorten Mostly low", "Shorten Mostly low"] {
+    tab.click(step)
+  }
+
+  wait(1s)
+  expect tab.texts(css(".rating")) == ["116"] and tab.count(css(".seas .earned")) == 1
+  for step in ["Deal again with the new code", "Play", css(".first-fit")] { tab.click(step) }
+  wait(3s)
+  expect tab.count(css(".received .marks")) == 1 and tab.count(css(".outcome .score")) == 1
+  for step in ["Next deal", "Log"] { tab.click(step) }
+  expect tab.count(css("tbody tr")) == 1
+}
 
 test "every screen fits a phone, where the rating stays in view of the editor" {
   set_time_limit(120s)

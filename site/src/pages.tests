@@ -1,4 +1,4 @@
-// Ways for page tests to start from a known game, and to read what was saved.
+// Ways for page tests to start from a known game, make moves, and read what is shown or saved.
 import json { Json }
 import test_tabs { BrowserTab, css, open_tab, wait }
 import ./rules/codebook { Codebook }
